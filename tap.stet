@@ -1,0 +1,1 @@
+// Reads Test Anything Protocol (TAP) output as a running test suite prints it.
