@@ -1,0 +1,141 @@
+// Says what one line of output is, without looking at the lines around it.
+
+must only panic explicitly
+
+// Each level of subtests is indented by this many spaces.
+pub const indent_per_level = 4
+
+const blanks = ascii_set(" \t")
+const digits = ascii_set("0123456789")
+
+// What follows the `#` on a result's line, with the reason that it gives.
+pub type Directive = skip(Text) | todo(Text)
+
+// A line that begins with `ok` or `not ok`.
+pub data TestLine {
+  is_ok: Bool,
+  number: Number = :absent,
+  description: Text = "",
+  directive: Directive? = none,
+}
+
+pub type Number = given(Int) | absent | too_large
+
+// A line such as `1..5`. The count is none if it doesn't fit in an Int.
+pub data PlanLine { count: Int?, comment: Text = "" }
+
+pub type Kind =
+  | test_line(TestLine)
+  | plan(PlanLine)
+  | heading(Text)  // `# Subtest: name`
+  | comment(Text)
+  | bail_out(Text)
+  | block_start
+  | block_end
+  | version
+  | blank
+  | stray
+
+// The indent is the count of spaces and tabs that the line begins with.
+pub data Line { indent: Size, kind: Kind }
+
+pub fn Line.depth(self) -> Size { @indent / indent_per_level }
+
+pub fn parse(text: Str) -> Line {
+  body = text.trim_start()
+  indent = text.size - body.size
+  is_on_a_level = indent % indent_per_level == 0 and text.bytes.skip(0, " ") == indent
+  Line { indent, kind: kind_of(body.trim_end(), is_on_a_level) }
+}
+
+// Only a line that's indented to a level can affect the verdict, so that most debugging text can't.
+fn kind_of(body: Str, is_on_a_level: Bool) -> Kind {
+  if body == "" { return :blank }
+  if body == "---" { return :block_start }
+  if body == "..." { return :block_end }
+  if body.strip_prefix("#") is some(comment) {
+    if is_on_a_level and subtest_name(comment) is some(name) { return :heading(unescape(name)) }
+    return :comment(comment.trim_prefix(" "))
+  }
+
+  if not is_on_a_level { return :stray }
+  if after_word(body, "ok") is some(rest) { return :test_line(parse_test(true, rest)) }
+  if after_word(body, "not ok") is some(rest) { return :test_line(parse_test(false, rest)) }
+  if parse_plan(body) is some(plan) { return :plan(plan) }
+  if after_any_case(body, "bail out!") is some(reason) { return :bail_out(unescape(reason.trim())) }
+  if after_word(body, "TAP version") is some(number) and number.to_u64() is not none {
+    return :version
+  }
+
+  :stray
+}
+
+fn subtest_name(comment: Str) -> Str? {
+  if comment == " Subtest" { return "" }
+  (try comment.strip_prefix(" Subtest:")).trim()
+}
+
+fn parse_plan(body: Str) -> PlanLine? {
+  (count, rest) = split_digits(try body.strip_prefix("1.."))
+  if count == "" { return none }
+  comment = if rest == "" { "" } else { try rest.trim().strip_prefix("#") }
+  PlanLine { count: count.to_int(), comment: unescape(comment.trim()) }
+}
+
+// Parses what follows `ok` or `not ok`.
+fn parse_test(is_ok: Bool, text: Str) -> TestLine {
+  (numeral, rest) = split_digits(text)
+  number: Number = match numeral.to_int() {
+    some(value) => :given(value)
+    none => if numeral == "" { :absent } else { :too_large }
+  }
+
+  (words, directive) = split_directive(rest.trim())
+  description = unescape(after_word(words, "-") else words)
+  TestLine { is_ok, number, description, directive }
+}
+
+// Only the first `#` that begins a word can begin a directive, so neither `\#` nor the `#` in
+// `page.html#todo` can excuse a failure.
+fn split_directive(text: Str) -> (Str, Directive?) {
+  for at, byte in text.bytes {
+    if byte != '#' or (at > 0 and not blanks.has(text[at - 1])) { continue }
+    directive = parse_directive(text[at + 1..].trim()) else break
+    return (text[..at].trim(), directive)
+  }
+
+  (text, none)
+}
+
+fn parse_directive(text: Str) -> Directive? {
+  word_end = text.find_in(blanks) else text.size
+  word = text[..word_end].trim_suffix(":").lower_ascii()
+  reason = unescape(text[word_end..].trim())
+  match word {
+    "todo" => :todo(reason)
+    "skip" | "skipped" | "skipping" => :skip(reason)
+    else => none
+  }
+}
+
+// Turns `\#` into `#` and `\\` into `\`, and keeps any other backslash.
+fn unescape(text: Str) -> Text {
+  if not text.has('\\') { return text }
+  text.split_text(`\\`).map(part => part.replace(`\#`, "#")).join(`\`)
+}
+
+fn split_digits(text: Str) -> (Str, Str) {
+  end = text.skip(0, digits)
+  (text[..end], text[end..])
+}
+
+// Returns the rest of the text, if it begins with the whole word.
+fn after_word(text: Str, word: Str) -> Str? {
+  rest = try text.strip_prefix(word)
+  if rest == "" or blanks.has(rest[0]) { rest.trim_start() } else { none }
+}
+
+fn after_any_case(text: Str, prefix: Str) -> Str? {
+  start = text.first_bytes(prefix.size)
+  if start.equals_no_case_ascii(prefix) { text.strip_prefix(start) } else { none }
+}

@@ -1,0 +1,79 @@
+fn kind(text: Str) -> Kind { parse(text).kind }
+
+fn test_line(text: Str) -> TestLine {
+  :test_line(line) = kind(text) else panic("not a result")
+  line
+}
+
+test "a result has a status, and may have a number and a description" {
+  expect test_line("ok") == TestLine { is_ok: true }
+  expect test_line("not ok 7") == TestLine { is_ok: false, number: :given(7) }
+  expect test_line("ok - 3 mugs") == TestLine { is_ok: true, description: "3 mugs" }
+  expect test_line("ok\t2  café ")
+    == TestLine { is_ok: true, number: :given(2), description: "café" }
+  expect test_line("ok 1 -1 is negative").description == "-1 is negative"
+  expect test_line("ok 1: first").number == :given(1)
+  expect test_line("ok 9223372036854775807").number == :given(Int.max_value())
+  expect test_line("ok 9223372036854775808").number == :too_large
+}
+
+test "a directive is split from the description" {
+  expect test_line("ok 1 - net # SKIP no route").description == "net"
+  expect test_line("ok 1 - net # SKIP no route").directive == :skip("no route")
+  expect test_line("ok # Skipped: slow").directive == :skip("slow")
+  expect test_line("not ok 1 #todo").directive == :todo("")
+  expect test_line(`not ok 1 - a \# b # ToDo: issue \#4`).directive == :todo("issue #4")
+}
+
+test "text that only resembles a directive stays in the description" {
+  description = each("page.html#todo", "a # todos are listed", "a # TODO-list", "a # b # TODO")
+  expect test_line("not ok - {description}") == TestLine { is_ok: false, description }
+  expect test_line(`not ok - a \# TODO`) == TestLine { is_ok: false, description: "a # TODO" }
+}
+
+test "an escaped description reads back the same" (text: Text) {
+  description = "<{text}>"
+  escaped = description.replace(`\`, `\\`).replace("#", `\#`)
+  expect test_line("ok 1 - {escaped} # SKIP").description == description
+}
+
+test kind {
+  "1..3"                    => :plan(PlanLine { count: 3, comment: "" })
+  "1..0 # SKIP no database" => :plan(PlanLine { count: 0, comment: "SKIP no database" })
+  "1..99999999999999999999" => :plan(PlanLine { count: none, comment: "" })
+  "# Subtest: parsing"      => :heading("parsing")
+  "# Subtest"               => :heading("")
+  "# Subtests are fun"      => :comment("Subtests are fun")
+  "  #   got: 3"            => :comment("  got: 3")
+  "# ok 1"                  => :comment("ok 1")
+  "Bail out!  no disk"      => :bail_out("no disk")
+  "    BAIL OUT!"           => :bail_out("")
+  "  --- "                  => :block_start
+  "  ..."                   => :block_end
+  "TAP version 14"          => :version
+  " \t"                     => :blank
+}
+
+test "text that only resembles TAP is stray" {
+  text = each(
+    "okay",
+    "ok: 1",
+    "OK 1",
+    "not okay",
+    "  ok 1",
+    "\t\t\t\tok 1",
+    "1..",
+    "1..3 of 9",
+    "2..3",
+    "1..2.5",
+    "--- FAIL",
+    "TAP version next",
+    "Bail oué!",
+  )
+  expect kind(text) == :stray
+}
+
+test "four spaces are one level" {
+  expect parse("ok").depth() == 0
+  expect parse("        ok").depth() == 2
+}
