@@ -5,7 +5,7 @@ must only panic explicitly
 // The test numbers from first to last, including both.
 pub data Span { first: Int, last: Int }
 
-Span is Shown {
+pub Span is Shown {
   fn text(self) -> Text {
     if @first == @last { "{@first}" } else { "{@first}-{@last}" }
   }

@@ -1,0 +1,95 @@
+// Keeps the plan and the results of one suite, and decides whether it passes.
+
+must only panic explicitly
+
+import ./numbering
+import ./summary { Counts, Outcome, Problem, Summary }
+import ./syntax { Directive, Number, PlanLine }
+
+data Plan { count: Int?, comment: Text, line: Int, results_before: Size }
+
+pub type Suite {
+  plan: Plan? = none,
+  pub readonly numbers: List<Int> = [],
+  pub readonly failed: List<Int> = [],
+  pub readonly problems: List<Problem> = [],
+  counts: Counts = Counts {},
+}
+
+pub fn Suite.new() -> Suite { Suite {} }
+
+pub table outcome_of(is_ok: Bool, directive: Directive?) -> Outcome {
+  true  | none           => :passed
+  true  | some(:skip(_)) => :skipped
+  true  | some(:todo(_)) => :unexpected_pass
+  false | some(:todo(_)) => :expected_failure
+  false | _              => :failed
+}
+
+pub fn Suite.add_problem(edit self, take problem: Problem) { @problems.push(problem) }
+
+pub fn Suite.set_plan(edit self, plan: PlanLine, line: Int) {
+  if @plan is not none {
+    @add_problem(:extra_plan(line))
+    return
+  }
+
+  @plan = Plan { count: plan.count, comment: plan.comment, line, results_before: @numbers.size }
+}
+
+// Counts a result, and returns its number. One with no usable number goes by its position.
+pub fn Suite.record(edit self, written: Number, outcome: Outcome, line: Int) -> Int {
+  claim if written is :given(number) { result == number }
+  claim @numbers == old @numbers + [result]
+  claim @failed == if outcome == :failed { old @failed + [result] } else { old @failed }
+
+  if written is :too_large { @add_problem(:number_too_large(line)) }
+  number = if written is :given(given) { given } else { @numbers.size + 1 }
+  @numbers.push(number)
+  @counts.add(outcome)
+  if outcome == :failed { @failed.push(number) }
+  number
+}
+
+// Whether there's one plan, before or after the results, which has each of them exactly once.
+pub spec fn Suite.is_well_formed(self) -> Bool {
+  plan = @plan else return false
+  count = plan.count else return false
+  @problems.is_empty()
+    and numbering.fulfill(@numbers, count)
+    and (plan.results_before == 0 or plan.results_before >= @numbers.size)
+}
+
+pub fn Suite.summarize(self) -> Summary {
+  claim result.problems.is_empty() == @is_well_formed()
+  claim result.failed == @failed
+
+  planned = @plan?.count
+  Summary {
+    planned,
+    plan_comment: @plan?.comment else "",
+    ran: @numbers.size,
+    counts: @counts,
+    failed: @failed,
+    problems: @plan_problems() + @number_problems(planned) + @problems,
+  }
+}
+
+fn Suite.plan_problems(self) -> List<Problem> {
+  plan = @plan else return [:no_plan]
+  if plan.count is none { return [:number_too_large(plan.line)] }
+  if 0 < plan.results_before < @numbers.size { return [:plan_among_results(plan.line)] }
+  []
+}
+
+// With no plan to go by, the numbers below the highest one can still be missing.
+fn Suite.number_problems(self, planned: Int?) -> List<Problem> {
+  claim if planned is some(count) { result.is_empty() == numbering.fulfill(@numbers, count) }
+
+  mismatch = numbering.compare(@numbers, planned else (@numbers.max() else 0))
+  var problems = List<Problem>()
+  if not mismatch.missing.is_empty() { problems.push(:missing(mismatch.missing)) }
+  if not mismatch.duplicates.is_empty() { problems.push(:duplicates(mismatch.duplicates)) }
+  if not mismatch.unplanned.is_empty() { problems.push(:unplanned(mismatch.unplanned)) }
+  problems
+}

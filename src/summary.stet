@@ -1,0 +1,85 @@
+// What's known about a suite once it has ended, and how to put that in words.
+
+must only panic explicitly
+
+import ./numbering { Span }
+
+pub type Outcome =
+  | passed
+  | failed
+  | skipped
+  | expected_failure  // `not ok … # TODO`
+  | unexpected_pass   // `ok … # TODO`, which doesn't fail the suite
+
+// How many of a suite's own results had each outcome.
+pub data Counts {
+  passed: Int = 0,
+  failed: Int = 0,
+  skipped: Int = 0,
+  expected_failures: Int = 0,
+  unexpected_passes: Int = 0,
+}
+
+pub fn Counts.add(edit self, outcome: Outcome) {
+  match outcome {
+    :passed => @passed += 1
+    :failed => @failed += 1
+    :skipped => @skipped += 1
+    :expected_failure => @expected_failures += 1
+    :unexpected_pass => @unexpected_passes += 1
+  }
+}
+
+// A reason why a suite can't pass, whatever its results say. Lines are counted from 1.
+pub type Problem =
+  | no_plan
+  | extra_plan(Int)          // The line of a plan that isn't the suite's first.
+  | plan_among_results(Int)  // The line of a plan that has results on both sides.
+  | number_too_large(Int)    // The line of a plan or a result whose number is 2^63 or more.
+  | missing(List<Span>)      // The numbers that have no result.
+  | duplicates(List<Int>)    // The numbers that have several results.
+  | unplanned(List<Int>)     // The numbers that are outside the plan.
+
+pub Problem is Shown {
+  fn text(self) -> Text {
+    match self {
+      :no_plan => "no plan was printed"
+      :extra_plan(line) => "another plan is on line {line}"
+      :plan_among_results(line) => "the plan on line {line} is in the middle of the results"
+      :number_too_large(line) => "the number on line {line} is too large"
+      :missing(spans) => "no result for {listed(spans)}"
+      :duplicates(numbers) => "more than one result for {listed(numbers)}"
+      :unplanned(numbers) => "the plan doesn't include {listed(numbers)}"
+    }
+  }
+}
+
+// A suite that has ended.
+pub data Summary {
+  // How many tests the plan promised.
+  planned: Int?,
+  // What follows the `#` in the plan, such as why all the tests were skipped.
+  plan_comment: Text,
+  // How many results there were.
+  ran: Int,
+  counts: Counts,
+  // The numbers of the results that failed unexpectedly.
+  failed: List<Int>,
+  problems: List<Problem>,
+}
+
+export fn Summary.passed(self) -> Bool { @failed.is_empty() and @problems.is_empty() }
+
+pub Summary is Shown {
+  fn text(self) -> Text {
+    var parts: List<Text> = [
+      if @planned is some(planned) { "planned {planned}, ran {@ran}" } else { "ran {@ran}" },
+    ]
+
+    if not @failed.is_empty() { parts.push("{listed(@failed)} failed") }
+    for problem in @problems { parts.push("{problem}") }
+    parts.join("; ")
+  }
+}
+
+fn listed<T: Shown>(items: [T]) -> Text { items.map(item => "#{item}").join(", ") }
