@@ -1,1 +1,42 @@
 // Reads Test Anything Protocol (TAP) output as a running test suite prints it.
+
+// A panic would cost the runner its reader, and the output can be anything at all.
+must only panic explicitly
+
+import ./src/events { Event }
+import ./src/parser { Exit, Parser, Verdict }
+
+// Reads the output of one suite. Push the output as it arrives, and finish when the process ends.
+pub type Reader { parser: Parser, unfinished_line: List<u8> }
+
+// The last events, and the verdict on the whole suite.
+pub data Ending { events: List<Event>, verdict: Verdict }
+
+export fn Reader.new() -> Reader { Reader { parser: Parser.new(), unfinished_line: [] } }
+
+// Reads more output, and returns the events that it completes. A chunk may end anywhere, even
+// inside a character. Bytes that aren't UTF-8 are read as U+FFFD.
+export fn Reader.push(edit self, chunk: [u8]) -> List<Event> {
+  var events = List<Event>(), rest = chunk
+  while rest.find('\n') is some(end) {
+    @unfinished_line.extend(rest[..end])
+    @end_line(edit events)
+    rest = rest[end + 1..]
+  }
+
+  @unfinished_line.extend(rest)
+  events
+}
+
+// Ends the output, whose last line needs no newline, and gives the verdict.
+export fn Reader.finish(take self, exit: Exit) -> Ending {
+  var events = List<Event>()
+  if not @unfinished_line.is_empty() { @end_line(edit events) }
+  verdict = @parser.finish(exit)
+  Ending { events, verdict }
+}
+
+fn Reader.end_line(edit self, edit events: List<Event>) {
+  @parser.read_line(@unfinished_line.utf8_lossy().trim_suffix("\r"), edit events)
+  @unfinished_line.clear()
+}

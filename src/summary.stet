@@ -39,6 +39,9 @@ pub type Problem =
   | missing(List<Span>)      // The numbers that have no result.
   | duplicates(List<Int>)    // The numbers that have several results.
   | unplanned(List<Int>)     // The numbers that are outside the plan.
+  | bailed_out(Text)         // The reason that followed `Bail out!`.
+  | exit_code(Int)           // The process exited with this code, which isn't 0.
+  | killed(Int)              // The process was ended by this signal.
 
 pub Problem is Shown {
   fn text(self) -> Text {
@@ -50,6 +53,9 @@ pub Problem is Shown {
       :missing(spans) => "no result for {listed(spans)}"
       :duplicates(numbers) => "more than one result for {listed(numbers)}"
       :unplanned(numbers) => "the plan doesn't include {listed(numbers)}"
+      :bailed_out(reason) => if reason == "" { "bailed out" } else { "bailed out: {reason}" }
+      :exit_code(code) => "exited with code {code}"
+      :killed(signal) => "killed by signal {signal}"
     }
   }
 }

@@ -1,0 +1,17 @@
+import /src/events { TestResult }
+import /src/parser { Exit }
+import /tap { Ending, Reader }
+
+// Returns every event of the output, and its verdict.
+pub fn read_all(output: [u8], exit: Exit = :unknown) -> Ending {
+  var reader = Reader.new()
+  events = reader.push(output)
+  ending = reader.finish(exit)
+  Ending { events: events + ending.events, verdict: ending.verdict }
+}
+
+pub fn verdict(output: Str, exit: Exit = :unknown) -> Text { "{read_all(output, exit).verdict}" }
+
+pub fn results(output: [u8]) -> List<TestResult> {
+  read_all(output).events.filter_map(event => if event is :result(found) { found } else { none })
+}
