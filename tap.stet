@@ -3,7 +3,7 @@
 // A panic would cost the runner its reader, and the output can be anything at all.
 must only panic explicitly
 
-import ./src/events { Event }
+import ./src/events { Event, TestResult }
 import ./src/parser { Exit, Parser, Verdict }
 
 // Reads the output of one suite. Push the output as it arrives, and finish when the process ends.
@@ -28,11 +28,15 @@ export fn Reader.push(edit self, chunk: [u8]) -> List<Event> {
   events
 }
 
+// The result that's being held in case more diagnostics follow, for showing while a suite is quiet.
+// It will still be delivered as an event.
+export fn Reader.pending(self) -> TestResult? { @parser.pending }
+
 // Ends the output, whose last line needs no newline, and gives the verdict.
 export fn Reader.finish(take self, exit: Exit) -> Ending {
   var events = List<Event>()
   if not @unfinished_line.is_empty() { @end_line(edit events) }
-  verdict = @parser.finish(exit)
+  verdict = @parser.finish(exit, edit events)
   Ending { events, verdict }
 }
 

@@ -2,10 +2,11 @@
 
 must only panic explicitly
 
+import ./block { Block }
 import ./events { Event, Excerpt, Plan, TestResult }
 import ./suite { Suite, outcome_of }
 import ./summary { Summary }
-import ./syntax { PlanLine, TestLine }
+import ./syntax { PlanLine, TestLine, block_indent, indent_per_level }
 
 // How the suite's process ended.
 pub type Exit =
@@ -19,32 +20,44 @@ pub Verdict is Shown {
   fn text(self) -> Text { "{if @passed { "PASS" } else { "FAIL" }}: {@suite}" }
 }
 
-pub type Parser { line: Int = 0, suite: Suite = Suite.new(), bail_out_reason: Text? = none }
+pub type Parser {
+  line: Int = 0,
+  suite: Suite = Suite.new(),
+  pub readonly pending: TestResult? = none,  // It has been counted, and may get more diagnostics.
+  block: Block? = none,                      // It belongs to the pending result, if there is one.
+  bail_out_reason: Text? = none,
+}
 
 pub fn Parser.new() -> Parser { Parser {} }
 
 // Reads one line, which doesn't include its line ending.
 pub fn Parser.read_line(edit self, text: Str, edit events: List<Event>) {
-  @line += 1
-  if @bail_out_reason is not none {
-    events.push(:stray(@excerpt(text)))
-    return
+  // Text inside a block is never counted, never starts a result and never bails out.
+  claim if old @block is not none {
+    identical(@suite, old @suite)
+      and @bail_out_reason == old @bail_out_reason
+      and (identical(@pending, old @pending) or @pending is none)
   }
 
-  match syntax.parse(text).kind {
-    :test_line(test_line) => @read_result(test_line, edit events)
-    :plan(plan) => @read_plan(plan, edit events)
-    :comment(comment) => events.push(:comment(@excerpt(comment)))
-    :bail_out(reason) => {
-      @bail_out_reason = reason
-      events.push(:bail_out(@excerpt(reason)))
-    }
-    :stray | :heading(_) | :block_start | :block_end => events.push(:stray(@excerpt(text)))
-    :version | :blank => {}
+  // A block lasts until its closing line, and nothing is delivered before that.
+  claim if old @block is some(block) and not block.is_closed_by(text) {
+    @block is some(longer) and longer.margin == block.margin and identical(events, old events)
+  }
+
+  @line += 1
+  if edit @block is some(block) {
+    if block.is_closed_by(text) { @end_block(edit events) } else { block.add_line(text) }
+  } else if @bail_out_reason is not none {
+    events.push(:stray(@excerpt(text)))
+  } else {
+    @read_outside_block(text, edit events)
   }
 }
 
-pub fn Parser.finish(edit self, exit: Exit) -> Verdict {
+pub fn Parser.finish(edit self, exit: Exit, edit events: List<Event>) -> Verdict {
+  if @block is some(block) { @suite.add_problem(:unclosed_block(block.line)) }
+  @end_block(edit events)
+  @deliver_pending(edit events)
   if @bail_out_reason is some(reason) { @suite.add_problem(:bailed_out(reason)) }
   match exit {
     :code(code) => if code != 0 { @suite.add_problem(:exit_code(code)) }
@@ -56,16 +69,77 @@ pub fn Parser.finish(edit self, exit: Exit) -> Verdict {
   Verdict { passed: summary.passed(), suite: summary }
 }
 
-fn Parser.read_result(edit self, test_line: TestLine, edit events: List<Event>) {
+// Stray text leaves a result pending, since it can come between a result and its diagnostics.
+fn Parser.read_outside_block(edit self, text: Str, edit events: List<Event>) {
+  line = syntax.parse(text)
+  match line.kind {
+    :test_line(test_line) => {
+      @deliver_pending(edit events)
+      @pending = @count_result(test_line, line.depth())
+    }
+    :plan(plan) => {
+      @deliver_pending(edit events)
+      @read_plan(plan, edit events)
+    }
+    :bail_out(reason) => {
+      @deliver_pending(edit events)
+      @bail_out_reason = reason
+      events.push(:bail_out(@excerpt(reason)))
+    }
+    :comment(comment) => @read_comment(comment, line.depth(), edit events)
+    :block_start => @read_block_start(text, line.indent, edit events)
+    :stray | :heading(_) => events.push(:stray(@excerpt(text)))
+    :version | :blank => {}
+  }
+}
+
+fn Parser.count_result(edit self, test_line: TestLine, depth: Size) -> TestResult {
   outcome = outcome_of(test_line.is_ok, test_line.directive)
   number = @suite.record(test_line.number, outcome, @line)
-  events.push(:result(TestResult {
+  TestResult {
     line: @line,
+    depth,
     number,
     description: test_line.description,
     outcome,
     reason: if test_line.directive is some(:skip(reason) | :todo(reason)) { reason } else { none },
-  }))
+  }
+}
+
+fn Parser.read_comment(edit self, comment: Str, depth: Size, edit events: List<Event>) {
+  if edit @pending is some(result) and result.depth == depth {
+    result.comments.push(comment)
+  } else {
+    events.push(:comment(@excerpt(comment)))
+  }
+}
+
+// A block that has no result is still a block if it's indented as TAP's blocks are. Any other
+// `---` is someone's separator.
+fn Parser.read_block_start(edit self, text: Str, indent: Size, edit events: List<Event>) {
+  if @pending is some(result) and indent > result.depth * indent_per_level {
+    @block = Block.new(@line, text)
+  } else if indent % indent_per_level == block_indent {
+    @deliver_pending(edit events)
+    @block = Block.new(@line, text)
+  } else {
+    events.push(:stray(@excerpt(text)))
+  }
+}
+
+// A result has at most one block, so the end of that block completes it.
+fn Parser.end_block(edit self, edit events: List<Event>) {
+  block = @block.take() else return
+  if edit @pending is some(result) {
+    result.block = block.text
+    @deliver_pending(edit events)
+  } else {
+    events.push(:block(Excerpt { line: block.line, text: block.text }))
+  }
+}
+
+fn Parser.deliver_pending(edit self, edit events: List<Event>) {
+  if @pending.take() is some(result) { events.push(:result(result)) }
 }
 
 fn Parser.read_plan(edit self, plan: PlanLine, edit events: List<Event>) {

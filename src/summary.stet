@@ -39,6 +39,7 @@ pub type Problem =
   | missing(List<Span>)      // The numbers that have no result.
   | duplicates(List<Int>)    // The numbers that have several results.
   | unplanned(List<Int>)     // The numbers that are outside the plan.
+  | unclosed_block(Int)      // The line of a diagnostic block that the output ended in.
   | bailed_out(Text)         // The reason that followed `Bail out!`.
   | exit_code(Int)           // The process exited with this code, which isn't 0.
   | killed(Int)              // The process was ended by this signal.
@@ -53,6 +54,7 @@ pub Problem is Shown {
       :missing(spans) => "no result for {listed(spans)}"
       :duplicates(numbers) => "more than one result for {listed(numbers)}"
       :unplanned(numbers) => "the plan doesn't include {listed(numbers)}"
+      :unclosed_block(line) => "the diagnostic block on line {line} was never closed"
       :bailed_out(reason) => if reason == "" { "bailed out" } else { "bailed out: {reason}" }
       :exit_code(code) => "exited with code {code}"
       :killed(signal) => "killed by signal {signal}"

@@ -5,6 +5,9 @@ must only panic explicitly
 // Each level of subtests is indented by this many spaces.
 pub const indent_per_level = 4
 
+// A diagnostic block is indented by this many spaces more than its result.
+pub const block_indent = 2
+
 const blanks = ascii_set(" \t")
 const digits = ascii_set("0123456789")
 
@@ -31,7 +34,6 @@ pub type Kind =
   | comment(Text)
   | bail_out(Text)
   | block_start
-  | block_end
   | version
   | blank
   | stray
@@ -52,7 +54,6 @@ pub fn parse(text: Str) -> Line {
 fn kind_of(body: Str, is_on_a_level: Bool) -> Kind {
   if body == "" { return :blank }
   if body == "---" { return :block_start }
-  if body == "..." { return :block_end }
   if body.strip_prefix("#") is some(comment) {
     if is_on_a_level and subtest_name(comment) is some(name) { return :heading(unescape(name)) }
     return :comment(comment.trim_prefix(" "))

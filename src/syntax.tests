@@ -49,7 +49,7 @@ test kind {
   "Bail out!  no disk"      => :bail_out("no disk")
   "    BAIL OUT!"           => :bail_out("")
   "  --- "                  => :block_start
-  "  ..."                   => :block_end
+  "  ..."                   => :stray
   "TAP version 14"          => :version
   " \t"                     => :blank
 }

@@ -68,6 +68,7 @@ fn show(events: &[Event]) -> io::Result<()> {
         match event {
             Event::Result(result) => show_result(&mut out, result)?,
             Event::Comment(comment) => writeln!(out, "# {}", comment.text)?,
+            Event::Block(block) => show_diagnostics(&mut out, block.text.lines())?,
             Event::Stray(stray) => writeln!(out, "? {}", stray.text)?,
             Event::Plan(_) | Event::BailOut(_) => {} // The verdict reports these.
         }
@@ -90,5 +91,14 @@ fn show_result(out: &mut impl Write, result: &TestResult) -> io::Result<()> {
     if let Some(reason) = result.reason.as_ref().filter(|reason| !reason.is_empty()) {
         write!(out, " ({reason})")?;
     }
-    writeln!(out)
+    writeln!(out)?;
+    show_diagnostics(out, result.comments.iter().map(String::as_str))?;
+    show_diagnostics(out, result.block.iter().flat_map(|block| block.lines()))
+}
+
+fn show_diagnostics<'a>(
+    out: &mut impl Write,
+    mut lines: impl Iterator<Item = &'a str>,
+) -> io::Result<()> {
+    lines.try_for_each(|line| writeln!(out, "  | {line}"))
 }

@@ -1,5 +1,6 @@
 //! Runs real processes through the built runner.
-use std::process::Command;
+use std::io::{BufRead, BufReader};
+use std::process::{Command, Stdio};
 
 const RUNNER: &str = env!("CARGO_BIN_EXE_tap-run");
 
@@ -52,4 +53,30 @@ fn a_program_that_cannot_start_gets_no_verdict() {
         .output()
         .unwrap();
     assert_eq!((output.status.code(), output.stdout), (Some(2), vec![]));
+}
+
+#[test]
+fn a_result_is_shown_while_its_suite_is_still_running() {
+    // The suite waits for its input to close. If that takes too long, it exits with 124.
+    let script = r"printf '1..2\nok 1\n  ---\n  ms: 3\n  ...\n'; timeout 60 cat && echo ok 2";
+    let mut runner = Command::new(RUNNER)
+        .args(["sh", "-c", script])
+        .stdin(Stdio::piped())
+        .stdout(Stdio::piped())
+        .spawn()
+        .unwrap();
+    let mut lines = BufReader::new(runner.stdout.take().unwrap())
+        .lines()
+        .map(Result::unwrap);
+    assert_eq!(
+        lines.by_ref().take(2).collect::<Vec<_>>(),
+        ["pass 1", "  | ms: 3"]
+    );
+
+    drop(runner.stdin.take());
+    assert_eq!(
+        lines.collect::<Vec<_>>(),
+        ["pass 2", "PASS: planned 2, ran 2"]
+    );
+    assert!(runner.wait().unwrap().success());
 }

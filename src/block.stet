@@ -1,0 +1,21 @@
+// Collects a diagnostic block, from its `---` to its `...`.
+
+must only panic explicitly
+
+pub type Block {
+  pub readonly line: Int,
+  pub readonly margin: Text,  // The whitespace before its `---`.
+  pub readonly text: Text = "",
+}
+
+pub fn Block.new(line: Int, opening: Str) -> Block { Block { line, margin: opening.cut('-').0 } }
+
+// A `...` with any other margin is part of the text, as in a message that was cut short.
+pub fn Block.is_closed_by(self, line: Str) -> Bool {
+  line.trim_end().strip_prefix(@margin) == "..."
+}
+
+pub fn Block.add_line(edit self, line: Str) {
+  @text.add(line.trim_prefix(@margin))
+  @text.push('\n')
+}

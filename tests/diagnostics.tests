@@ -1,0 +1,72 @@
+import /src/events { Excerpt, TestResult }
+import /tap { Reader }
+import ./helpers { read_all, results, verdict }
+
+test "comments and a block go to the result before them" {
+  [first, second, third] = results("""
+    # before any result
+    not ok 1
+    # got 3
+    #   wanted 4
+    not ok 2
+    # see below
+      ---
+      got:
+        - 5
+      ...
+    # after the block
+    ok 3
+    1..3
+    # after the plan
+    """)
+    else panic("expected three results")
+
+  expect first.comments == ["got 3", "  wanted 4"] and first.block is none
+  expect second.comments == ["see below"] and second.block == "got:\n  - 5\n"
+  expect third.comments == [] and third.block is none
+}
+
+test "stray text doesn't part a result from its diagnostics" {
+  stray = each("x=3", "", "---", "...", "      x=3", "    # at another depth")
+  found = results("not ok 1\n{stray}\n# why\n{stray}\n  ---\n  got: 5\n  ...\n")
+  expect found.map(each => (each.comments, each.block)) == [(["why"], "got: 5\n")]
+}
+
+test "a result is delivered as soon as its diagnostics are complete, and no sooner" {
+  var reader = Reader.new()
+  expect reader.push("not ok 1\n# why\n  ---\n  got: 5\n  ...") == []
+  expect reader.pending()?.number == 1
+  expect reader.push("\n") is [:result(TestResult { number: 1, .. })]
+  expect reader.pending() is none
+  expect reader.push("ok 2\n") == []
+  expect reader.push("ok 3\n") is [:result(TestResult { number: 2, .. })]
+  expect reader.push("1..3\n") is [:result(TestResult { number: 3, .. }), :plan(_)]
+}
+
+test "text inside a block is never TAP, however it's indented" {
+  margin = each("", "  ", "    ", "      ")
+  text = each("ok 2", "not ok 2", "1..9", "Bail out!", "# Subtest: x", "---", "... and so on")
+  output = "1..1\nok 1\n  ---\n{margin}{text}\n    ...\n...\n{margin}{text}\n  ...\n"
+  expect verdict(output) == "PASS: planned 1, ran 1"
+  expect read_all(output).events is [:plan(_), :result(_)]
+}
+
+test "a block may have any margin that's deeper than its result" {
+  margin = each(" ", "    ", "\t")
+  found = results("ok 1\r\n{margin}---\r\n{margin}ok 2\r\n{margin}... \r\nok 2\r\n")
+  expect found.map(each => each.block) == ["ok 2\n", none]
+}
+
+test "a block that has no result is delivered by itself" {
+  output = "1..1\nok 1\n  ---\n  ...\n  ---\n    ok 2\n  ...\n"
+  expect read_all(output).events[2..] == [:block(Excerpt { line: 5, text: "  ok 2\n" })]
+  expect results(output).map(each => each.block) == [""]
+  expect verdict(output) == "PASS: planned 1, ran 1"
+}
+
+test "a suite that dies inside a block fails, and keeps what it wrote" {
+  output = "1..1\nok 1\n  ---\n  got: 5\n  wan"
+  expect results(output).map(each => each.block) == ["got: 5\nwan\n"]
+  expect verdict(output)
+    == "FAIL: planned 1, ran 1; the diagnostic block on line 3 was never closed"
+}
