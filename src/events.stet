@@ -1,6 +1,6 @@
 // What the reader hands to its caller while a suite is running. Lines are counted from 1.
 
-import ./summary { Outcome }
+import ./summary { Outcome, Summary }
 
 pub data TestResult {
   line: Int,
@@ -9,9 +9,12 @@ pub data TestResult {
   // The number on the line, or the result's position in its suite if it has none that's usable.
   number: Int,
   description: Text,
+  // This is `failed` if its subtest failed, even where the line says `ok`.
   outcome: Outcome,
   // What follows SKIP or TODO, if the line has either.
   reason: Text?,
+  // The subtest that it's the parent of.
+  subtest: Summary?,
   // The comments that follow it, each without its `#`.
   comments: List<Text> = [],
   // The lines of its diagnostic block, without their margin. They're usually YAML.
@@ -19,7 +22,10 @@ pub data TestResult {
 }
 
 // A line such as `1..5`.
-pub data Plan { line: Int, count: Int, comment: Text }
+pub data Plan { line: Int, depth: Size, count: Int, comment: Text }
+
+// A line such as `# Subtest: name`. The depth is that of the subtest's own results.
+pub data Heading { line: Int, depth: Size, name: Text }
 
 // Some text, and the line that it begins on.
 pub data Excerpt { line: Int, text: Text }
@@ -27,6 +33,7 @@ pub data Excerpt { line: Int, text: Text }
 pub type Event =
   | result(TestResult)
   | plan(Plan)
+  | heading(Heading)
   | comment(Excerpt)   // A comment that belongs to no result, without its `#`.
   | block(Excerpt)     // A diagnostic block that belongs to no result.
   | stray(Excerpt)     // A line that isn't TAP, or that comes after a bail-out.

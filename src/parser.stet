@@ -3,10 +3,10 @@
 must only panic explicitly
 
 import ./block { Block }
-import ./events { Event, Excerpt, Plan, TestResult }
-import ./suite { Suite, outcome_of }
-import ./summary { Summary }
-import ./syntax { PlanLine, TestLine, block_indent, indent_per_level }
+import ./events { Event, Excerpt, Heading, Plan, TestResult }
+import ./nesting { Nesting }
+import ./summary { Summary, subtest_label }
+import ./syntax { PlanLine, block_indent, indent_per_level }
 
 // How the suite's process ended.
 pub type Exit =
@@ -14,15 +14,28 @@ pub type Exit =
   | signal(Int)
   | unknown  // For a saved log, which is judged by its text alone.
 
-pub data Verdict { passed: Bool, suite: Summary }
+pub data Verdict {
+  passed: Bool,
+  suite: Summary,
+  // The subtests, at any depth, that have problems, in the order that they ended.
+  broken_subtests: List<Summary>,
+}
 
 pub Verdict is Shown {
-  fn text(self) -> Text { "{if @passed { "PASS" } else { "FAIL" }}: {@suite}" }
+  fn text(self) -> Text {
+    status = if @passed { "PASS" } else { "FAIL" }
+    var text = "{status}: {@suite}"
+    for subtest in @broken_subtests {
+      text.add("\n  in {subtest_label(subtest.name, subtest.line)}: {subtest}")
+    }
+
+    text
+  }
 }
 
 pub type Parser {
   line: Int = 0,
-  suite: Suite = Suite.new(),
+  suites: Nesting = Nesting.new(),
   pub readonly pending: TestResult? = none,  // It has been counted, and may get more diagnostics.
   block: Block? = none,                      // It belongs to the pending result, if there is one.
   bail_out_reason: Text? = none,
@@ -34,7 +47,7 @@ pub fn Parser.new() -> Parser { Parser {} }
 pub fn Parser.read_line(edit self, text: Str, edit events: List<Event>) {
   // Text inside a block is never counted, never starts a result and never bails out.
   claim if old @block is not none {
-    identical(@suite, old @suite)
+    identical(@suites, old @suites)
       and @bail_out_reason == old @bail_out_reason
       and (identical(@pending, old @pending) or @pending is none)
   }
@@ -55,18 +68,20 @@ pub fn Parser.read_line(edit self, text: Str, edit events: List<Event>) {
 }
 
 pub fn Parser.finish(edit self, exit: Exit, edit events: List<Event>) -> Verdict {
-  if @block is some(block) { @suite.add_problem(:unclosed_block(block.line)) }
+  @suites.abandon_all()
+  if @block is some(block) { @suites.add_problem(:unclosed_block(block.line)) }
   @end_block(edit events)
   @deliver_pending(edit events)
-  if @bail_out_reason is some(reason) { @suite.add_problem(:bailed_out(reason)) }
+  if @bail_out_reason is some(reason) { @suites.add_problem(:bailed_out(reason)) }
   match exit {
-    :code(code) => if code != 0 { @suite.add_problem(:exit_code(code)) }
-    :signal(signal) => @suite.add_problem(:killed(signal))
+    :code(code) => if code != 0 { @suites.add_problem(:exit_code(code)) }
+    :signal(signal) => @suites.add_problem(:killed(signal))
     :unknown => {}
   }
 
-  summary = @suite.summarize()
-  Verdict { passed: summary.passed(), suite: summary }
+  suite = @suites.top.summarize()
+  broken_subtests = @suites.broken
+  Verdict { passed: suite.passed() and broken_subtests.is_empty(), suite, broken_subtests }
 }
 
 // Stray text leaves a result pending, since it can come between a result and its diagnostics.
@@ -75,11 +90,16 @@ fn Parser.read_outside_block(edit self, text: Str, edit events: List<Event>) {
   match line.kind {
     :test_line(test_line) => {
       @deliver_pending(edit events)
-      @pending = @count_result(test_line, line.depth())
+      @pending = @suites.record(test_line, line.depth(), @line)
     }
     :plan(plan) => {
       @deliver_pending(edit events)
-      @read_plan(plan, edit events)
+      @read_plan(plan, line.depth(), edit events)
+    }
+    :heading(name) => {
+      @deliver_pending(edit events)
+      depth = @suites.announce(name, line.depth(), @line)
+      events.push(:heading(Heading { line: @line, depth, name }))
     }
     :bail_out(reason) => {
       @deliver_pending(edit events)
@@ -88,21 +108,8 @@ fn Parser.read_outside_block(edit self, text: Str, edit events: List<Event>) {
     }
     :comment(comment) => @read_comment(comment, line.depth(), edit events)
     :block_start => @read_block_start(text, line.indent, edit events)
-    :stray | :heading(_) => events.push(:stray(@excerpt(text)))
+    :stray => events.push(:stray(@excerpt(text)))
     :version | :blank => {}
-  }
-}
-
-fn Parser.count_result(edit self, test_line: TestLine, depth: Size) -> TestResult {
-  outcome = outcome_of(test_line.is_ok, test_line.directive)
-  number = @suite.record(test_line.number, outcome, @line)
-  TestResult {
-    line: @line,
-    depth,
-    number,
-    description: test_line.description,
-    outcome,
-    reason: if test_line.directive is some(:skip(reason) | :todo(reason)) { reason } else { none },
   }
 }
 
@@ -142,10 +149,10 @@ fn Parser.deliver_pending(edit self, edit events: List<Event>) {
   if @pending.take() is some(result) { events.push(:result(result)) }
 }
 
-fn Parser.read_plan(edit self, plan: PlanLine, edit events: List<Event>) {
-  @suite.set_plan(plan, @line)
+fn Parser.read_plan(edit self, plan: PlanLine, depth: Size, edit events: List<Event>) {
+  @suites.set_plan(plan, depth, @line)
   if plan.count is some(count) {
-    events.push(:plan(Plan { line: @line, count, comment: plan.comment }))
+    events.push(:plan(Plan { line: @line, depth, count, comment: plan.comment }))
   }
 }
 

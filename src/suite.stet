@@ -9,6 +9,9 @@ import ./syntax { Directive, Number, PlanLine }
 data Plan { count: Int?, comment: Text, line: Int, results_before: Size }
 
 pub type Suite {
+  pub readonly name: Text,
+  pub readonly depth: Size,
+  pub readonly line: Int,
   plan: Plan? = none,
   pub readonly numbers: List<Int> = [],
   pub readonly failed: List<Int> = [],
@@ -16,7 +19,12 @@ pub type Suite {
   counts: Counts = Counts {},
 }
 
-pub fn Suite.new() -> Suite { Suite {} }
+pub fn Suite.new(name: Str, depth: Size, line: Int) -> Suite { Suite { name, depth, line } }
+
+// Node prints a heading for every test, so a heading alone doesn't make a subtest.
+pub fn Suite.is_empty(self) -> Bool {
+  @plan is none and @numbers.is_empty() and @problems.is_empty()
+}
 
 pub table outcome_of(is_ok: Bool, directive: Directive?) -> Outcome {
   true  | none           => :passed
@@ -66,6 +74,8 @@ pub fn Suite.summarize(self) -> Summary {
 
   planned = @plan?.count
   Summary {
+    name: @name,
+    line: @line,
     planned,
     plan_comment: @plan?.comment else "",
     ran: @numbers.size,

@@ -1,5 +1,5 @@
 fn planning(count: Int?) -> Suite {
-  var suite = Suite.new()
+  var suite = Suite.new("", 0, 1)
   suite.set_plan(PlanLine { count }, 1)
   suite
 }
@@ -34,20 +34,20 @@ test "a summary explains bad numbers, even if there are as many results as plann
 }
 
 test "gaps are found without a plan" {
-  var suite = Suite.new()
+  var suite = Suite.new("", 0, 1)
   suite.pass([1, 3])
   expect "{suite.summarize()}" == "ran 2; no plan was printed; no result for #2"
 }
 
 test "a plan may come last, but not in the middle or twice" {
-  var suite = Suite.new()
+  var suite = Suite.new("", 0, 1)
   suite.pass([1])
   suite.set_plan(PlanLine { count: 2 }, 7)
   suite.pass([2])
   suite.set_plan(PlanLine { count: 2 }, 9)
   expect suite.summarize().problems == [:plan_among_results(7), :extra_plan(9)]
 
-  var trailing = Suite.new()
+  var trailing = Suite.new("", 0, 1)
   trailing.pass([2, 1])
   trailing.set_plan(PlanLine { count: 2 }, 3)
   expect trailing.summarize().passed()

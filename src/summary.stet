@@ -30,6 +30,9 @@ pub fn Counts.add(edit self, outcome: Outcome) {
   }
 }
 
+// A subtest that was never followed by its parent's result, and the line that it began on.
+pub data Unfinished { name: Text, line: Int }
+
 // A reason why a suite can't pass, whatever its results say. Lines are counted from 1.
 pub type Problem =
   | no_plan
@@ -39,10 +42,11 @@ pub type Problem =
   | missing(List<Span>)      // The numbers that have no result.
   | duplicates(List<Int>)    // The numbers that have several results.
   | unplanned(List<Int>)     // The numbers that are outside the plan.
-  | unclosed_block(Int)      // The line of a diagnostic block that the output ended in.
-  | bailed_out(Text)         // The reason that followed `Bail out!`.
-  | exit_code(Int)           // The process exited with this code, which isn't 0.
-  | killed(Int)              // The process was ended by this signal.
+  | unfinished_subtest(Unfinished)
+  | unclosed_block(Int)  // The line of a diagnostic block that the output ended in.
+  | bailed_out(Text)     // The reason that followed `Bail out!`.
+  | exit_code(Int)       // The process exited with this code, which isn't 0.
+  | killed(Int)          // The process was ended by this signal.
 
 pub Problem is Shown {
   fn text(self) -> Text {
@@ -54,6 +58,7 @@ pub Problem is Shown {
       :missing(spans) => "no result for {listed(spans)}"
       :duplicates(numbers) => "more than one result for {listed(numbers)}"
       :unplanned(numbers) => "the plan doesn't include {listed(numbers)}"
+      :unfinished_subtest(subtest) => "{subtest_label(subtest.name, subtest.line)} never finished"
       :unclosed_block(line) => "the diagnostic block on line {line} was never closed"
       :bailed_out(reason) => if reason == "" { "bailed out" } else { "bailed out: {reason}" }
       :exit_code(code) => "exited with code {code}"
@@ -62,8 +67,12 @@ pub Problem is Shown {
   }
 }
 
-// A suite that has ended.
+// A suite or a subtest that has ended.
 pub data Summary {
+  // A subtest's heading, or else its parent's description. The top suite's is empty.
+  name: Text,
+  // The line that it began on.
+  line: Int,
   // How many tests the plan promised.
   planned: Int?,
   // What follows the `#` in the plan, such as why all the tests were skipped.
@@ -88,6 +97,10 @@ pub Summary is Shown {
     for problem in @problems { parts.push("{problem}") }
     parts.join("; ")
   }
+}
+
+pub fn subtest_label(name: Str, line: Int) -> Text {
+  if name == "" { "the subtest on line {line}" } else { "subtest \"{name}\" on line {line}" }
 }
 
 fn listed<T: Shown>(items: [T]) -> Text { items.map(item => "#{item}").join(", ") }

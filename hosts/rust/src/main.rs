@@ -68,9 +68,9 @@ fn show(events: &[Event]) -> io::Result<()> {
         match event {
             Event::Result(result) => show_result(&mut out, result)?,
             Event::Comment(comment) => writeln!(out, "# {}", comment.text)?,
-            Event::Block(block) => show_diagnostics(&mut out, block.text.lines())?,
+            Event::Block(block) => show_diagnostics(&mut out, "", block.text.lines())?,
             Event::Stray(stray) => writeln!(out, "? {}", stray.text)?,
-            Event::Plan(_) | Event::BailOut(_) => {} // The verdict reports these.
+            Event::Plan(_) | Event::Heading(_) | Event::BailOut(_) => {} // The verdict has what matters of these.
         }
     }
     out.flush()
@@ -84,7 +84,8 @@ fn show_result(out: &mut impl Write, result: &TestResult) -> io::Result<()> {
         Outcome::ExpectedFailure => "xfail",
         Outcome::UnexpectedPass => "xpass",
     };
-    write!(out, "{label} {}", result.number)?;
+    let margin = "    ".repeat(result.depth);
+    write!(out, "{margin}{label} {}", result.number)?;
     if !result.description.is_empty() {
         write!(out, " {}", result.description)?;
     }
@@ -92,13 +93,18 @@ fn show_result(out: &mut impl Write, result: &TestResult) -> io::Result<()> {
         write!(out, " ({reason})")?;
     }
     writeln!(out)?;
-    show_diagnostics(out, result.comments.iter().map(String::as_str))?;
-    show_diagnostics(out, result.block.iter().flat_map(|block| block.lines()))
+    show_diagnostics(out, &margin, result.comments.iter().map(String::as_str))?;
+    show_diagnostics(
+        out,
+        &margin,
+        result.block.iter().flat_map(|block| block.lines()),
+    )
 }
 
 fn show_diagnostics<'a>(
     out: &mut impl Write,
+    margin: &str,
     mut lines: impl Iterator<Item = &'a str>,
 ) -> io::Result<()> {
-    lines.try_for_each(|line| writeln!(out, "  | {line}"))
+    lines.try_for_each(|line| writeln!(out, "{margin}  | {line}"))
 }

@@ -80,3 +80,10 @@ fn a_result_is_shown_while_its_suite_is_still_running() {
     );
     assert!(runner.wait().unwrap().success());
 }
+
+#[test]
+fn a_failing_subtest_fails_a_parent_that_says_ok() {
+    let report = run(r"printf '    not ok 1 - inner\n    # why\n    1..1\nok 1 - outer\n1..1\n'");
+    let lines = "    FAIL 1 inner\n      | why\nFAIL 1 outer\nFAIL: planned 1, ran 1; #1 failed\n";
+    assert_eq!(report, (1, lines.into()));
+}

@@ -1,0 +1,112 @@
+// Follows the subtests that are open, and carries their failures up to their parents.
+
+must only panic explicitly
+
+import ./events { TestResult }
+import ./suite { Suite, outcome_of }
+import ./summary { Outcome, Problem, Summary, Unfinished }
+import ./syntax { PlanLine, TestLine }
+
+pub type Nesting {
+  pub readonly top: Suite = Suite.new("", 0, 1),
+  // Outermost first. A level that has printed nothing yet is left out, so that one deeply indented
+  // line can't open thousands of suites.
+  pub readonly subtests: List<Suite> = [],
+  // The subtests that ended with problems.
+  pub readonly broken: List<Summary> = [],
+}
+
+pub fn Nesting.new() -> Nesting { Nesting {} }
+
+// Opens the subtest that a heading names, and returns its depth. A heading is level with the
+// subtest's parent, except that older producers indent it like the subtest itself.
+pub fn Nesting.announce(edit self, name: Str, heading_depth: Size, line: Int) -> Size {
+  var depth = heading_depth
+  if heading_depth <= @depth() {
+    @move_to(heading_depth, line)
+    depth += 1
+  }
+
+  @subtests.push(Suite.new(name, depth, line))
+  depth
+}
+
+pub fn Nesting.set_plan(edit self, plan: PlanLine, depth: Size, line: Int) {
+  @move_to(depth, line)
+  @innermost().set_plan(plan, line)
+}
+
+// Counts a result, which is the parent of the subtest before it, if there is one.
+pub fn Nesting.record(edit self, test_line: TestLine, depth: Size, line: Int) -> TestResult {
+  subtest = @end_subtest_of(test_line, depth, line)
+  outcome = outcome_with(outcome_of(test_line.is_ok, test_line.directive), subtest)
+  @move_to(depth, line)
+  number = @innermost().record(test_line.number, outcome, line)
+  TestResult {
+    line,
+    depth,
+    number,
+    description: test_line.description,
+    outcome,
+    reason: if test_line.directive is some(:skip(reason) | :todo(reason)) { reason } else { none },
+    subtest,
+  }
+}
+
+// Notes a problem of the output as a whole.
+pub fn Nesting.add_problem(edit self, take problem: Problem) { @top.add_problem(problem) }
+
+// Ends the subtests that the output stopped in, even those that only printed a heading.
+pub fn Nesting.abandon_all(edit self) {
+  while @subtests.pop() is some(subtest) { @abandon(subtest) }
+}
+
+// A failure in a subtest is only expected if the parent's line says `not ok … # TODO`.
+fn outcome_with(own: Outcome, subtest: Summary?) -> Outcome {
+  summary = subtest else return own
+  is_excused = own == :expected_failure and summary.problems.is_empty()
+  if summary.passed() or is_excused { own } else { :failed }
+}
+
+fn Nesting.end_subtest_of(edit self, parent: TestLine, depth: Size, line: Int) -> Summary? {
+  if @depth() <= depth { return none }
+  @move_to(depth + 1, line)
+  subtest = @subtests.pop() else panic("only the top suite is at depth 0")
+  if subtest.is_empty() { return none }
+
+  var summary = subtest.summarize()
+  if summary.name == "" { summary.name = parent.description }
+  @keep_if_broken(summary)
+  summary
+}
+
+// Makes the innermost suite one of this depth. Any deeper one has missed its parent's result.
+fn Nesting.move_to(edit self, depth: Size, line: Int) {
+  while @depth() > depth {
+    subtest = @subtests.pop() else panic("only the top suite is at depth 0")
+    @open_down_to(depth, subtest.line)
+    if not subtest.is_empty() { @abandon(subtest) }
+  }
+
+  @open_down_to(depth, line)
+}
+
+fn Nesting.open_down_to(edit self, depth: Size, line: Int) {
+  if @depth() < depth { @subtests.push(Suite.new("", depth, line)) }
+}
+
+fn Nesting.abandon(edit self, subtest: Suite) {
+  @keep_if_broken(subtest.summarize())
+  @innermost()
+    .add_problem(:unfinished_subtest(Unfinished { name: subtest.name, line: subtest.line }))
+}
+
+fn Nesting.keep_if_broken(edit self, summary: Summary) {
+  if not summary.problems.is_empty() { @broken.push(summary) }
+}
+
+fn Nesting.depth(self) -> Size { @subtests.last()?.depth else 0 }
+
+fn Nesting.innermost(self) -> edit Suite {
+  if @subtests.is_empty() { @top } else { @subtests[@subtests.size - 1] }
+}
