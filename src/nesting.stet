@@ -15,6 +15,22 @@ pub type Nesting {
   // The subtests that ended with problems.
   pub readonly broken: List<Summary> = [],
 }
+  claim every subtest in @subtests { subtest.depth > 0 }
+  claim every later in 0..@subtests.size {
+    every earlier in 0..later { @subtests[earlier].depth < @subtests[later].depth }
+  }
+
+// Whether a subtest that's open below this depth has had an unexpected failure.
+spec fn Nesting.has_failure_below(self, depth: Int) -> Bool {
+  any subtest in @subtests { subtest.depth > depth and not subtest.failed.is_empty() }
+}
+
+// Whether one has results, but no plan that they fulfill.
+spec fn Nesting.has_bad_numbers_below(self, depth: Int) -> Bool {
+  any subtest in @subtests {
+    subtest.depth > depth and not subtest.numbers.is_empty() and not subtest.is_well_formed()
+  }
+}
 
 pub fn Nesting.new() -> Nesting { Nesting {} }
 
@@ -38,6 +54,21 @@ pub fn Nesting.set_plan(edit self, plan: PlanLine, depth: Size, line: Int) {
 
 // Counts a result, which is the parent of the subtest before it, if there is one.
 pub fn Nesting.record(edit self, test_line: TestLine, depth: Size, line: Int) -> TestResult {
+  spec expects_to_fail = not test_line.is_ok and test_line.directive is some(:todo(_))
+
+  claim if (old self).has_failure_below(depth) { result.outcome == :failed or expects_to_fail }
+  claim if (old self).has_bad_numbers_below(depth) { result.outcome == :failed }
+  claim if not test_line.is_ok { result.outcome == :failed or expects_to_fail }
+
+  // A line that says ok is only failed for a subtest that didn't pass.
+  claim if test_line.is_ok and result.outcome == :failed {
+    result.subtest is some(summary) and not summary.passed()
+  }
+
+  // The result is counted in the suite at its depth, so a failure carries on upward.
+  claim @depth() == depth and @innermost().numbers.last() == result.number
+  claim if result.outcome == :failed { not @innermost().failed.is_empty() }
+
   subtest = @end_subtest_of(test_line, depth, line)
   outcome = outcome_with(outcome_of(test_line.is_ok, test_line.directive), subtest)
   @move_to(depth, line)
@@ -58,6 +89,12 @@ pub fn Nesting.add_problem(edit self, take problem: Problem) { @top.add_problem(
 
 // Ends the subtests that the output stopped in, even those that only printed a heading.
 pub fn Nesting.abandon_all(edit self) {
+  claim if (old @subtests).is_empty() {
+    identical(self, old self)
+  } else {
+    not @top.problems.is_empty()
+  }
+
   while @subtests.pop() is some(subtest) { @abandon(subtest) }
 }
 
@@ -69,6 +106,11 @@ fn outcome_with(own: Outcome, subtest: Summary?) -> Outcome {
 }
 
 fn Nesting.end_subtest_of(edit self, parent: TestLine, depth: Size, line: Int) -> Summary? {
+  claim if (old self).has_failure_below(depth) { result is some(summary) and not summary.passed() }
+  claim if (old self).has_bad_numbers_below(depth) {
+    result is some(summary) and not summary.problems.is_empty()
+  }
+
   if @depth() <= depth { return none }
   @move_to(depth + 1, line)
   subtest = @subtests.pop() else panic("only the top suite is at depth 0")
@@ -80,9 +122,26 @@ fn Nesting.end_subtest_of(edit self, parent: TestLine, depth: Size, line: Int) -
   summary
 }
 
+// Whether each of these subtests that has results, from this depth down, is still open as it was,
+// or else has left a problem in one that is.
+spec fn Nesting.keeps_track_of(self, before: [Suite], depth: Int) -> Bool {
+  (any open in @subtests { open.depth >= depth and not open.problems.is_empty() })
+    or depth == 0
+    or every at in 0..before.size {
+      if before[at].depth >= depth and not before[at].numbers.is_empty() {
+        at < @subtests.size and identical(@subtests[at], before[at])
+      }
+    }
+}
+
 // Makes the innermost suite one of this depth. Any deeper one has missed its parent's result.
 fn Nesting.move_to(edit self, depth: Size, line: Int) {
+  claim @depth() == depth
+  claim @keeps_track_of(old @subtests, depth)
+
   while @depth() > depth {
+    invariant @keeps_track_of(old @subtests, depth)
+
     subtest = @subtests.pop() else panic("only the top suite is at depth 0")
     @open_down_to(depth, subtest.line)
     if not subtest.is_empty() { @abandon(subtest) }

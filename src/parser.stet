@@ -67,7 +67,19 @@ pub fn Parser.read_line(edit self, text: Str, edit events: List<Event>) {
   }
 }
 
+pub spec fn Parser.is_complete_and_passing(self) -> Bool {
+  @suites.top.is_well_formed()
+    and @suites.top.failed.is_empty()
+    and @suites.subtests.is_empty()
+    and @suites.broken.is_empty()
+    and @block is none
+    and @bail_out_reason is none
+}
+
 pub fn Parser.finish(edit self, exit: Exit, edit events: List<Event>) -> Verdict {
+  // A suite passes exactly when its output is whole and sound, and its process ended well.
+  claim result.passed == ((old self).is_complete_and_passing() and (exit is :code(0) | :unknown))
+
   @suites.abandon_all()
   if @block is some(block) { @suites.add_problem(:unclosed_block(block.line)) }
   @end_block(edit events)

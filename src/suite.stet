@@ -18,6 +18,13 @@ pub type Suite {
   pub readonly problems: List<Problem> = [],
   counts: Counts = Counts {},
 }
+  claim @failed.size <= @numbers.size
+  // Nothing that counts against a suite is ever forgotten.
+  claim every method {
+    (old @numbers).is_prefix_of(@numbers)
+      and (old @failed).is_prefix_of(@failed)
+      and (old @problems).is_prefix_of(@problems)
+  }
 
 pub fn Suite.new(name: Str, depth: Size, line: Int) -> Suite { Suite { name, depth, line } }
 
