@@ -20,7 +20,8 @@ export fn Reader.push(edit self, chunk: [u8]) -> List<Event> {
   var events = List<Event>(), rest = chunk
   while rest.find('\n') is some(end) {
     @unfinished_line.extend(rest[..end])
-    @end_line(edit events)
+    @parser.read_line(decode(@unfinished_line), edit events)
+    @unfinished_line.clear()
     rest = rest[end + 1..]
   }
 
@@ -32,15 +33,15 @@ export fn Reader.push(edit self, chunk: [u8]) -> List<Event> {
 // It will still be delivered as an event.
 export fn Reader.pending(self) -> TestResult? { @parser.pending }
 
-// Ends the output, whose last line needs no newline, and gives the verdict.
+// Ends the output, and gives the verdict.
 export fn Reader.finish(take self, exit: Exit) -> Ending {
   var events = List<Event>()
-  if not @unfinished_line.is_empty() { @end_line(edit events) }
+  if not @unfinished_line.is_empty() {
+    @parser.read_unended_line(decode(@unfinished_line), exit, edit events)
+  }
+
   verdict = @parser.finish(exit, edit events)
   Ending { events, verdict }
 }
 
-fn Reader.end_line(edit self, edit events: List<Event>) {
-  @parser.read_line(@unfinished_line.utf8_lossy().trim_suffix("\r"), edit events)
-  @unfinished_line.clear()
-}
+fn decode(line: [u8]) -> Text { (line.strip_suffix("\r") else line).utf8_lossy() }

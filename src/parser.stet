@@ -67,6 +67,15 @@ pub fn Parser.read_line(edit self, text: Str, edit events: List<Event>) {
   }
 }
 
+// Reads a last line that has no line ending. Unless the process exited cleanly, the rest of it may
+// have been lost, so that `okay` would read as a result, or `1..12` as a plan for one test.
+pub fn Parser.read_unended_line(edit self, text: Str, exit: Exit, edit events: List<Event>) {
+  @read_line(text, edit events)
+  if exit is not :code(0) and syntax.parse(text).kind is :test_line(_) | :plan(_) {
+    @suites.add_problem(:cut_off(@line))
+  }
+}
+
 pub spec fn Parser.is_complete_and_passing(self) -> Bool {
   @suites.top.is_well_formed()
     and @suites.top.failed.is_empty()

@@ -44,6 +44,7 @@ pub type Problem =
   | unplanned(List<Int>)     // The numbers that are outside the plan.
   | unfinished_subtest(Unfinished)
   | unclosed_block(Int)  // The line of a diagnostic block that the output ended in.
+  | cut_off(Int)         // The last line, a result or a plan, which may not be whole.
   | bailed_out(Text)     // The reason that followed `Bail out!`.
   | exit_code(Int)       // The process exited with this code, which isn't 0.
   | killed(Int)          // The process was ended by this signal.
@@ -60,6 +61,7 @@ pub Problem is Shown {
       :unplanned(numbers) => "the plan doesn't include {listed(numbers)}"
       :unfinished_subtest(subtest) => "{subtest_label(subtest.name, subtest.line)} never finished"
       :unclosed_block(line) => "the diagnostic block on line {line} was never closed"
+      :cut_off(line) => "the output stops in the middle of line {line}"
       :bailed_out(reason) => if reason == "" { "bailed out" } else { "bailed out: {reason}" }
       :exit_code(code) => "exited with code {code}"
       :killed(signal) => "killed by signal {signal}"

@@ -3,14 +3,14 @@ import /src/parser { Exit }
 import /tap { Ending, Reader }
 
 // Returns every event of the output, and its verdict.
-pub fn read_all(output: [u8], exit: Exit = :unknown) -> Ending {
+pub fn read_all(output: [u8], exit: Exit = :code(0)) -> Ending {
   var reader = Reader.new()
   events = reader.push(output)
   ending = reader.finish(exit)
   Ending { events: events + ending.events, verdict: ending.verdict }
 }
 
-pub fn verdict(output: Str, exit: Exit = :unknown) -> Text { "{read_all(output, exit).verdict}" }
+pub fn verdict(output: Str, exit: Exit = :code(0)) -> Text { "{read_all(output, exit).verdict}" }
 
 pub fn results(output: [u8]) -> List<TestResult> {
   read_all(output).events.filter_map(event => if event is :result(found) { found } else { none })

@@ -44,6 +44,21 @@ test "a process that ends badly after its last result fails" {
   expect verdict("1..1\nok\n", :signal(6)) == "FAIL: planned 1, ran 1; killed by signal 6"
 }
 
+test "only a clean exit vouches for a last result or plan that has no newline" {
+  output = each("1..1\nok", "ok\n1..1")  // These could have gone on as `okay` and `1..12`.
+  expect verdict(output, :code(0)) == "PASS: planned 1, ran 1"
+  expect verdict(output, :unknown)
+    == "FAIL: planned 1, ran 1; the output stops in the middle of line 2"
+  expect verdict("{output}\ndebugging", :unknown) == "PASS: planned 1, ran 1"
+}
+
+test "a misplaced plan or an oversized number is explained" {
+  expect verdict("ok\n1..2\nok 99999999999999999999\n1..2\n")
+    == "FAIL: planned 2, ran 2; "
+      + "the plan on line 2 is in the middle of the results; the number on line 3 is too large; "
+      + "another plan is on line 4"
+}
+
 test "a suite may skip all of its tests" {
   ending = read_all("1..0 # SKIP no database\n")
   expect ending.verdict.passed and ending.verdict.suite.plan_comment == "SKIP no database"
@@ -76,7 +91,7 @@ test "a chunk may end anywhere" {
   var reader = Reader.new()
   first = reader.push(output[..cut])
   second = reader.push(output[cut..])
-  ending = reader.finish(:unknown)
+  ending = reader.finish(:code(0))
   expect first + second + ending.events == read_all(output).events
   expect ending.verdict == read_all(output).verdict
 }

@@ -1,0 +1,157 @@
+// Prints generated trees of tests as TAP, and compares what's read with what the tree itself says.
+
+import /src/events { Event }
+import /src/summary { Outcome }
+import /tap { Ending, Reader }
+import ./helpers { read_all, results }
+
+table Status | words: Str | directive: Str | outcome: Outcome {
+  ok         | "ok"       | ""             | :passed
+  skip       | "ok"       | " # SKIP"      | :skipped
+  todo       | "not ok"   | " # TODO"      | :expected_failure
+  bonus      | "ok"       | " # TODO"      | :unexpected_pass
+  not_ok     | "not ok"   | ""             | :failed
+}
+
+// Text that would change the verdict if it were read as TAP.
+const baits: List<Text> = ["ok 1", "  not ok 1", "  1..7", "  Bail out!", "  ...", "---", "é", ""]
+const strays: List<Text> = ["okay", "  not ok", "---", "  ...", "1..2..3", "    x = é"]
+
+type Bait = Int where 0 <= it < 8
+type Stray = Int where 0 <= it < 6
+type Small = Int where 0 <= it <= 4
+type Numbering = in_turn | absent | fixed(Small)
+type Planning = first | last | absent | fixed(Small)
+
+data Case {
+  status: Status,
+  numbering: Numbering,
+  stray: Stray?,
+  has_comment: Bool,
+  block: (Bait, Bait)?,
+  has_heading: Bool,
+  subtest: Tree?,
+}
+
+data Tree { planning: Planning, cases: List<Case> }
+
+fn Case.number(self, position: Int) -> Int {
+  if @numbering is :fixed(number) { number } else { position }
+}
+
+fn Case.block_lines(self) -> List<Text>? { @block.map(((a, b)) => [baits[a], baits[b]]) }
+
+fn Case.outcome(self) -> Outcome {
+  subtest = @subtest else return @status.outcome
+  if not subtest.is_numbered_well() { return :failed }
+  if subtest.has_failure() and @status != :todo { :failed } else { @status.outcome }
+}
+
+fn Tree.has_failure(self) -> Bool { @cases.any(case => case.outcome() == :failed) }
+
+fn Tree.is_numbered_well(self) -> Bool {
+  if @planning is :absent { return false }
+  if @planning is :fixed(count) and count != @cases.size { return false }
+  numbers = List.filled_by(@cases.size, at => @cases[at].number(at + 1))
+  numbers.sorted() == List.filled_by(@cases.size, at => at + 1)
+}
+
+fn Tree.is_numbered_well_throughout(self) -> Bool {
+  @is_numbered_well()
+    and @cases.all(case => case.subtest is not some(tree) or tree.is_numbered_well_throughout())
+}
+
+// Drops the subtests that would print nothing. Most generated trees have a bad plan or number
+// somewhere, so this can mend those too.
+fn Tree.tidy(edit self, mends_numbers: Bool) {
+  if mends_numbers and @planning is :absent | :fixed(_) { @planning = :last }
+  for edit case in @cases {
+    if mends_numbers and case.numbering is :fixed(_) { case.numbering = :in_turn }
+    if edit case.subtest is some(tree) { tree.tidy(mends_numbers) }
+    if case.subtest is some(Tree { planning: :absent, cases: [] }) { case.subtest = none }
+  }
+}
+
+data Expected { depth: Int, number: Int, outcome: Outcome, comments: List<Text>, block: Text? }
+
+fn Tree.print(self, depth: Int, edit output: Text, edit expected: List<Expected>) {
+  margin = "    ".repeat(depth)
+  if @planning is :first { output.add("{margin}1..{@cases.size}\n") }
+  if @planning is :fixed(count) { output.add("{margin}1..{count}\n") }
+  for at, case in @cases {
+    if case.has_heading { output.add("{margin}# Subtest: case\n") }
+    if case.subtest is some(tree) { tree.print(depth + 1, edit output, edit expected) }
+
+    number = case.number(at + 1)
+    numeral = if case.numbering is :absent { "" } else { " {number}" }
+    output.add("{margin}{case.status.words}{numeral} - case{case.status.directive}\n")
+    if case.stray is some(stray) { output.add("{strays[stray]}\n") }
+    if case.has_comment { output.add("{margin}# not ok\n") }
+    if case.block_lines() is some(lines) {
+      for line in ["---"] + lines + ["..."] { output.add("{margin}  {line}\n") }
+    }
+
+    expected.push(Expected {
+      depth,
+      number,
+      outcome: case.outcome(),
+      comments: if case.has_comment { ["not ok"] } else { [] },
+      block: case.block_lines().map(lines => lines.join("\n") + "\n"),
+    })
+  }
+
+  if @planning is :last { output.add("{margin}1..{@cases.size}\n") }
+}
+
+test "the reader agrees with the tree that was printed" (generated: Tree, mends_numbers: Bool) {
+  var tree = copy generated, output = "", expected = List<Expected>()
+  tree.tidy(mends_numbers)
+  tree.print(0, edit output, edit expected)
+
+  found = results(output).map(result => Expected {
+    depth: result.depth,
+    number: result.number,
+    outcome: result.outcome,
+    comments: result.comments,
+    block: result.block,
+  })
+
+  expect found == expected
+  expect read_all(output).verdict.passed
+    == (tree.is_numbered_well_throughout() and not tree.has_failure())
+}
+
+test "output that stops before its last result or plan never passes" (generated: Tree, cut: u16) {
+  var tree = copy generated, output = "", expected = List<Expected>()
+  tree.tidy(true)
+  tree.print(0, edit output, edit expected)
+
+  lines = output.lines()
+  last = lines.find_last_where(line => line == "1..{tree.cases.size}" or line.contains(" - case"))
+    else panic("every tree has a plan")
+  before_last = lines[..last].sum(line => line.size + 1)
+  expect not read_all(output.bytes[..Int(cut) % (before_last + 1)], :unknown).verdict.passed
+
+  // A process that exits cleanly has written its last line in full.
+  whole_lines = lines[..Int(cut) % (last + 1)].join("\n")
+  expect not read_all(whole_lines, :code(0)).verdict.passed
+}
+
+const pieces: List<Text> = [
+  "\n", "\nok", "\nnot ok", "\n1..", "\n    ", "\n    ok", "\n        ok", "\n    1..", "\n  ---",
+  "\n  ...", "\n# Subtest", "#", " 1", "1", " # TODO", "é", "\r", "Bail out!",
+]
+
+type Piece = Int where 0 <= it < 18
+
+test "any output is read the same, byte by byte or all at once" (chosen: List<Piece>) {
+  output = chosen.map(piece => pieces[piece]).join("")
+  var reader = Reader.new(), events = List<Event>()
+  for byte in output.bytes { events.append(reader.push([byte])) }
+  ending = reader.finish(:code(0))
+  expect Ending { events: events + ending.events, verdict: ending.verdict } == read_all(output)
+}
+
+test "any bytes get a verdict that can be shown" (output: [u8]) {
+  expect not "{read_all(output).verdict}".is_empty()
+}
