@@ -1,0 +1,39 @@
+// Output that was captured from real test libraries.
+
+import /src/events { TestResult }
+import ./helpers { read_all, results }
+
+// From Perl's Test::More, with standard error merged in. The script dies in its last subtest.
+const perl: [u8] = embed "samples/perl.tap"
+
+// From Node 22's test runner. One error message has `...`, `ok 5` and `Bail out!` in it.
+const node: [u8] = embed "samples/node.tap"
+
+fn outline(found: [TestResult]) -> Text {
+  found.map(each => "{">".repeat(each.depth)}{each.number} {each.outcome.name}").join(", ")
+}
+
+test "Perl's output is read" {
+  found = results(perl)
+  expect outline(found)
+    == "1 passed, 2 failed, >1 passed, >>1 failed, >2 failed, "
+      + ">3 expected_failure, 3 failed, 4 skipped, 5 skipped, >1 failed, 6 expected_failure, "
+      + "7 expected_failure, 8 passed, 9 failed, >1 passed, 10 failed"
+  expect found[0].description == `first # hash \ back`
+  expect found[1].comments[2..] == ["         got: 'a", "ok 7'", "    expected: 'b'"]
+
+  // Perl's own `prove` reports the same four failures and the missing plan.
+  expect "{read_all(perl, :code(255)).verdict}" == """
+    FAIL: ran 10; #2, #3, #9, #10 failed; no plan was printed; exited with code 255
+      in subtest "dies" on line 53: planned 2, ran 1; no result for #2
+    """
+}
+
+test "Node's output is read" {
+  found = results(node)
+  expect outline(found)
+    == "1 passed, >>1 failed, >>2 skipped, >1 failed, >2 expected_failure, "
+      + "2 failed, 3 passed, >1 expected_failure, 4 unexpected_pass"
+  expect found[1].block is some(block) and block.contains("  ...\n  ok 5\n  \n  ---\n  Bail out!\n")
+  expect "{read_all(node).verdict}" == "FAIL: planned 4, ran 4; #2 failed"
+}
