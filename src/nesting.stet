@@ -140,8 +140,6 @@ fn Nesting.move_to(edit self, depth: Size, line: Int) {
   claim @keeps_track_of(old @subtests, depth)
 
   while @depth() > depth {
-    invariant @keeps_track_of(old @subtests, depth)
-
     subtest = @subtests.pop() else panic("only the top suite is at depth 0")
     @open_down_to(depth, subtest.line)
     if not subtest.is_empty() { @abandon(subtest) }

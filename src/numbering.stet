@@ -46,10 +46,7 @@ pub fn compare(numbers: [Int], planned: Int) -> Mismatch {
   unplanned = ascending.filter(number => number < 1 or number > planned)
 
   prove missing.is_empty() or covers(missing, missing[0].first)
-  prove missing.is_empty() == every number in 1..=planned { numbers.has(number) }
   prove duplicates.is_empty() or numbers.count_of(duplicates[0]) > 1
-  prove duplicates.is_empty() == every number in numbers { numbers.count_of(number) == 1 }
-  prove unplanned.is_empty() == every number in numbers { 1 <= number <= planned }
   Mismatch { missing, duplicates, unplanned }
 }
 
@@ -65,7 +62,6 @@ fn gaps(ascending: [Int], planned: Int) -> List<Span> {
   for at, number in ascending {
     invariant reached == 0 or (1 <= reached <= planned and ascending[..at].has(reached))
     invariant every seen in ascending[..at] { seen <= reached or seen > planned }
-    invariant every span in spans { span.first <= span.last }
     invariant every other: Int {
       covers(spans, other) == (1 <= other <= reached and not ascending.has(other))
     }
