@@ -25,10 +25,10 @@ spec fn Nesting.has_failure_below(self, depth: Int) -> Bool {
   any subtest in @subtests { subtest.depth > depth and not subtest.failed.is_empty() }
 }
 
-// Whether one has results, but no plan that they fulfill.
+// Whether one has a plan or results, and they don't match.
 spec fn Nesting.has_bad_numbers_below(self, depth: Int) -> Bool {
   any subtest in @subtests {
-    subtest.depth > depth and not subtest.numbers.is_empty() and not subtest.is_well_formed()
+    subtest.depth > depth and subtest.has_plan_or_results() and not subtest.is_well_formed()
   }
 }
 
@@ -122,13 +122,13 @@ fn Nesting.end_subtest_of(edit self, parent: TestLine, depth: Size, line: Int) -
   summary
 }
 
-// Whether each of these subtests that has results, from this depth down, is still open as it was,
+// Whether each of these subtests that has begun, from this depth down, is still open as it was,
 // or else has left a problem in one that is.
 spec fn Nesting.keeps_track_of(self, before: [Suite], depth: Int) -> Bool {
   (any open in @subtests { open.depth >= depth and not open.problems.is_empty() })
     or depth == 0
     or every at in 0..before.size {
-      if before[at].depth >= depth and not before[at].numbers.is_empty() {
+      if before[at].depth >= depth and before[at].has_plan_or_results() {
         at < @subtests.size and identical(@subtests[at], before[at])
       }
     }

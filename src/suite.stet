@@ -66,6 +66,8 @@ pub fn Suite.record(edit self, written: Number, outcome: Outcome, line: Int) -> 
   number
 }
 
+pub spec fn Suite.has_plan_or_results(self) -> Bool { @plan is not none or not @numbers.is_empty() }
+
 // Whether there's one plan, before or after the results, which has each of them exactly once.
 pub spec fn Suite.is_well_formed(self) -> Bool {
   plan = @plan else return false

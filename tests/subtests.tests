@@ -105,3 +105,7 @@ test "a bail-out in a subtest ends the whole suite" {
   expect verdict("1..1\n    1..0\n    Bail out! no disk\nok 1\n")
     == "FAIL: planned 1, ran 0; no result for #1; the subtest on line 2 never finished; bailed out: no disk"
 }
+
+test "a subtest that only printed its plan fails its parent" {
+  expect results("    1..3\nok 1\n1..1\n").map(each => each.outcome) == [:failed]
+}
