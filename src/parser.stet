@@ -70,10 +70,16 @@ pub fn Parser.read_line(edit self, text: Str, edit events: List<Event>) {
 // Reads a last line that has no line ending. Unless the process exited cleanly, the rest of it may
 // have been lost, so that `okay` would read as a result, or `1..12` as a plan for one test.
 pub fn Parser.read_unended_line(edit self, text: Str, exit: Exit, edit events: List<Event>) {
-  @read_line(text, edit events)
-  if exit is not :code(0) and syntax.parse(text).kind is :test_line(_) | :plan(_) {
-    @suites.add_problem(:cut_off(@line))
+  // Inside a block or after a bail-out, it's no more TAP than any other line is.
+  claim if old @block is not none or old @bail_out_reason is not none {
+    identical(@suites, old @suites) and @bail_out_reason == old @bail_out_reason
   }
+
+  is_counted = @block is none
+    and @bail_out_reason is none
+    and syntax.parse(text).kind is :test_line(_) | :plan(_)
+  @read_line(text, edit events)
+  if is_counted and exit is not :code(0) { @suites.add_problem(:cut_off(@line)) }
 }
 
 pub spec fn Parser.is_complete_and_passing(self) -> Bool {

@@ -70,3 +70,9 @@ test "a suite that dies inside a block fails, and keeps what it wrote" {
   expect verdict(output)
     == "FAIL: planned 1, ran 1; the diagnostic block on line 3 was never closed"
 }
+
+test "a last line inside a block isn't a result or a plan that was cut off" {
+  last = each("ok 2", "1..2", "no 2")
+  expect verdict("1..1\nok 1\n  ---\n  a: |\n    {last}", :signal(9))
+    == "FAIL: planned 1, ran 1; the diagnostic block on line 3 was never closed; killed by signal 9"
+}

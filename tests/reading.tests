@@ -76,6 +76,11 @@ test "nothing counts after a bail-out" {
   expect verdict("1..1\nok 1\nBail out!") == "FAIL: planned 1, ran 1; bailed out"
 }
 
+test "a last line after a bail-out isn't a result or a plan that was cut off" {
+  last = each("ok 2", "1..2", "no 2")
+  expect verdict("1..1\nok 1\nBail out!\n{last}", :unknown) == "FAIL: planned 1, ran 1; bailed out"
+}
+
 test "stray text and comments are passed on, even if they aren't UTF-8" {
   ending = read_all(concat(["# hello\r\n x=", [0xff], "\r\n\r\n1..1\r\nok\r\n"]))
   expect ending.verdict.passed
