@@ -43,6 +43,17 @@ test "a result is delivered as soon as its diagnostics are complete, and no soon
   expect reader.push("1..3\n") is [:result(TestResult { number: 3, .. }), :plan(_)]
 }
 
+test "a plan, a heading or a bail-out completes a result, which takes nothing from after it" {
+  var reader = Reader.new()
+  expect reader.push("not ok 1\n# why\n") == []
+  events = reader.push(each("1..1\n", "# Subtest: next\n", "    # Subtest: next\n", "Bail out!\n"))
+  expect events is [:result(TestResult { block: none, comments: ["why"], .. }), _]
+  expect reader.pending() is none
+
+  later = reader.push("# later\n  ---\n  ...\n") + reader.finish(:code(0)).events
+  expect not later.any(event => event is :result(_))
+}
+
 test "text inside a block is never TAP, however it's indented" {
   margin = each("", "  ", "    ", "      ")
   text = each("ok 2", "not ok 2", "1..9", "Bail out!", "# Subtest: x", "---", "... and so on")
@@ -61,6 +72,26 @@ test "a block that has no result is delivered by itself" {
   output = "1..1\nok 1\n  ---\n  ...\n  ---\n    ok 2\n  ...\n"
   expect read_all(output).events[2..] == [:block(Excerpt { line: 5, text: "  ok 2\n" })]
   expect results(output).map(each => each.block) == [""]
+  expect verdict(output) == "PASS: planned 1, ran 1"
+}
+
+test "a block that has no result hides its text at any depth" {
+  level = "    ".repeat(each(0..4))
+  output = "1..0\n{level}  ---\n{level}    not ok 1\n{level}  ...\n"
+  expect read_all(output).events[1..] == [:block(Excerpt { line: 2, text: "  not ok 1\n" })]
+  expect verdict(output) == "PASS: planned 0, ran 0"
+}
+
+test "a block that's shallower than a waiting result completes it, and isn't its block" {
+  var reader = Reader.new()
+  expect reader.push("    ok 1\n  ---\n") is [:result(TestResult { depth: 1, block: none, .. })]
+  expect reader.push("  got: 5\n  ...\n") == [:block(Excerpt { line: 2, text: "got: 5\n" })]
+}
+
+test "a separator that's level with a result, or shallower, opens no block" {
+  margin = each("", " ", "    ")
+  output = "    ok 1\n{margin}---\n    ok 2\n    1..2\nok 1\n1..1\n"
+  expect read_all(output).events[0] == :stray(Excerpt { line: 2, text: "{margin}---" })
   expect verdict(output) == "PASS: planned 1, ran 1"
 }
 
