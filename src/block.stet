@@ -12,6 +12,8 @@ pub fn Block.new(line: Int, opening: Str) -> Block { Block { line, margin: openi
 
 // A `...` with any other margin is part of the text, as in a message that was cut short.
 pub fn Block.is_closed_by(self, line: Str) -> Bool {
+  claim result == (line.trim_end() == @margin + "...")
+
   line.trim_end().strip_prefix(@margin) == "..."
 }
 

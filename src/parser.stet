@@ -6,7 +6,7 @@ import ./block { Block }
 import ./events { Event, Excerpt, Heading, Plan, TestResult }
 import ./nesting { Nesting }
 import ./summary { Summary, subtest_label }
-import ./syntax { PlanLine, block_indent, indent_per_level }
+import ./syntax { Line, PlanLine, block_indent, indent_per_level }
 
 // How the suite's process ended.
 pub type Exit =
@@ -43,8 +43,33 @@ pub type Parser {
 
 pub fn Parser.new() -> Parser { Parser {} }
 
+// Whether the next line will be read as TAP.
+pub spec fn Parser.is_reading_tap(self) -> Bool { @block is none and @bail_out_reason is none }
+
+// Whether the line is a `---` that's deeper than the pending result.
+spec fn Parser.starts_its_block(self, line: Line) -> Bool {
+  line.kind is :block_start and @pending is some(result) and line.indent > 4 * result.depth
+}
+
+spec fn Parser.starts_a_block(self, line: Line) -> Bool {
+  @starts_its_block(line) or (line.kind is :block_start and line.indent % 4 == 2)
+}
+
 // Reads one line, which doesn't include its line ending.
 pub fn Parser.read_line(edit self, text: Str, edit events: List<Event>) {
+  spec was = old self
+  spec line = syntax.parse(text)
+
+  // A block opens at a `---` that's deeper than the pending result, or that's indented by 2, 6, 10
+  // and so on, and nowhere else.
+  claim if was.block is none {
+    (@block is not none) == (was.is_reading_tap() and was.starts_a_block(line))
+  }
+
+  claim if was.block is none and @block is some(block) {
+    block.line == @line and block.margin == text.cut('-').0 and block.text == ""
+  }
+
   // Text inside a block is never counted, never starts a result and never bails out.
   claim if old @block is not none {
     identical(@suites, old @suites)
@@ -54,8 +79,14 @@ pub fn Parser.read_line(edit self, text: Str, edit events: List<Event>) {
 
   // A block lasts until its closing line, and nothing is delivered before that.
   claim if old @block is some(block) and not block.is_closed_by(text) {
-    @block is some(longer) and longer.margin == block.margin and identical(events, old events)
+    @block is some(longer)
+      and longer.margin == block.margin
+      and longer.line == block.line
+      and longer.text == block.text + text.trim_prefix(block.margin) + "\n"
+      and identical(events, old events)
   }
+
+  claim if was.block is some(block) and block.is_closed_by(text) { @block is none }
 
   @line += 1
   if edit @block is some(block) {
