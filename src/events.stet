@@ -38,3 +38,13 @@ pub type Event =
   | block(Excerpt)     // A diagnostic block that belongs to no result.
   | stray(Excerpt)     // A line that isn't TAP, or that comes after a bail-out.
   | bail_out(Excerpt)  // The suite has given up for this reason, so its process can be stopped.
+
+// The results that these events deliver.
+pub spec fn results_in(events: [Event]) -> [TestResult] {
+  events.filter_map(event => if event is :result(result) { result } else { none })
+}
+
+// Whether the two are the same, apart from their comments and blocks.
+pub spec fn TestResult.is_same_result(self, other: TestResult) -> Bool {
+  self == TestResult { ..other, comments: @comments, block: @block }
+}

@@ -3,7 +3,7 @@
 must only panic explicitly
 
 import ./block { Block }
-import ./events { Event, Excerpt, Heading, Plan, TestResult }
+import ./events { Event, Excerpt, Heading, Plan, TestResult, results_in }
 import ./nesting { Nesting }
 import ./summary { Summary, subtest_label }
 import ./syntax { Line, PlanLine, block_indent, indent_per_level }
@@ -55,6 +55,27 @@ spec fn Parser.starts_a_block(self, line: Line) -> Bool {
   @starts_its_block(line) or (line.kind is :block_start and line.indent % 4 == 2)
 }
 
+// Whether the pending result can have no more diagnostics after this line.
+spec fn Parser.is_completed_by(self, text: Str) -> Bool {
+  if @block is some(block) { return block.is_closed_by(text) }
+  line = syntax.parse(text)
+  @is_reading_tap()
+    and (line.kind is :test_line(_) | :plan(_) | :heading(_) | :bail_out(_)
+      or (@starts_a_block(line) and not @starts_its_block(line)))
+}
+
+// The line's comment, if it's level with the pending result.
+spec fn Parser.comments_on(self, line: Line) -> [Text] {
+  is_level = @is_reading_tap() and @pending?.depth == line.indent / 4
+  if is_level and line.kind is :comment(comment) { [comment] } else { [] }
+}
+
+// The pending result as it would be delivered now, with the block that's open. There's at most one.
+pub spec fn Parser.held(self) -> [TestResult] {
+  result = @pending else return []
+  if @block is some(block) { [TestResult { ..result, block: block.text }] } else { [result] }
+}
+
 // Reads one line, which doesn't include its line ending.
 pub fn Parser.read_line(edit self, text: Str, edit events: List<Event>) {
   spec was = old self
@@ -87,6 +108,24 @@ pub fn Parser.read_line(edit self, text: Str, edit events: List<Event>) {
   }
 
   claim if was.block is some(block) and block.is_closed_by(text) { @block is none }
+
+  // A result is delivered by the line that completes it, and by no other.
+  claim (old events).is_prefix_of(events)
+  claim results_in(events)
+    == results_in(old events) + if was.is_completed_by(text) { was.held() } else { [] }
+
+  // Then it's no longer pending, though the line's own result may be.
+  claim if was.is_reading_tap() and line.kind is :test_line(_) {
+    @pending is some(own) and own.line == @line and own.comments.is_empty() and own.block is none
+  } else if was.is_completed_by(text) or was.pending is none {
+    @pending is none
+  } else {
+    @pending is some(now)
+      and was.pending is some(before)
+      and now.is_same_result(before)
+      and now.block == before.block
+      and now.comments == before.comments + was.comments_on(line)
+  }
 
   @line += 1
   if edit @block is some(block) {
@@ -125,6 +164,10 @@ pub spec fn Parser.is_complete_and_passing(self) -> Bool {
 pub fn Parser.finish(edit self, exit: Exit, edit events: List<Event>) -> Verdict {
   // A suite passes exactly when its output is whole and sound, and its process ended well.
   claim result.passed == ((old self).is_complete_and_passing() and (exit is :code(0) | :unknown))
+
+  // The result that was pending is delivered, with as much of its block as there is.
+  claim (old events).is_prefix_of(events)
+  claim results_in(events) == results_in(old events) + (old self).held()
 
   @suites.abandon_all()
   if @block is some(block) { @suites.add_problem(:unclosed_block(block.line)) }
