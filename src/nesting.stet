@@ -6,6 +6,7 @@ import ./events { TestResult }
 import ./suite { Suite, outcome_of }
 import ./summary { Outcome, Problem, Summary, Unfinished }
 import ./syntax { PlanLine, TestLine }
+import ./tally { Entry, Tally }
 
 pub type Nesting {
   pub readonly top: Suite = Suite.new("", 0, 1),
@@ -19,6 +20,46 @@ pub type Nesting {
   claim every later in 0..@subtests.size {
     every earlier in 0..later { @subtests[earlier].depth < @subtests[later].depth }
   }
+
+// Whether there's a problem, at any depth, that no later line can mend.
+pub spec fn Nesting.is_broken(self) -> Bool {
+  @top.is_broken() or not @broken.is_empty() or any subtest in @subtests { subtest.is_broken() }
+}
+
+// The plan and results of the suite that's open at this depth, which are empty if there's none.
+pub spec fn Nesting.tally_at(self, depth: Int) -> Tally {
+  if depth == 0 { @top.tally() } else { tally_among(@subtests, depth) }
+}
+
+spec fn tally_among(subtests: [Suite], depth: Int) -> Tally {
+  last = subtests.last() else return Tally {}
+  if last.depth > depth { return tally_among(subtests[..subtests.size - 1], depth) }
+  if last.depth == depth { last.tally() } else { Tally {} }
+}
+
+// Whether nothing has been counted or forgotten since `before`. A subtest can be dropped, but only
+// by breaking the whole suite.
+pub spec fn Nesting.keeps(self, before: Nesting) -> Bool {
+  @top.tally() == before.top.tally()
+    and (@is_broken()
+      or (not before.is_broken()
+        and every depth: Size { @tally_at(depth) == before.tally_at(depth) }))
+}
+
+// Whether just this entry has been counted since `before`.
+pub spec fn Nesting.adds(self, before: Nesting, entry: Entry) -> Bool {
+  top = before.top.tally().after(entry, 0)
+  @top.numbers == top.numbers
+    and @top.failed == top.failed
+    and (@is_broken()
+      or (not before.is_broken() and every depth: Size {
+        tally = before.tally_at(depth)
+        @tally_at(depth) == tally.after(entry, depth)
+          and if depth > entry.depth and entry.kind is :result(_, outcome) {
+            tally.fits_under(outcome)
+          }
+      }))
+}
 
 // Whether a subtest that's open below this depth has had an unexpected failure.
 spec fn Nesting.has_failure_below(self, depth: Int) -> Bool {
@@ -37,6 +78,8 @@ pub fn Nesting.new() -> Nesting { Nesting {} }
 // Opens the subtest that a heading names, and returns its depth. A heading is level with the
 // subtest's parent, except that older producers indent it like the subtest itself.
 pub fn Nesting.announce(edit self, name: Str, heading_depth: Size, line: Int) -> Size {
+  claim @keeps(old self)
+
   var depth = heading_depth
   if heading_depth <= @depth() {
     @move_to(heading_depth, line)
@@ -48,6 +91,12 @@ pub fn Nesting.announce(edit self, name: Str, heading_depth: Size, line: Int) ->
 }
 
 pub fn Nesting.set_plan(edit self, plan: PlanLine, depth: Size, line: Int) {
+  claim if plan.count is some(count) {
+    @adds(old self, Entry { depth, kind: :plan(count) })
+  } else {
+    @keeps(old self) and @is_broken()
+  }
+
   @move_to(depth, line)
   @innermost().set_plan(plan, line)
 }
@@ -68,6 +117,7 @@ pub fn Nesting.record(edit self, test_line: TestLine, depth: Size, line: Int) ->
   // The result is counted in the suite at its depth, so a failure carries on upward.
   claim @depth() == depth and @innermost().numbers.last() == result.number
   claim if result.outcome == :failed { not @innermost().failed.is_empty() }
+  claim @adds(old self, Entry { depth, kind: :result(result.number, result.outcome) })
 
   subtest = @end_subtest_of(test_line, depth, line)
   outcome = outcome_with(outcome_of(test_line.is_ok, test_line.directive), subtest)
@@ -111,6 +161,19 @@ fn Nesting.end_subtest_of(edit self, parent: TestLine, depth: Size, line: Int) -
     result is some(summary) and not summary.problems.is_empty()
   }
 
+  claim @top.tally() == (old @top).tally()
+  claim @is_broken()
+    or (not (old self).is_broken() and every at: Size {
+      tally = (old self).tally_at(at)
+      if at <= depth {
+        @tally_at(at) == tally
+      } else {
+        @tally_at(at).is_empty()
+          and (tally.is_empty() or tally.is_whole())
+          and (tally.failed.is_empty() or (result is some(summary) and not summary.passed()))
+      }
+    })
+
   if @depth() <= depth { return none }
   @move_to(depth + 1, line)
   subtest = @subtests.pop() else panic("only the top suite is at depth 0")
@@ -138,8 +201,11 @@ spec fn Nesting.keeps_track_of(self, before: [Suite], depth: Int) -> Bool {
 fn Nesting.move_to(edit self, depth: Size, line: Int) {
   claim @depth() == depth
   claim @keeps_track_of(old @subtests, depth)
+  claim @keeps(old self)
 
   while @depth() > depth {
+    invariant @keeps(old self)
+
     subtest = @subtests.pop() else panic("only the top suite is at depth 0")
     @open_down_to(depth, subtest.line)
     if not subtest.is_empty() { @abandon(subtest) }

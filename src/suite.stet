@@ -5,6 +5,7 @@ must only panic explicitly
 import ./numbering
 import ./summary { Counts, Outcome, Problem, Summary }
 import ./syntax { Directive, Number, PlanLine }
+import ./tally { Tally }
 
 data Plan { count: Int?, comment: Text, line: Int, results_before: Size }
 
@@ -27,6 +28,16 @@ pub type Suite {
   }
 
 pub fn Suite.new(name: Str, depth: Size, line: Int) -> Suite { Suite { name, depth, line } }
+
+pub spec fn Suite.tally(self) -> Tally {
+  plans: List<Int> = if @plan?.count is some(count) { [count] } else { [] }
+  Tally { plans, numbers: @numbers, failed: @failed }
+}
+
+// Whether it has a problem that no later line can mend.
+pub spec fn Suite.is_broken(self) -> Bool {
+  not @problems.is_empty() or (@plan is some(plan) and plan.count is none)
+}
 
 // Node prints a heading for every test, so a heading alone doesn't make a subtest.
 pub fn Suite.is_empty(self) -> Bool {
