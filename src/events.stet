@@ -1,6 +1,8 @@
 // What the reader hands to its caller while a suite is running. Lines are counted from 1.
 
 import ./summary { Outcome, Summary }
+import ./syntax { TestLine }
+import ./tally { Entry }
 
 pub data TestResult {
   line: Int,
@@ -47,4 +49,35 @@ pub spec fn results_in(events: [Event]) -> [TestResult] {
 // Whether the two are the same, apart from their comments and blocks.
 pub spec fn TestResult.is_same_result(self, other: TestResult) -> Bool {
   self == TestResult { ..other, comments: @comments, block: @block }
+}
+
+// Whether this result says what its line said. Only a subtest that didn't pass changes its outcome.
+pub spec fn TestResult.says(self, line: TestLine) -> Bool {
+  own: Outcome = match line.directive {
+    none => if line.is_ok { :passed } else { :failed }
+    some(:skip(_)) => if line.is_ok { :skipped } else { :failed }
+    some(:todo(_)) => if line.is_ok { :unexpected_pass } else { :expected_failure }
+  }
+
+  (@outcome == own or (@outcome == :failed and @subtest is some(summary) and not summary.passed()))
+    and (line.number is not :given(number) or @number == number)
+    and @description == line.description
+    and if line.directive is some(:skip(why) | :todo(why)) {
+      @reason == why
+    } else {
+      @reason is none
+    }
+}
+
+pub spec fn TestResult.entry(self) -> Entry {
+  Entry { depth: @depth, kind: :result(@number, @outcome) }
+}
+
+// The results and plans that these events deliver.
+pub spec fn entries_in(events: [Event]) -> [Entry] {
+  events.filter_map(event => match event {
+    :result(result) => some(result.entry())
+    :plan(plan) => some(Entry { depth: plan.depth, kind: :plan(plan.count) })
+    else => none
+  })
 }

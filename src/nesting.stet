@@ -62,12 +62,12 @@ pub spec fn Nesting.adds(self, before: Nesting, entry: Entry) -> Bool {
 }
 
 // Whether a subtest that's open below this depth has had an unexpected failure.
-spec fn Nesting.has_failure_below(self, depth: Int) -> Bool {
+pub spec fn Nesting.has_failure_below(self, depth: Int) -> Bool {
   any subtest in @subtests { subtest.depth > depth and not subtest.failed.is_empty() }
 }
 
 // Whether one has a plan or results, and they don't match.
-spec fn Nesting.has_bad_numbers_below(self, depth: Int) -> Bool {
+pub spec fn Nesting.has_bad_numbers_below(self, depth: Int) -> Bool {
   any subtest in @subtests {
     subtest.depth > depth and subtest.has_plan_or_results() and not subtest.is_well_formed()
   }
@@ -117,7 +117,12 @@ pub fn Nesting.record(edit self, test_line: TestLine, depth: Size, line: Int) ->
   // The result is counted in the suite at its depth, so a failure carries on upward.
   claim @depth() == depth and @innermost().numbers.last() == result.number
   claim if result.outcome == :failed { not @innermost().failed.is_empty() }
-  claim @adds(old self, Entry { depth, kind: :result(result.number, result.outcome) })
+  claim @adds(old self, result.entry())
+
+  // It's recorded as it was read, and goes by its position if it has no number.
+  claim result.says(test_line) and result.depth == depth and result.line == line
+  claim test_line.number is :given(_) or result.number == @tally_at(depth).numbers.size
+  claim if test_line.number is :too_large { @is_broken() }
 
   subtest = @end_subtest_of(test_line, depth, line)
   outcome = outcome_with(outcome_of(test_line.is_ok, test_line.directive), subtest)

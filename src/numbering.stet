@@ -24,6 +24,13 @@ spec fn covers(spans: [Span], number: Int) -> Bool {
   any span in spans { span.first <= number <= span.last }
 }
 
+// Whether the spans hold the numbers from 1 to `planned` that aren't in `numbers`, and no others.
+pub spec fn are_the_gaps(spans: [Span], numbers: [Int], planned: Int) -> Bool {
+  every number: Int {
+    covers(spans, number) == (1 <= number <= planned and not numbers.has(number))
+  }
+}
+
 pub fn compare(numbers: [Int], planned: Int) -> Mismatch {
   claim every number: Int {
     covers(result.missing, number) == (1 <= number <= planned and not numbers.has(number))

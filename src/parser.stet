@@ -3,10 +3,11 @@
 must only panic explicitly
 
 import ./block { Block }
-import ./events { Event, Excerpt, Heading, Plan, TestResult, results_in }
+import ./events { Event, Excerpt, Heading, Plan, TestResult, entries_in, results_in }
 import ./nesting { Nesting }
 import ./summary { Summary, subtest_label }
-import ./syntax { Line, PlanLine, block_indent, indent_per_level }
+import ./syntax { Kind, Line, PlanLine, block_indent, indent_per_level }
+import ./tally { Entry }
 
 // How the suite's process ended.
 pub type Exit =
@@ -55,6 +56,13 @@ spec fn Parser.starts_a_block(self, line: Line) -> Bool {
   @starts_its_block(line) or (line.kind is :block_start and line.indent % 4 == 2)
 }
 
+// Whether the line isn't TAP, or comes after a bail-out. A block's text isn't stray.
+pub spec fn Parser.is_stray(self, text: Str) -> Bool {
+  line = syntax.parse(text)
+  is_separator = line.kind is :block_start and not @starts_a_block(line)
+  @block is none and (line.kind is :stray or is_separator or @bail_out_reason is not none)
+}
+
 // Whether the pending result can have no more diagnostics after this line.
 spec fn Parser.is_completed_by(self, text: Str) -> Bool {
   if @block is some(block) { return block.is_closed_by(text) }
@@ -76,10 +84,17 @@ pub spec fn Parser.held(self) -> [TestResult] {
   if @block is some(block) { [TestResult { ..result, block: block.text }] } else { [result] }
 }
 
+// Every result and plan that has been read, given the events that have been delivered.
+pub spec fn Parser.entries(self, events: [Event]) -> [Entry] {
+  entries_in(events) + if @pending is some(result) { [result.entry()] } else { [] }
+}
+
 // Reads one line, which doesn't include its line ending.
 pub fn Parser.read_line(edit self, text: Str, edit events: List<Event>) {
   spec was = old self
   spec line = syntax.parse(text)
+  spec depth = line.indent / 4
+  spec counted = if was.is_reading_tap() { line.kind } else { Kind.stray }
 
   // A block opens at a `---` that's deeper than the pending result, or that's indented by 2, 6, 10
   // and so on, and nowhere else.
@@ -115,7 +130,7 @@ pub fn Parser.read_line(edit self, text: Str, edit events: List<Event>) {
     == results_in(old events) + if was.is_completed_by(text) { was.held() } else { [] }
 
   // Then it's no longer pending, though the line's own result may be.
-  claim if was.is_reading_tap() and line.kind is :test_line(_) {
+  claim if counted is :test_line(_) {
     @pending is some(own) and own.line == @line and own.comments.is_empty() and own.block is none
   } else if was.is_completed_by(text) or was.pending is none {
     @pending is none
@@ -125,6 +140,38 @@ pub fn Parser.read_line(edit self, text: Str, edit events: List<Event>) {
       and now.is_same_result(before)
       and now.block == before.block
       and now.comments == before.comments + was.comments_on(line)
+  }
+
+  // A result or a plan is counted as it was read, and no other line is counted.
+  claim match counted {
+    :test_line(test_line) => @pending is some(own)
+      and own.says(test_line)
+      and own.depth == depth
+      and @suites.adds(was.suites, own.entry())
+      and @entries(events) == was.entries(old events) + [own.entry()]
+    :plan(PlanLine { count: some(count), .. }) => {
+      entry = Entry { depth, kind: :plan(count) }
+      @suites.adds(was.suites, entry) and @entries(events) == was.entries(old events) + [entry]
+    }
+    else => @suites.keeps(was.suites) and @entries(events) == was.entries(old events)
+  }
+
+  // An unexpected failure in a subtest fails its parent, unless that says `not ok … # TODO`.
+  claim if counted is :test_line(_) and was.suites.has_failure_below(depth) {
+    @pending?.outcome is some(:failed | :expected_failure)
+  }
+
+  claim if counted is :bail_out(reason) {
+    @bail_out_reason == reason
+  } else {
+    @bail_out_reason == was.bail_out_reason
+  }
+
+  // Stray text is passed on, and changes nothing but the line number.
+  claim @line == was.line + 1
+  claim if was.is_stray(text) {
+    self == Parser { ..was, line: @line }
+      and events == old events + [:stray(Excerpt { line: @line, text })]
   }
 
   @line += 1
@@ -140,9 +187,16 @@ pub fn Parser.read_line(edit self, text: Str, edit events: List<Event>) {
 // Reads a last line that has no line ending. Unless the process exited cleanly, the rest of it may
 // have been lost, so that `okay` would read as a result, or `1..12` as a plan for one test.
 pub fn Parser.read_unended_line(edit self, text: Str, exit: Exit, edit events: List<Event>) {
+  spec was = old self
+
   // Inside a block or after a bail-out, it's no more TAP than any other line is.
-  claim if old @block is not none or old @bail_out_reason is not none {
-    identical(@suites, old @suites) and @bail_out_reason == old @bail_out_reason
+  claim if not was.is_reading_tap() {
+    identical(@suites, was.suites) and @bail_out_reason == was.bail_out_reason
+  }
+
+  claim if was.is_stray(text) { self == Parser { ..was, line: @line } }
+  claim if was.is_reading_tap() and syntax.parse(text).kind is :test_line(_) | :plan(_) {
+    exit is :code(0) or @suites.top.problems.last() == :cut_off(@line)
   }
 
   is_counted = @block is none
@@ -165,9 +219,16 @@ pub fn Parser.finish(edit self, exit: Exit, edit events: List<Event>) -> Verdict
   // A suite passes exactly when its output is whole and sound, and its process ended well.
   claim result.passed == ((old self).is_complete_and_passing() and (exit is :code(0) | :unknown))
 
+  // So a break that was noted on any line fails it, and the verdict reports what was counted.
+  spec top = (old @suites).top.tally()
+  claim if result.passed { not (old @suites).is_broken() and top.is_whole() }
+  claim result.suite.planned == top.plans.first() and result.suite.ran == top.numbers.size
+  claim result.suite.failed == top.failed and result.suite.says_what_is_missing(top.numbers)
+
   // The result that was pending is delivered, with as much of its block as there is.
   claim (old events).is_prefix_of(events)
   claim results_in(events) == results_in(old events) + (old self).held()
+  claim entries_in(events) == (old self).entries(old events)
 
   @suites.abandon_all()
   if @block is some(block) { @suites.add_problem(:unclosed_block(block.line)) }

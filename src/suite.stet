@@ -91,6 +91,8 @@ pub spec fn Suite.is_well_formed(self) -> Bool {
 pub fn Suite.summarize(self) -> Summary {
   claim result.problems.is_empty() == @is_well_formed()
   claim result.failed == @failed
+  claim result.ran == @numbers.size and result.planned == @tally().plans.first()
+  claim result.says_what_is_missing(@numbers)
 
   planned = @plan?.count
   Summary {

@@ -89,6 +89,14 @@ pub data Summary {
 
 export fn Summary.passed(self) -> Bool { @failed.is_empty() and @problems.is_empty() }
 
+// Whether, given the results' numbers, it says just which planned tests have none, if any do.
+pub spec fn Summary.says_what_is_missing(self, numbers: [Int]) -> Bool {
+  planned = @planned else return true
+  (every number in 1..=planned { numbers.has(number) }) or any problem in @problems {
+    problem is :missing(spans) and numbering.are_the_gaps(spans, numbers, planned)
+  }
+}
+
 pub Summary is Shown {
   fn text(self) -> Text {
     var parts: List<Text> = [
