@@ -6,7 +6,7 @@ import ./events { TestResult }
 import ./suite { Suite, outcome_of }
 import ./summary { Outcome, Problem, Summary, Unfinished }
 import ./syntax { PlanLine, TestLine }
-import ./tally { Entry, Tally }
+import ./tally { Entry, Tally, subtests_fit, tally_of }
 
 pub type Nesting {
   pub readonly top: Suite = Suite.new("", 0, 1),
@@ -41,6 +41,7 @@ spec fn tally_among(subtests: [Suite], depth: Int) -> Tally {
 // by breaking the whole suite.
 pub spec fn Nesting.keeps(self, before: Nesting) -> Bool {
   @top.tally() == before.top.tally()
+    and (@top.has_oversized_plan() or not before.top.has_oversized_plan())
     and (@is_broken()
       or (not before.is_broken()
         and every depth: Size { @tally_at(depth) == before.tally_at(depth) }))
@@ -48,9 +49,8 @@ pub spec fn Nesting.keeps(self, before: Nesting) -> Bool {
 
 // Whether just this entry has been counted since `before`.
 pub spec fn Nesting.adds(self, before: Nesting, entry: Entry) -> Bool {
-  top = before.top.tally().after(entry, 0)
-  @top.numbers == top.numbers
-    and @top.failed == top.failed
+  @top.agrees_with(before.top.tally().after(entry, 0))
+    and (@top.has_oversized_plan() or not before.top.has_oversized_plan())
     and (@is_broken()
       or (not before.is_broken() and every depth: Size {
         tally = before.tally_at(depth)
@@ -59,6 +59,20 @@ pub spec fn Nesting.adds(self, before: Nesting, entry: Entry) -> Bool {
             tally.fits_under(outcome)
           }
       }))
+}
+
+// Whether it has gone on from `before` as the entries have, which is by one entry at most.
+pub spec fn Nesting.follows(self, before: Nesting, entries: [Entry], earlier: [Entry]) -> Bool {
+  if entries == earlier { return @keeps(before) }
+  entries.last() is some(entry) and entries == earlier + [entry] and @adds(before, entry)
+}
+
+// Whether this is what the entries amount to. Once it's broken, that's only so of the top suite.
+pub spec fn Nesting.accounts_for(self, entries: [Entry]) -> Bool {
+  @top.agrees_with(tally_of(entries, 0))
+    and (@is_broken()
+      or (subtests_fit(entries)
+        and every depth: Size { @tally_at(depth) == tally_of(entries, depth) }))
 }
 
 // Whether a subtest that's open below this depth has had an unexpected failure.
@@ -167,6 +181,7 @@ fn Nesting.end_subtest_of(edit self, parent: TestLine, depth: Size, line: Int) -
   }
 
   claim @top.tally() == (old @top).tally()
+    and @top.has_oversized_plan() == (old @top).has_oversized_plan()
   claim @is_broken()
     or (not (old self).is_broken() and every at: Size {
       tally = (old self).tally_at(at)
@@ -207,6 +222,7 @@ fn Nesting.move_to(edit self, depth: Size, line: Int) {
   claim @depth() == depth
   claim @keeps_track_of(old @subtests, depth)
   claim @keeps(old self)
+  claim @top.has_oversized_plan() == (old @top).has_oversized_plan()
 
   while @depth() > depth {
     invariant @keeps(old self)
@@ -237,4 +253,15 @@ fn Nesting.depth(self) -> Size { @subtests.last()?.depth else 0 }
 
 fn Nesting.innermost(self) -> edit Suite {
   if @subtests.is_empty() { @top } else { @subtests[@subtests.size - 1] }
+}
+
+pub proof fn following_accounts(
+  now: Nesting,
+  before: Nesting,
+  entries: [Entry],
+  earlier: [Entry],
+  first: [Entry],
+) {
+  require before.accounts_for(first + earlier), now.follows(before, entries, earlier)
+  claim now.accounts_for(first + entries)
 }

@@ -89,6 +89,11 @@ pub spec fn Parser.entries(self, events: [Event]) -> [Entry] {
   entries_in(events) + if @pending is some(result) { [result.entry()] } else { [] }
 }
 
+// Whether what it has counted is what these events and the pending result amount to.
+pub spec fn Parser.accounts_for(self, events: [Event]) -> Bool {
+  @suites.accounts_for(@entries(events))
+}
+
 // Reads one line, which doesn't include its line ending.
 pub fn Parser.read_line(edit self, text: Str, edit events: List<Event>) {
   spec was = old self
@@ -143,18 +148,18 @@ pub fn Parser.read_line(edit self, text: Str, edit events: List<Event>) {
   }
 
   // A result or a plan is counted as it was read, and no other line is counted.
-  claim match counted {
-    :test_line(test_line) => @pending is some(own)
+  claim if counted is :test_line(test_line) {
+    @pending is some(own)
       and own.says(test_line)
       and own.depth == depth
-      and @suites.adds(was.suites, own.entry())
       and @entries(events) == was.entries(old events) + [own.entry()]
-    :plan(PlanLine { count: some(count), .. }) => {
-      entry = Entry { depth, kind: :plan(count) }
-      @suites.adds(was.suites, entry) and @entries(events) == was.entries(old events) + [entry]
-    }
-    else => @suites.keeps(was.suites) and @entries(events) == was.entries(old events)
+  } else if counted is :plan(PlanLine { count: some(count), .. }) {
+    @entries(events) == was.entries(old events) + [Entry { depth, kind: :plan(count) }]
+  } else {
+    @entries(events) == was.entries(old events)
   }
+
+  claim @suites.follows(was.suites, @entries(events), was.entries(old events))
 
   // An unexpected failure in a subtest fails its parent, unless that says `not ok … # TODO`.
   claim if counted is :test_line(_) and was.suites.has_failure_below(depth) {
@@ -194,6 +199,7 @@ pub fn Parser.read_unended_line(edit self, text: Str, exit: Exit, edit events: L
     identical(@suites, was.suites) and @bail_out_reason == was.bail_out_reason
   }
 
+  claim @suites.follows(was.suites, @entries(events), was.entries(old events))
   claim if was.is_stray(text) { self == Parser { ..was, line: @line } }
   claim if was.is_reading_tap() and syntax.parse(text).kind is :test_line(_) | :plan(_) {
     exit is :code(0) or @suites.top.problems.last() == :cut_off(@line)
@@ -319,3 +325,27 @@ fn Parser.read_plan(edit self, plan: PlanLine, depth: Size, edit events: List<Ev
 }
 
 fn Parser.excerpt(self, text: Str) -> Excerpt { Excerpt { line: @line, text } }
+
+// The events of one call carry on from those of the calls before it.
+pub proof fn still_accounts(
+  now: Parser,
+  events: [Event],
+  was: Parser,
+  before: [Event],
+  earlier: [Event],
+) {
+  require was.accounts_for(earlier + before)
+  require now.suites.follows(was.suites, now.entries(events), was.entries(before))
+  claim now.accounts_for(earlier + events)
+
+  prove now.entries(earlier + events) == entries_in(earlier) + now.entries(events)
+  prove was.entries(earlier + before) == entries_in(earlier) + was.entries(before)
+
+  nesting.following_accounts(
+    now.suites,
+    was.suites,
+    now.entries(events),
+    was.entries(before),
+    entries_in(earlier),
+  )
+}

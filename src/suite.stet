@@ -35,8 +35,15 @@ pub spec fn Suite.tally(self) -> Tally {
 }
 
 // Whether it has a problem that no later line can mend.
-pub spec fn Suite.is_broken(self) -> Bool {
-  not @problems.is_empty() or (@plan is some(plan) and plan.count is none)
+pub spec fn Suite.is_broken(self) -> Bool { not @problems.is_empty() or @has_oversized_plan() }
+
+pub spec fn Suite.has_oversized_plan(self) -> Bool { @plan is some(plan) and plan.count is none }
+
+// Whether it has the tally's results and its first plan, which is the only one that a suite keeps.
+pub spec fn Suite.agrees_with(self, tally: Tally) -> Bool {
+  @numbers == tally.numbers
+    and @failed == tally.failed
+    and (@has_oversized_plan() or @plan?.count == tally.plans.first())
 }
 
 // Node prints a heading for every test, so a heading alone doesn't make a subtest.
@@ -92,6 +99,7 @@ pub fn Suite.summarize(self) -> Summary {
   claim result.problems.is_empty() == @is_well_formed()
   claim result.failed == @failed
   claim result.ran == @numbers.size and result.planned == @tally().plans.first()
+  claim if @has_oversized_plan() { result.problems.first() is some(:number_too_large(_)) }
   claim result.says_what_is_missing(@numbers)
 
   planned = @plan?.count

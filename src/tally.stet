@@ -36,3 +36,30 @@ pub spec fn Tally.after(self, entry: Entry, depth: Int) -> Tally {
 pub spec fn Tally.fits_under(self, parent: Outcome) -> Bool {
   (@is_empty() or @is_whole()) and (@failed.is_empty() or parent is :failed | :expected_failure)
 }
+
+// The suite that's open at this depth, after these entries.
+pub spec fn tally_of(entries: [Entry], depth: Int) -> Tally {
+  last = entries.last() else return Tally {}
+  tally_of(entries[..entries.size - 1], depth).after(last, depth)
+}
+
+// Whether each subtest that has ended was whole, and passed on any failure to its parent.
+pub spec fn subtests_fit(entries: [Entry]) -> Bool {
+  last = entries.last() else return true
+  earlier = entries[..entries.size - 1]
+  subtests_fit(earlier) and every depth: Size {
+    if depth > last.depth and last.kind is :result(_, outcome) {
+      tally_of(earlier, depth).fits_under(outcome)
+    }
+  }
+}
+
+// Whether these are the entries of a suite that may pass. It and every subtest in it are whole,
+// every subtest has its parent's result, and every failure is under an expected one.
+pub spec fn is_sound(entries: [Entry]) -> Bool {
+  top = tally_of(entries, 0)
+  top.is_whole()
+    and top.failed.is_empty()
+    and subtests_fit(entries)
+    and every depth: Size { depth == 0 or tally_of(entries, depth).is_empty() }
+}
