@@ -4,17 +4,20 @@
 must only panic explicitly
 
 import ./src/events { Event, TestResult, entries_in }
-import ./src/parser { Exit, Parser, Verdict }
+import ./src/parser { Exit, Parser, Verdict, still_accounts }
+import ./src/replay { Step, ends_a_line, replay, replays_to, within_a_line }
 import ./src/tally { is_sound, tally_of }
 
 // Reads the output of one suite. Push the output as it arrives, and finish when the process ends.
 pub type Reader {
   parser: Parser,
   unfinished_line: List<u8>,
-  // Every event that `push` has returned.
+  // All the chunks that `push` has been given, joined, and every event that it has returned.
+  pub readonly output: ProofOnly<List<u8>> = proof_only([]),
   pub readonly delivered: ProofOnly<List<Event>> = proof_only([]),
 }
   claim @parser.accounts_for(@delivered)
+  claim replays_to(@output, @parser, @unfinished_line, @delivered)
 
 // The last events, and the verdict on the whole suite.
 pub data Ending { events: List<Event>, verdict: Verdict }
@@ -24,22 +27,30 @@ export fn Reader.new() -> Reader { Reader { parser: Parser.new(), unfinished_lin
 // Reads more output, and returns the events that it completes. A chunk may end anywhere, even
 // inside a character. Bytes that aren't UTF-8 are read as U+FFFD.
 export fn Reader.push(edit self, chunk: [u8]) -> List<Event> {
-  claim @delivered == old @delivered + result
+  claim @output == old @output + chunk and @delivered == old @delivered + result
 
   var events = List<Event>(), rest = chunk
+  spec var done = @output
   while rest.find('\n') is some(end) {
+    invariant done + rest == @output + chunk
     invariant @parser.accounts_for(@delivered + events)
+    invariant replays_to(done, @parser, @unfinished_line, @delivered + events)
 
+    spec before = Step { parser: @parser, events }
+    proof within_a_line(done, rest[..end], @parser, @unfinished_line, @delivered + events)
     @unfinished_line.extend(rest[..end])
-    spec was = @parser
-    spec before = events
     @parser.read_line(decode(@unfinished_line), edit events)
-    proof parser.still_accounts(@parser, events, was, before, @delivered)
+    spec after = Step { parser: @parser, events }
+    proof still_accounts(@parser, events, before.parser, before.events, @delivered)
+    proof ends_a_line(done + rest[..end], @unfinished_line, before, after, @delivered)
+    spec done += rest[..end] + ['\n']
     @unfinished_line.clear()
     rest = rest[end + 1..]
   }
 
+  proof within_a_line(done, rest, @parser, @unfinished_line, @delivered + events)
   @unfinished_line.extend(rest)
+  @output = proof_only(@output + chunk)
   @delivered = proof_only(@delivered + events)
   events
 }
@@ -65,7 +76,7 @@ export fn Reader.finish(take self, exit: Exit) -> Ending {
   var events = List<Event>()
   if not @unfinished_line.is_empty() {
     @parser.read_unended_line(decode(@unfinished_line), exit, edit events)
-    proof parser.still_accounts(@parser, events, old @parser, [], @delivered)
+    proof still_accounts(@parser, events, old @parser, [], @delivered)
   }
 
   prove @parser.accounts_for(@delivered + events)
@@ -76,3 +87,13 @@ export fn Reader.finish(take self, exit: Exit) -> Ending {
 }
 
 fn decode(line: [u8]) -> Text { (line.strip_suffix("\r") else line).utf8_lossy() }
+
+// Two readers that were given the same output, however it was cut, have delivered the same events
+// and end the same way.
+pub proof fn chunks_change_nothing(one: Reader, other: Reader, exit: Exit) {
+  require one.output == other.output, replay(one.output) is not none
+  claim one.delivered == other.delivered and one.pending() == other.pending()
+  claim if one.finish(exit) returns ending and other.finish(exit) returns its_ending {
+    ending == its_ending
+  }
+}

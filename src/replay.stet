@@ -1,0 +1,68 @@
+// Says what some output comes to when it's read a byte at a time. Only claims use this, to show
+// that chunks make no difference.
+
+import ./events { Event }
+import ./parser { Parser }
+
+// A reader's state, and every event that it has delivered.
+pub spec data Replay { parser: Parser, unfinished_line: List<u8>, events: List<Event> }
+
+// This is only none if the reading would panic, or a line is longer than any List can be.
+pub spec fn replay(output: [u8]) -> Replay? {
+  byte = output.last() else return Replay { parser: Parser.new(), unfinished_line: [], events: [] }
+  before = try replay(output[..output.size - 1])
+  if byte != '\n' {
+    return Replay { ..before, unfinished_line: before.unfinished_line + [byte] }
+  }
+
+  if before.unfinished_line.size > 1 << 48 { return none }
+  next = try step(before.parser, before.unfinished_line, [])
+  Replay { parser: next.parser, unfinished_line: [], events: before.events + next.events }
+}
+
+pub spec fn replays_to(output: [u8], parser: Parser, line: [u8], events: [Event]) -> Bool {
+  opaque
+  replay(output) is not some(state) or state == Replay { parser, unfinished_line: line, events }
+}
+
+pub data Step { parser: Parser, events: List<Event> }
+
+// Calls the real `Parser.read_line`, which a claim can't do itself. To a proof, the result is none
+// if that call doesn't return.
+pub fn step(from: Parser, line: [u8], earlier: [Event]) -> Step? {
+  var next = copy from, events = copy earlier
+  next.read_line((line.strip_suffix("\r") else line).utf8_lossy(), edit events)
+  Step { parser: next, events }
+}
+
+pub proof fn within_a_line(output: [u8], more: [u8], parser: Parser, line: [u8], events: [Event]) {
+  require replays_to(output, parser, line, events), not more.has('\n')
+  claim replays_to(output + more, parser, line + more, events)
+
+  if not more.is_empty() {
+    within_a_line(output, more[..more.size - 1], parser, line, events)
+  }
+}
+
+// `before` and `after` are one push's, and `delivered` has the events of the pushes before it.
+pub proof fn ends_a_line(
+  output: [u8],
+  line: List<u8>,
+  before: Step,
+  after: Step,
+  delivered: [Event],
+) {
+  require replays_to(output, before.parser, line, delivered + before.events)
+  require step(before.parser, line, before.events) == after
+  claim replays_to(output + ['\n'], after.parser, [], delivered + after.events)
+
+  earlier_events_change_nothing(before.parser, line, before.events)
+  prove (output + ['\n'])[..output.size] == output
+}
+
+proof fn earlier_events_change_nothing(from: Parser, line: List<u8>, earlier: List<Event>) {
+  claim if step(from, line, earlier) returns some(after)
+      and step(from, line, []) returns some(alone) {
+    after.parser == alone.parser and after.events == earlier + alone.events
+  }
+}
