@@ -6,7 +6,7 @@ must only panic explicitly
 import ./src/events { Event, TestResult, entries_in }
 import ./src/parser { Exit, Parser, Verdict, still_accounts }
 import ./src/replay { Step, ends_a_line, replay, replays_to, within_a_line }
-import ./src/tally { is_sound, tally_of }
+import ./src/tally { is_in_order, is_sound, tally_of }
 
 // Reads the output of one suite. Push the output as it arrives, and finish when the process ends.
 pub type Reader {
@@ -64,6 +64,9 @@ export fn Reader.finish(take self, exit: Exit) -> Ending {
   spec entries = entries_in(old @delivered + result.events)
   spec top = tally_of(entries, 0)
   spec suite = result.verdict.suite
+
+  // No result or plan is delivered twice, or out of order.
+  claim is_in_order(entries)
 
   // The suite only passes if the plans and results that were delivered are sound at every depth.
   claim if result.verdict.passed { is_sound(entries) and exit is :code(0) | :unknown }

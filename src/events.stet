@@ -70,14 +70,14 @@ pub spec fn TestResult.says(self, line: TestLine) -> Bool {
 }
 
 pub spec fn TestResult.entry(self) -> Entry {
-  Entry { depth: @depth, kind: :result(@number, @outcome) }
+  Entry { line: @line, depth: @depth, kind: :result(@number, @outcome) }
 }
 
 // The results and plans that these events deliver.
 pub spec fn entries_in(events: [Event]) -> [Entry] {
   events.filter_map(event => match event {
     :result(result) => some(result.entry())
-    :plan(plan) => some(Entry { depth: plan.depth, kind: :plan(plan.count) })
+    :plan(plan) => some(Entry { line: plan.line, depth: plan.depth, kind: :plan(plan.count) })
     else => none
   })
 }

@@ -106,7 +106,7 @@ pub fn Nesting.announce(edit self, name: Str, heading_depth: Size, line: Int) ->
 
 pub fn Nesting.set_plan(edit self, plan: PlanLine, depth: Size, line: Int) {
   claim if plan.count is some(count) {
-    @adds(old self, Entry { depth, kind: :plan(count) })
+    @adds(old self, Entry { line, depth, kind: :plan(count) })
   } else {
     @keeps(old self) and @is_broken()
   }

@@ -7,7 +7,7 @@ import ./events { Event, Excerpt, Heading, Plan, TestResult, entries_in, results
 import ./nesting { Nesting }
 import ./summary { Summary, subtest_label }
 import ./syntax { Kind, Line, PlanLine, block_indent, indent_per_level }
-import ./tally { Entry }
+import ./tally { Entry, is_in_order }
 
 // How the suite's process ended.
 pub type Exit =
@@ -91,7 +91,18 @@ pub spec fn Parser.entries(self, events: [Event]) -> [Entry] {
 
 // Whether what it has counted is what these events and the pending result amount to.
 pub spec fn Parser.accounts_for(self, events: [Event]) -> Bool {
-  @suites.accounts_for(@entries(events))
+  entries = @entries(events)
+  @suites.accounts_for(entries)
+    and is_in_order(entries)
+    and (entries.last() is not some(last) or last.line <= @line)
+}
+
+// Whether it has gone on from `was` by one line, and counted any entry that the line added.
+pub spec fn Parser.follows(self, events: [Event], was: Parser, before: [Event]) -> Bool {
+  entries = @entries(events)
+  @line == was.line + 1
+    and @suites.follows(was.suites, entries, was.entries(before))
+    and (entries == was.entries(before) or entries.last()?.line == @line)
 }
 
 // Reads one line, which doesn't include its line ending.
@@ -154,12 +165,12 @@ pub fn Parser.read_line(edit self, text: Str, edit events: List<Event>) {
       and own.depth == depth
       and @entries(events) == was.entries(old events) + [own.entry()]
   } else if counted is :plan(PlanLine { count: some(count), .. }) {
-    @entries(events) == was.entries(old events) + [Entry { depth, kind: :plan(count) }]
+    @entries(events) == was.entries(old events) + [Entry { line: @line, depth, kind: :plan(count) }]
   } else {
     @entries(events) == was.entries(old events)
   }
 
-  claim @suites.follows(was.suites, @entries(events), was.entries(old events))
+  claim @follows(events, was, old events)
 
   // An unexpected failure in a subtest fails its parent, unless that says `not ok … # TODO`.
   claim if counted is :test_line(_) and was.suites.has_failure_below(depth) {
@@ -173,7 +184,6 @@ pub fn Parser.read_line(edit self, text: Str, edit events: List<Event>) {
   }
 
   // Stray text is passed on, and changes nothing but the line number.
-  claim @line == was.line + 1
   claim if was.is_stray(text) {
     self == Parser { ..was, line: @line }
       and events == old events + [:stray(Excerpt { line: @line, text })]
@@ -199,7 +209,7 @@ pub fn Parser.read_unended_line(edit self, text: Str, exit: Exit, edit events: L
     identical(@suites, was.suites) and @bail_out_reason == was.bail_out_reason
   }
 
-  claim @suites.follows(was.suites, @entries(events), was.entries(old events))
+  claim @follows(events, was, old events)
   claim if was.is_stray(text) { self == Parser { ..was, line: @line } }
   claim if was.is_reading_tap() and syntax.parse(text).kind is :test_line(_) | :plan(_) {
     exit is :code(0) or @suites.top.problems.last() == :cut_off(@line)
@@ -335,7 +345,7 @@ pub proof fn still_accounts(
   earlier: [Event],
 ) {
   require was.accounts_for(earlier + before)
-  require now.suites.follows(was.suites, now.entries(events), was.entries(before))
+  require now.follows(events, was, before)
   claim now.accounts_for(earlier + events)
 
   prove now.entries(earlier + events) == entries_in(earlier) + now.entries(events)

@@ -5,7 +5,7 @@ import ./numbering
 import ./summary { Outcome }
 
 // A result or a plan, with just what counts toward the verdict.
-pub data Entry { depth: Size, kind: EntryKind }
+pub data Entry { line: Int, depth: Size, kind: EntryKind }
 pub type EntryKind = result(Int, Outcome) | plan(Int)
 
 // One suite's own plans and results, in the order that they came.
@@ -35,6 +35,11 @@ pub spec fn Tally.after(self, entry: Entry, depth: Int) -> Tally {
 // Whether a result with this outcome can end this subtest, in a suite that may still pass.
 pub spec fn Tally.fits_under(self, parent: Outcome) -> Bool {
   (@is_empty() or @is_whole()) and (@failed.is_empty() or parent is :failed | :expected_failure)
+}
+
+// Whether each entry is from a later line than the one before it, so that none is there twice.
+pub spec fn is_in_order(entries: [Entry]) -> Bool {
+  every at in 1..entries.size { entries[at - 1].line < entries[at].line }
 }
 
 // The suite that's open at this depth, after these entries.
