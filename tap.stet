@@ -3,9 +3,9 @@
 // A panic would cost the runner its reader, and the output can be anything at all.
 must only panic explicitly
 
-import ./src/events { Event, TestResult, entries_in }
+import ./src/events { Event, TestResult, entries_in, results_in }
 import ./src/parser { Exit, Parser, Verdict, still_accounts }
-import ./src/replay { Step, ends_a_line, replay, replays_to, within_a_line }
+import ./src/replay { Step, ends_a_line, replay, replays_to, step, within_a_line }
 import ./src/tally { is_in_order, is_sound, tally_of }
 
 // Reads the output of one suite. Push the output as it arrives, and finish when the process ends.
@@ -22,7 +22,11 @@ pub type Reader {
 // The last events, and the verdict on the whole suite.
 pub data Ending { events: List<Event>, verdict: Verdict }
 
-export fn Reader.new() -> Reader { Reader { parser: Parser.new(), unfinished_line: [] } }
+export fn Reader.new() -> Reader {
+  claim result.output.is_empty() and result.delivered.is_empty()
+
+  Reader { parser: Parser.new(), unfinished_line: [] }
+}
 
 // Reads more output, and returns the events that it completes. A chunk may end anywhere, even
 // inside a character. Bytes that aren't UTF-8 are read as U+FFFD.
@@ -65,11 +69,26 @@ export fn Reader.finish(take self, exit: Exit) -> Ending {
   spec top = tally_of(entries, 0)
   spec suite = result.verdict.suite
 
+  // A last line with no newline is read as any other is. Then the pending result is delivered, and
+  // the suite passes exactly when it's complete, nothing may be cut off and its process ended well.
+  claim if old @unfinished_line.is_empty() {
+    results_in(result.events) == (old @parser).held()
+      and result.verdict.passed == ((old @parser).is_complete_and_passing() and exit.may_pass())
+  }
+
+  claim if not old @unfinished_line.is_empty()
+      and step(old @parser, old @unfinished_line, []) returns some(last) {
+    is_cut_off = exit is not :code(0) and (old @parser).counts(decode(old @unfinished_line))
+    results_in(result.events) == results_in(last.events) + last.parser.held()
+      and result.verdict.passed
+        == (last.parser.is_complete_and_passing() and exit.may_pass() and not is_cut_off)
+  }
+
   // No result or plan is delivered twice, or out of order.
   claim is_in_order(entries)
 
   // The suite only passes if the plans and results that were delivered are sound at every depth.
-  claim if result.verdict.passed { is_sound(entries) and exit is :code(0) | :unknown }
+  claim if result.verdict.passed { is_sound(entries) }
 
   // Whether or not it passes, the verdict counts those results, and says which are missing.
   claim suite.ran == top.numbers.size and suite.failed == top.failed

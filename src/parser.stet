@@ -15,6 +15,8 @@ pub type Exit =
   | signal(Int)
   | unknown  // For a saved log, which is judged by its text alone.
 
+pub spec fn Exit.may_pass(self) -> Bool { self is :code(0) | :unknown }
+
 pub data Verdict {
   passed: Bool,
   suite: Summary,
@@ -42,10 +44,20 @@ pub type Parser {
   bail_out_reason: Text? = none,
 }
 
-pub fn Parser.new() -> Parser { Parser {} }
+pub fn Parser.new() -> Parser {
+  claim result.line == 0 and result.is_reading_tap() and result.pending is none
+  claim not result.suites.is_broken() and result.suites.subtests.is_empty()
+
+  Parser {}
+}
 
 // Whether the next line will be read as TAP.
 pub spec fn Parser.is_reading_tap(self) -> Bool { @block is none and @bail_out_reason is none }
+
+// Whether the line would be read as a result or a plan.
+pub spec fn Parser.counts(self, text: Str) -> Bool {
+  @is_reading_tap() and syntax.parse(text).kind is :test_line(_) | :plan(_)
+}
 
 // Whether the line is a `---` that's deeper than the pending result.
 spec fn Parser.starts_its_block(self, line: Line) -> Bool {
@@ -211,8 +223,8 @@ pub fn Parser.read_unended_line(edit self, text: Str, exit: Exit, edit events: L
 
   claim @follows(events, was, old events)
   claim if was.is_stray(text) { self == Parser { ..was, line: @line } }
-  claim if was.is_reading_tap() and syntax.parse(text).kind is :test_line(_) | :plan(_) {
-    exit is :code(0) or @suites.top.problems.last() == :cut_off(@line)
+  claim if was.counts(text) and exit is not :code(0) {
+    @suites.top.problems.last() == :cut_off(@line)
   }
 
   is_counted = @block is none
@@ -233,7 +245,7 @@ pub spec fn Parser.is_complete_and_passing(self) -> Bool {
 
 pub fn Parser.finish(edit self, exit: Exit, edit events: List<Event>) -> Verdict {
   // A suite passes exactly when its output is whole and sound, and its process ended well.
-  claim result.passed == ((old self).is_complete_and_passing() and (exit is :code(0) | :unknown))
+  claim result.passed == ((old self).is_complete_and_passing() and exit.may_pass())
 
   // So a break that was noted on any line fails it, and the verdict reports what was counted.
   spec top = (old @suites).top.tally()

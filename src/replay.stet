@@ -16,8 +16,11 @@ pub spec fn replay(output: [u8]) -> Replay? {
   }
 
   if before.unfinished_line.size > 1 << 48 { return none }
-  next = try step(before.parser, before.unfinished_line, [])
-  Replay { parser: next.parser, unfinished_line: [], events: before.events + next.events }
+  if step(before.parser, before.unfinished_line, []) returns some(next) {
+    return Replay { parser: next.parser, unfinished_line: [], events: before.events + next.events }
+  }
+
+  none
 }
 
 pub spec fn replays_to(output: [u8], parser: Parser, line: [u8], events: [Event]) -> Bool {
