@@ -4,6 +4,7 @@
 must only panic explicitly
 
 import ./src/events { Event, TestResult, entries_in, results_in }
+import ./src/numbering
 import ./src/parser { Exit, Parser, Verdict, still_accounts }
 import ./src/replay { Step, ends_a_line, replay, replays_to, step, within_a_line }
 import ./src/tally { is_in_order, is_sound, tally_of }
@@ -90,6 +91,14 @@ export fn Reader.finish(take self, exit: Exit) -> Ending {
   // The suite only passes if the plans and results that were delivered are sound at every depth.
   claim if result.verdict.passed { is_sound(entries) }
 
+  // So it never passes with a number missing or repeated, or with a failure at any depth that isn't
+  // followed by a shallower `not ok … # TODO`.
+  claim if result.verdict.passed {
+    suite.planned is some(planned) and numbering.fulfill(tally.top_numbers(entries), planned)
+  }
+
+  claim if result.verdict.passed { tally.has_only_excused_failures(entries) }
+
   // Whether or not it passes, the verdict counts those results, and says which are missing.
   claim suite.ran == top.numbers.size and suite.failed == top.failed
   claim suite.planned == top.plans.first() or suite.problems.first() is some(:number_too_large(_))
@@ -105,6 +114,7 @@ export fn Reader.finish(take self, exit: Exit) -> Ending {
   spec read = @parser.entries(@delivered + events)
   verdict = @parser.finish(exit, edit events)
   prove entries_in(@delivered + events) == read
+  proof tally.soundness_hides_nothing(read)
   Ending { events, verdict }
 }
 

@@ -68,3 +68,62 @@ pub spec fn is_sound(entries: [Entry]) -> Bool {
     and subtests_fit(entries)
     and every depth: Size { depth == 0 or tally_of(entries, depth).is_empty() }
 }
+
+// Whether a later, shallower result was expected to fail.
+pub spec fn is_excused(entries: [Entry], at: Int) -> Bool {
+  0 <= at < entries.size and any later in at + 1..entries.size {
+    entries[later].depth < entries[at].depth
+      and entries[later].kind is :result(_, :expected_failure)
+  }
+}
+
+// The numbers of the results that aren't in a subtest.
+pub spec fn top_numbers(entries: [Entry]) -> [Int] {
+  entries.filter_map(entry => if entry.depth == 0 and entry.kind is :result(number, _) {
+    number
+  } else {
+    none
+  })
+}
+
+pub spec fn has_only_excused_failures(entries: [Entry]) -> Bool {
+  every at, entry in entries {
+    entry.kind is not :result(_, :failed) or is_excused(entries, at)
+  }
+}
+
+// This checks `is_sound` itself against the harm of a false pass.
+pub proof fn soundness_hides_nothing(entries: [Entry]) {
+  claim if is_sound(entries) { has_only_excused_failures(entries) }
+  claim top_numbers(entries) == tally_of(entries, 0).numbers
+
+  if is_sound(entries) {
+    prove every at, entry in entries {
+      if entry.kind is :result(_, :failed) { is_excused(entries, at) }
+    } by {
+      failure_lasts(entries, at)
+    }
+  }
+
+  top_numbers_are_tallied(entries)
+}
+
+spec fn has_failure_within(entries: [Entry], deepest: Int) -> Bool {
+  any depth: Size {
+    depth <= deepest and not tally_of(entries, depth).failed.is_empty()
+  }
+}
+
+// Until it's excused, a failure is in an open suite, at its own depth or above.
+proof fn failure_lasts(entries: [Entry], at: Int) {
+  require subtests_fit(entries), 0 <= at < entries.size, entries[at].kind is :result(_, :failed)
+  claim is_excused(entries, at) or has_failure_within(entries, entries[at].depth)
+
+  last = entries[entries.size - 1]
+  if at < entries.size - 1 { failure_lasts(entries[..entries.size - 1], at) }
+  prove if last.kind is :result(_, :failed) { not tally_of(entries, last.depth).failed.is_empty() }
+}
+
+proof fn top_numbers_are_tallied(entries: [Entry]) {
+  claim top_numbers(entries) == tally_of(entries, 0).numbers
+}
