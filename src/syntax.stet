@@ -43,7 +43,28 @@ pub data Line { indent: Size, kind: Kind }
 
 pub fn Line.depth(self) -> Size { @indent / indent_per_level }
 
+spec fn begins_with_word(text: [u8], word: [u8]) -> Bool {
+  word.is_prefix_of(text) and text.get(word.size) is none | some(' ' | '\t')
+}
+
 pub fn parse(text: Str) -> Line {
+  spec words = text.trim_start().trim_end()
+  spec is_level = result.indent % 4 == 0 and every at in 0..result.indent { text.get(at) == ' ' }
+
+  claim result.indent == text.size - text.trim_start().size
+  claim (result.kind is :block_start) == (words == "---")
+
+  // A result is a line on a level that begins with `ok` or `not ok`, and it says which.
+  claim (result.kind is :test_line(TestLine { is_ok: true, .. }))
+    == (is_level and begins_with_word(words, "ok"))
+  claim (result.kind is :test_line(TestLine { is_ok: false, .. }))
+    == (is_level and begins_with_word(words, "not ok"))
+
+  // Nothing else that can affect the verdict is recognized off a level, or without its first word.
+  claim if result.kind is :plan(_) { is_level and words.starts_with("1..") }
+  claim if result.kind is :heading(_) { is_level and words.starts_with("# Subtest") }
+  claim if result.kind is :bail_out(_) { is_level and words.starts_with_no_case_ascii("bail out!") }
+
   body = text.trim_start()
   indent = text.size - body.size
   is_on_a_level = indent % indent_per_level == 0 and text.bytes.skip(0, " ") == indent

@@ -37,6 +37,19 @@ test "an escaped description reads back the same" (text: Text) {
   expect test_line("ok 1 - {escaped} # SKIP").description == description
 }
 
+test "any number is read as it's written" (number: u64, padding: u8) {
+  numeral = "{"0".repeat(padding % 3)}{number}"
+  value = Int.of(number)
+  expect test_line("not ok {numeral} - 7 mugs").number
+    == if value is some(given) { :given(given) } else { :too_large }
+  expect kind("1..{numeral}") == :plan(PlanLine { count: value })
+}
+
+test "no description excuses a failure, unless it has a `#` that begins a word" (text: Text) {
+  description = "{text}#TODO".replace("#", "x#")
+  expect test_line("not ok 1 - {description}").directive is none
+}
+
 test kind {
   "1..3"                    => :plan(PlanLine { count: 3, comment: "" })
   "1..0 # SKIP no database" => :plan(PlanLine { count: 0, comment: "SKIP no database" })
