@@ -128,6 +128,11 @@ pub fn Nesting.record(edit self, test_line: TestLine, depth: Size, line: Int) ->
     result.subtest is some(summary) and not summary.passed()
   }
 
+  // One that says `not ok … # TODO` is only failed for a subtest's problems, and not its failures.
+  claim if expects_to_fail and result.outcome == :failed {
+    result.subtest is some(summary) and not summary.problems.is_empty()
+  }
+
   // The result is counted in the suite at its depth, so a failure carries on upward.
   claim @depth() == depth and @innermost().numbers.last() == result.number
   claim if result.outcome == :failed { not @innermost().failed.is_empty() }

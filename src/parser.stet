@@ -6,7 +6,7 @@ import ./block { Block }
 import ./events { Event, Excerpt, Heading, Plan, TestResult, entries_in, results_in }
 import ./nesting { Nesting }
 import ./summary { Summary, subtest_label }
-import ./syntax { Kind, Line, PlanLine, block_indent, indent_per_level }
+import ./syntax { Kind, Line, PlanLine, TestLine, block_indent, indent_per_level }
 import ./tally { Entry, is_in_order }
 
 // How the suite's process ended.
@@ -183,6 +183,13 @@ pub fn Parser.read_line(edit self, text: Str, edit events: List<Event>) {
   }
 
   claim @follows(events, was, old events)
+  claim counted is :test_line(_) | :plan(_) | :heading(_) or identical(@suites, was.suites)
+
+  // A number that's too large to count breaks the suite.
+  claim if counted is :plan(PlanLine { count: none, .. })
+      | :test_line(TestLine { number: :too_large, .. }) {
+    @suites.is_broken()
+  }
 
   // An unexpected failure in a subtest fails its parent, unless that says `not ok … # TODO`.
   claim if counted is :test_line(_) and was.suites.has_failure_below(depth) {

@@ -62,6 +62,13 @@ pub table outcome_of(is_ok: Bool, directive: Directive?) -> Outcome {
 pub fn Suite.add_problem(edit self, take problem: Problem) { @problems.push(problem) }
 
 pub fn Suite.set_plan(edit self, plan: PlanLine, line: Int) {
+  // The first plan remembers where it came among the results, and a second is a problem.
+  claim if old @plan is none {
+    @plan is some(first) and first.count == plan.count and first.results_before == @numbers.size
+  } else {
+    @plan == old @plan and @is_broken()
+  }
+
   if @plan is not none {
     @add_problem(:extra_plan(line))
     return

@@ -59,6 +59,11 @@ test "a misplaced plan or an oversized number is explained" {
       + "another plan is on line 4"
 }
 
+test "a plan that's too large to count isn't ignored" {
+  expect verdict("1..99999999999999999999\nok\n1..1\n")
+    == "FAIL: ran 1; the number on line 1 is too large; another plan is on line 3"
+}
+
 test "a suite may skip all of its tests" {
   ending = read_all("1..0 # SKIP no database\n")
   expect ending.verdict.passed and ending.verdict.suite.plan_comment == "SKIP no database"

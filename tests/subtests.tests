@@ -106,6 +106,11 @@ test "a bail-out in a subtest ends the whole suite" {
     == "FAIL: planned 1, ran 0; no result for #1; the subtest on line 2 never finished; bailed out: no disk"
 }
 
+test "a subtest's plan can't be in the middle of its results, or come twice" {
+  subtest = each("ok\n    1..2\n    ok", "1..1\n    ok\n    1..1")
+  expect results("    {subtest}\nok 1\n1..1\n").last()?.outcome == :failed
+}
+
 test "a subtest that only printed its plan fails its parent" {
   expect results("    1..3\nok 1\n1..1\n").map(each => each.outcome) == [:failed]
 }
