@@ -21,6 +21,7 @@ test "a directive is split from the description" {
   expect test_line("ok 1 - net # SKIP no route").description == "net"
   expect test_line("ok 1 - net # SKIP no route").directive == :skip("no route")
   expect test_line("ok # Skipped: slow").directive == :skip("slow")
+  expect test_line("ok - net\t# skipping\tslow").directive == :skip("slow")
   expect test_line("not ok 1 #todo").directive == :todo("")
   expect test_line(`not ok 1 - a \# b # ToDo: issue \#4`).directive == :todo("issue #4")
 }
@@ -65,6 +66,13 @@ test kind {
   "  ..."                   => :stray
   "TAP version 14"          => :version
   " \t"                     => :blank
+}
+
+test "escapes are read in a heading, a bail-out and a plan's comment" {
+  expect kind(`# Subtest: issue \#4`) == :heading("issue #4")
+  expect kind(`Bail out! issue \#4`) == :bail_out("issue #4")
+  expect kind(`1..0 # SKIP until issue \#4 is mended`)
+    == :plan(PlanLine { count: 0, comment: "SKIP until issue #4 is mended" })
 }
 
 test "text that only resembles TAP is stray" {

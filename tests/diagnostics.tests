@@ -102,6 +102,12 @@ test "a suite that dies inside a block fails, and keeps what it wrote" {
     == "FAIL: planned 1, ran 1; the diagnostic block on line 3 was never closed"
 }
 
+test "a block that has no result is delivered even if the suite dies inside it" {
+  ending = read_all("1..0\n  ---\n  got: 5\n")
+  expect ending.events[1..] == [:block(Excerpt { line: 2, text: "got: 5\n" })]
+  expect ending.verdict.suite.problems == [:unclosed_block(2)]
+}
+
 test "a last line inside a block isn't a result or a plan that was cut off" {
   last = each("ok 2", "1..2", "no 2")
   expect verdict("1..1\nok 1\n  ---\n  a: |\n    {last}", :signal(9))

@@ -1,7 +1,7 @@
 // Prints generated trees of tests as TAP, and compares what's read with what the tree itself says.
 
 import /src/events { Event }
-import /src/summary { Outcome }
+import /src/summary { Counts, Outcome }
 import /tap { Ending, Reader }
 import ./helpers { read_all, results }
 
@@ -49,6 +49,17 @@ fn Case.outcome(self) -> Outcome {
 
 fn Tree.has_failure(self) -> Bool { @cases.any(case => case.outcome() == :failed) }
 
+fn Tree.counts(self) -> Counts {
+  outcomes = @cases.map(case => case.outcome())
+  Counts {
+    passed: outcomes.count(outcome => outcome == :passed),
+    failed: outcomes.count(outcome => outcome == :failed),
+    skipped: outcomes.count(outcome => outcome == :skipped),
+    expected_failures: outcomes.count(outcome => outcome == :expected_failure),
+    unexpected_passes: outcomes.count(outcome => outcome == :unexpected_pass),
+  }
+}
+
 fn Tree.is_numbered_well(self) -> Bool {
   if @planning is :absent { return false }
   if @planning is :fixed(count) and count != @cases.size { return false }
@@ -72,7 +83,14 @@ fn Tree.tidy(edit self, mends_numbers: Bool) {
   }
 }
 
-data Expected { depth: Int, number: Int, outcome: Outcome, comments: List<Text>, block: Text? }
+data Expected {
+  depth: Int,
+  number: Int,
+  outcome: Outcome,
+  comments: List<Text>,
+  block: Text?,
+  subtest: Counts?,
+}
 
 fn Tree.print(self, depth: Int, edit output: Text, edit expected: List<Expected>) {
   margin = "    ".repeat(depth)
@@ -97,6 +115,7 @@ fn Tree.print(self, depth: Int, edit output: Text, edit expected: List<Expected>
       outcome: case.outcome(),
       comments: if case.has_comment { ["not ok"] } else { [] },
       block: case.block_lines().map(lines => lines.join("\n") + "\n"),
+      subtest: case.subtest.map(tree => tree.counts()),
     })
   }
 
@@ -114,9 +133,11 @@ test "the reader agrees with the tree that was printed" (generated: Tree, mends_
     outcome: result.outcome,
     comments: result.comments,
     block: result.block,
+    subtest: result.subtest?.counts,
   })
 
   expect found == expected
+  expect read_all(output).verdict.suite.counts == tree.counts()
   expect read_all(output).verdict.passed
     == (tree.is_numbered_well_throughout() and not tree.has_failure())
 }

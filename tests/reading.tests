@@ -31,6 +31,13 @@ test "missing or duplicate numbers fail, though every line says ok" {
   expect verdict("1..1\nok\nok\n") == "FAIL: planned 1, ran 2; the plan doesn't include #2"
 }
 
+test "the verdict lists every bad number, even with no plan" {
+  expect verdict("1..5\nok 7\nok 4\nok 0\nok 2\nok 4\nok 2\n")
+    == "FAIL: planned 5, ran 6; no result for #1, #3, #5; "
+      + "more than one result for #2, #4; the plan doesn't include #0, #7"
+  expect verdict("ok 4\nok 2\n") == "FAIL: ran 2; no plan was printed; no result for #1, #3"
+}
+
 test "a suite that dies early fails" {
   expect verdict("") == "FAIL: ran 0; no plan was printed"
   expect verdict("ok 1\n", :code(0)) == "FAIL: ran 1; no plan was printed"
@@ -67,7 +74,7 @@ test "a plan that's too large to count isn't ignored" {
 test "a suite may skip all of its tests" {
   ending = read_all("1..0 # SKIP no database\n")
   expect ending.verdict.passed and ending.verdict.suite.plan_comment == "SKIP no database"
-  expect ending.events is [:plan(Plan { count: 0, .. })]
+  expect ending.events is [:plan(Plan { count: 0, comment: "SKIP no database", .. })]
 }
 
 test "nothing counts after a bail-out" {

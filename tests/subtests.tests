@@ -65,6 +65,19 @@ test "a heading may be level with the parent or with the subtest" {
   expect verdict(output) == "PASS: planned 1, ran 1"
 }
 
+test "a heading inside a subtest names the next level down" {
+  margin = each("    ", "        ")
+  output = "# Subtest: a\n{margin}# Subtest: b\n        1..0\n    ok\n    1..1\nok\n1..1\n"
+  expect read_all(output).events[1] == :heading(Heading { line: 2, depth: 2, name: "b" })
+  expect results(output).map(each => each.subtest?.name) == ["b", "a"]
+  expect verdict(output) == "PASS: planned 1, ran 1"
+}
+
+test "a heading with nothing under it is harmless before a plan or another heading" {
+  output = each("# Subtest: a\n1..1\nok\n", "# Subtest: a\n# Subtest: b\nok\n1..1\n")
+  expect verdict(output) == "PASS: planned 1, ran 1"
+}
+
 test "a heading with nothing under it is an ordinary test" {
   output = "# Subtest: sums\nok 1 - sums\n1..1\n"
   expect results(output)[0].subtest is none
