@@ -17,6 +17,7 @@ pub type Reader {
   pub readonly output: ProofOnly<List<u8>> = proof_only([]),
   pub readonly delivered: ProofOnly<List<Event>> = proof_only([]),
 }
+  // What counts toward the verdict is what was delivered, and it depends on the bytes alone.
   claim @parser.accounts_for(@delivered)
   claim replays_to(@output, @parser, @unfinished_line, @delivered)
 
@@ -38,8 +39,10 @@ export fn Reader.push(edit self, chunk: [u8]) -> List<Event> {
   spec var done = @output
   while rest.find('\n') is some(end) {
     invariant done + rest == @output + chunk
+
+    // Reader's claims hold after each line, counting the events that this call has yet to return.
     invariant @parser.accounts_for(@delivered + events)
-    invariant replays_to(done, @parser, @unfinished_line, @delivered + events)
+      and replays_to(done, @parser, @unfinished_line, @delivered + events)
 
     spec before = Step { parser: @parser, events }
     proof within_a_line(done, rest[..end], @parser, @unfinished_line, @delivered + events)
@@ -53,7 +56,6 @@ export fn Reader.push(edit self, chunk: [u8]) -> List<Event> {
     rest = rest[end + 1..]
   }
 
-  proof within_a_line(done, rest, @parser, @unfinished_line, @delivered + events)
   @unfinished_line.extend(rest)
   @output = proof_only(@output + chunk)
   @delivered = proof_only(@delivered + events)
@@ -121,7 +123,7 @@ export fn Reader.finish(take self, exit: Exit) -> Ending {
 fn decode(line: [u8]) -> Text { (line.strip_suffix("\r") else line).utf8_lossy() }
 
 // Two readers that were given the same output, however it was cut, have delivered the same events
-// and end the same way.
+// and end the same way. This leaves out output that would panic if it were read a byte at a time.
 pub proof fn chunks_change_nothing(one: Reader, other: Reader, exit: Exit) {
   require one.output == other.output, replay(one.output) is not none
   claim one.delivered == other.delivered and one.pending() == other.pending()

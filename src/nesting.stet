@@ -260,6 +260,7 @@ fn Nesting.innermost(self) -> edit Suite {
   if @subtests.is_empty() { @top } else { @subtests[@subtests.size - 1] }
 }
 
+// `first` has the entries that came before both lists.
 pub proof fn following_accounts(
   now: Nesting,
   before: Nesting,

@@ -355,7 +355,7 @@ fn Parser.read_plan(edit self, plan: PlanLine, depth: Size, edit events: List<Ev
 
 fn Parser.excerpt(self, text: Str) -> Excerpt { Excerpt { line: @line, text } }
 
-// The events of one call carry on from those of the calls before it.
+// `before` and `events` are one push's, and `earlier` has the events of the pushes before it.
 pub proof fn still_accounts(
   now: Parser,
   events: [Event],
@@ -368,7 +368,6 @@ pub proof fn still_accounts(
   claim now.accounts_for(earlier + events)
 
   prove now.entries(earlier + events) == entries_in(earlier) + now.entries(events)
-  prove was.entries(earlier + before) == entries_in(earlier) + was.entries(before)
 
   nesting.following_accounts(
     now.suites,

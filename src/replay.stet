@@ -23,6 +23,7 @@ pub spec fn replay(output: [u8]) -> Replay? {
   none
 }
 
+// Whether this is the state that the output replays to, if it replays at all.
 pub spec fn replays_to(output: [u8], parser: Parser, line: [u8], events: [Event]) -> Bool {
   opaque
   replay(output) is not some(state) or state == Replay { parser, unfinished_line: line, events }
@@ -60,7 +61,6 @@ pub proof fn ends_a_line(
   claim replays_to(output + ['\n'], after.parser, [], delivered + after.events)
 
   earlier_events_change_nothing(before.parser, line, before.events)
-  prove (output + ['\n'])[..output.size] == output
 }
 
 proof fn earlier_events_change_nothing(from: Parser, line: List<u8>, earlier: List<Event>) {

@@ -104,8 +104,6 @@ pub proof fn soundness_hides_nothing(entries: [Entry]) {
       failure_lasts(entries, at)
     }
   }
-
-  top_numbers_are_tallied(entries)
 }
 
 spec fn has_failure_within(entries: [Entry], deepest: Int) -> Bool {
@@ -119,11 +117,5 @@ proof fn failure_lasts(entries: [Entry], at: Int) {
   require subtests_fit(entries), 0 <= at < entries.size, entries[at].kind is :result(_, :failed)
   claim is_excused(entries, at) or has_failure_within(entries, entries[at].depth)
 
-  last = entries[entries.size - 1]
   if at < entries.size - 1 { failure_lasts(entries[..entries.size - 1], at) }
-  prove if last.kind is :result(_, :failed) { not tally_of(entries, last.depth).failed.is_empty() }
-}
-
-proof fn top_numbers_are_tallied(entries: [Entry]) {
-  claim top_numbers(entries) == tally_of(entries, 0).numbers
 }
