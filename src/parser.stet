@@ -196,6 +196,11 @@ pub fn Parser.read_line(edit self, text: Str, edit events: List<Event>) {
     @pending?.outcome is some(:failed | :expected_failure)
   }
 
+  // Results that don't match their subtest's plan fail any parent.
+  claim if counted is :test_line(_) and was.suites.has_bad_numbers_below(depth) {
+    @pending?.outcome == :failed
+  }
+
   claim if counted is :bail_out(reason) {
     @bail_out_reason == reason
   } else {
