@@ -16,7 +16,7 @@
 ## Other rules
 - A result, plan, heading or bail-out has to be indented by a multiple of four spaces. Otherwise it's stray text, or a comment if it begins with `#`. Debugging text that is valid TAP, such as `ok then`, counts as TAP.
 - Numbers may come in any order. A result with no number goes by its position in its suite.
-- Every subtest needs a plan and a parent's result. `1..0` with no results passes.
+- Every subtest needs a plan and a parent's result. `1..0` with no results passes. A plan or a heading at the parent's level, before that result, leaves the subtest with no parent, and that fails the suite.
 - `ok … # TODO` is an unexpected pass, which doesn't fail the suite.
 - Only the first `#` that begins a word can begin a directive, which is TODO, SKIP, SKIPPED or SKIPPING in any case, with or without a colon.
 - A comment belongs to the result before it if it's at that result's level, and the result isn't complete yet. So a comment after a block belongs to no result.
@@ -25,6 +25,6 @@
 - `# Subtest: name` may be level with the parent or with the subtest. A heading with no subtest under it is harmless, unless the output ends before its result.
 - After `Bail out!` at any depth, every line is stray text.
 - A nonzero exit code or a signal fails the suite, even after a complete plan.
-- A last result or plan with no newline is counted, but fails the suite as cut off unless the exit code is 0.
+- A last result or plan with no newline is counted, but fails the suite as cut off unless the exit code is 0. Inside a block or after a bail-out, a last line is neither.
 - Blank lines and `TAP version` lines are dropped. Pragmas are stray text, and have no effect.
 - Subtests in braces (`ok 1 - name {`), which aren't part of TAP 14, aren't understood: their lines are taken as a subtest of the next result.
