@@ -68,6 +68,12 @@ test "a block may have any margin that's deeper than its result" {
   expect found.map(each => each.block) == ["ok 2\n", none]
 }
 
+test "a block may open with a YAML header, which begins its text" {
+  output = "1..2\nok 1\n  --- |\n    not ok 1 - quoted\n  ...\nok 2\n"
+  expect verdict(output) == "PASS: planned 2, ran 2"
+  expect results(output).map(each => each.block) == ["|\n  not ok 1 - quoted\n", none]
+}
+
 test "a block that has no result is delivered by itself" {
   output = "1..1\nok 1\n  ---\n  ...\n  ---\n    ok 2\n  ...\n"
   expect read_all(output).events[2..] == [:block(Excerpt { line: 5, text: "  ok 2\n" })]
