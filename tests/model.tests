@@ -23,12 +23,36 @@ type Small = Int where 0 <= it <= 4
 type Numbering = in_turn | absent | fixed(Small)
 type Planning = first | last | absent | fixed(Small)
 
+// YAML lets a document's `---` be followed by a tag, an anchor, a block scalar's header and a
+// comment, each of which is optional.
+const header_parts: List<List<Text>> = [
+  ["!run", "!!str", "!ruby/object:Run", "!<tag:yaml.org,2002:str>"],
+  ["&1", "&id001", "&run-log", "&é"],
+  ["|", ">-", "|2+", ">+1"],
+  ["#", "#YAML:1.0", "# not ok 1", "# a | b"],
+]
+
+type Choice = Int where 0 <= it < 4
+data Block { header: [Choice?; 4], baits: (Bait, Bait) }
+
+fn Block.header_text(self) -> Text {
+  [0, 1, 2, 3].filter_map(part => header_parts[part][try @header[part]]).join(" ")
+}
+
+fn Block.lines(self) -> List<Text> { [baits[@baits.0], baits[@baits.1]] }
+
+fn Block.text(self) -> Text {
+  header = @header_text()
+  lines = if header == "" { @lines() } else { [header] + @lines() }
+  lines.join("\n") + "\n"
+}
+
 data Case {
   status: Status,
   numbering: Numbering,
   stray: Stray?,
   has_comment: Bool,
-  block: (Bait, Bait)?,
+  block: Block?,
   has_heading: Bool,
   subtest: Tree?,
 }
@@ -38,8 +62,6 @@ data Tree { planning: Planning, cases: List<Case> }
 fn Case.number(self, position: Int) -> Int {
   if @numbering is :fixed(number) { number } else { position }
 }
-
-fn Case.block_lines(self) -> List<Text>? { @block.map(((a, b)) => [baits[a], baits[b]]) }
 
 fn Case.outcome(self) -> Outcome {
   subtest = @subtest else return @status.outcome
@@ -105,8 +127,9 @@ fn Tree.print(self, depth: Int, edit output: Text, edit expected: List<Expected>
     output.add("{margin}{case.status.words}{numeral} - case{case.status.directive}\n")
     if case.stray is some(stray) { output.add("{strays[stray]}\n") }
     if case.has_comment { output.add("{margin}# not ok\n") }
-    if case.block_lines() is some(lines) {
-      for line in ["---"] + lines + ["..."] { output.add("{margin}  {line}\n") }
+    if case.block is some(block) {
+      output.add("{margin}  {"--- {block.header_text()}".trim_end()}\n")
+      for line in block.lines() + ["..."] { output.add("{margin}  {line}\n") }
     }
 
     expected.push(Expected {
@@ -114,7 +137,7 @@ fn Tree.print(self, depth: Int, edit output: Text, edit expected: List<Expected>
       number,
       outcome: case.outcome(),
       comments: if case.has_comment { ["not ok"] } else { [] },
-      block: case.block_lines().map(lines => lines.join("\n") + "\n"),
+      block: case.block.map(block => block.text()),
       subtest: case.subtest.map(tree => tree.counts()),
     })
   }
