@@ -21,7 +21,7 @@
 - Only the first `#` that begins a word can begin a directive, which is TODO, SKIP, SKIPPED or SKIPPING in any case, with or without a colon.
 - A comment belongs to the result before it if it's at that result's level, and the result isn't complete yet. So a comment after a block belongs to no result.
 - Stray text is delivered at once, and so can overtake a result that's waiting for diagnostics. Every event has its line number.
-- `---` opens a block if it's indented deeper than a result that's waiting, or by 2, 6, 10 and so on. The block ends at a `...` with the same margin. Its text is passed on, and isn't parsed as YAML.
+- `---` opens a block if it's indented deeper than a result that's waiting, or by 2, 6, 10 and so on. It may be followed by a YAML header (a tag, an anchor, `|` or `>`, and a comment), which begins the block's text. With anything else after it, as in `--- FAIL: x` or `--- {}`, it's stray text. The block ends at a `...` with the same margin. Its text is passed on, and isn't parsed as YAML.
 - `# Subtest: name` may be level with the parent or with the subtest. A heading with no subtest under it is harmless, unless the output ends before its result.
 - After `Bail out!` at any depth, every line is stray text.
 - A nonzero exit code or a signal fails the suite, even after a complete plan.

@@ -19,7 +19,8 @@ pub data TestResult {
   subtest: Summary?,
   // The comments that follow it, each without its `#`.
   comments: List<Text> = [],
-  // The lines of its diagnostic block, without their margin. They're usually YAML.
+  // The lines of its diagnostic block, without their margin. They're usually YAML, and begin with
+  // anything that followed the `---`.
   block: Text? = none,
 }
 

@@ -61,17 +61,17 @@ pub spec fn Parser.counts(self, text: Str) -> Bool {
 
 // Whether the line is a `---` that's deeper than the pending result.
 spec fn Parser.starts_its_block(self, line: Line) -> Bool {
-  line.kind is :block_start and @pending is some(result) and line.indent > 4 * result.depth
+  line.kind is :block_start(_) and @pending is some(result) and line.indent > 4 * result.depth
 }
 
 spec fn Parser.starts_a_block(self, line: Line) -> Bool {
-  @starts_its_block(line) or (line.kind is :block_start and line.indent % 4 == 2)
+  @starts_its_block(line) or (line.kind is :block_start(_) and line.indent % 4 == 2)
 }
 
 // Whether the line isn't TAP, or comes after a bail-out. A block's text isn't stray.
 pub spec fn Parser.is_stray(self, text: Str) -> Bool {
   line = syntax.parse(text)
-  is_separator = line.kind is :block_start and not @starts_a_block(line)
+  is_separator = line.kind is :block_start(_) and not @starts_a_block(line)
   @block is none and (line.kind is :stray or is_separator or @bail_out_reason is not none)
 }
 
@@ -131,7 +131,10 @@ pub fn Parser.read_line(edit self, text: Str, edit events: List<Event>) {
   }
 
   claim if was.block is none and @block is some(block) {
-    block.line == @line and block.margin == text.cut('-').0 and block.text == ""
+    block.line == @line
+      and block.margin == text.cut('-').0
+      and line.kind is :block_start(header)
+      and block.text == if header == "" { "" } else { header + "\n" }
   }
 
   // Text inside a block is never counted, never starts a result and never bails out.
@@ -309,7 +312,7 @@ fn Parser.read_outside_block(edit self, text: Str, edit events: List<Event>) {
       events.push(:bail_out(@excerpt(reason)))
     }
     :comment(comment) => @read_comment(comment, line.depth(), edit events)
-    :block_start => @read_block_start(text, line.indent, edit events)
+    :block_start(header) => @read_block_start(text, header, line.indent, edit events)
     :stray => events.push(:stray(@excerpt(text)))
     :version | :blank => {}
   }
@@ -325,12 +328,18 @@ fn Parser.read_comment(edit self, comment: Str, depth: Size, edit events: List<E
 
 // A block that has no result is still a block if it's indented as TAP's blocks are. Any other
 // `---` is someone's separator.
-fn Parser.read_block_start(edit self, text: Str, indent: Size, edit events: List<Event>) {
+fn Parser.read_block_start(
+  edit self,
+  text: Str,
+  header: Str,
+  indent: Size,
+  edit events: List<Event>,
+) {
   if @pending is some(result) and indent > result.depth * indent_per_level {
-    @block = Block.new(@line, text)
+    @block = Block.new(@line, text, header)
   } else if indent % indent_per_level == block_indent {
     @deliver_pending(edit events)
-    @block = Block.new(@line, text)
+    @block = Block.new(@line, text, header)
   } else {
     events.push(:stray(@excerpt(text)))
   }

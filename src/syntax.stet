@@ -10,6 +10,7 @@ pub const block_indent = 2
 
 const blanks = ascii_set(" \t")
 const digits = ascii_set("0123456789")
+const scalar_options = ascii_set("+-123456789")
 
 // What follows the `#` on a result's line, with the reason that it gives.
 pub type Directive = skip(Text) | todo(Text)
@@ -33,7 +34,7 @@ pub type Kind =
   | heading(Text)  // `# Subtest: name`
   | comment(Text)
   | bail_out(Text)
-  | block_start
+  | block_start(Text)  // `---`, and the YAML header that follows it, if there is one
   | version
   | blank
   | stray
@@ -52,7 +53,12 @@ pub fn parse(text: Str) -> Line {
   spec is_level = result.indent % 4 == 0 and every at in 0..result.indent { text.get(at) == ' ' }
 
   claim result.indent == text.size - text.trim_start().size
-  claim (result.kind is :block_start) == (words == "---")
+
+  // A block can only start at the word `---`, and the rest of that line is kept.
+  claim if words == "---" { result.kind == :block_start("") }
+  claim if result.kind is :block_start(header) {
+    begins_with_word(words, "---") and header == words[3..].trim_start()
+  }
 
   // A result is a line on a level that begins with `ok` or `not ok`, and it says which.
   claim (result.kind is :test_line(TestLine { is_ok: true, .. }))
@@ -74,7 +80,7 @@ pub fn parse(text: Str) -> Line {
 // Only a line that's indented to a level can affect the verdict, so that most debugging text can't.
 fn kind_of(body: Str, is_on_a_level: Bool) -> Kind {
   if body == "" { return :blank }
-  if body == "---" { return :block_start }
+  if after_word(body, "---") is some(rest) and is_yaml_header(rest) { return :block_start(rest) }
   if body.strip_prefix("#") is some(comment) {
     if is_on_a_level and subtest_name(comment) is some(name) { return :heading(unescape(name)) }
     return :comment(comment.trim_prefix(" "))
@@ -90,6 +96,19 @@ fn kind_of(body: Str, is_on_a_level: Bool) -> Kind {
   }
 
   :stray
+}
+
+// Whether the text has nothing but tags, anchors, `|` or `>`, and a comment. Taking any text would
+// let a debugging line such as `--- FAIL: x` or `--- a/file` hide the rest of the output.
+fn is_yaml_header(text: Str) -> Bool {
+  for word in text.words() {
+    if word.starts_with("#") { break }
+    is_tag_or_anchor = word[0] is '!' | '&'
+    is_scalar_style = word[0] is '|' | '>' and word.skip(1, scalar_options) == word.size
+    if not is_tag_or_anchor and not is_scalar_style { return false }
+  }
+
+  true
 }
 
 fn subtest_name(comment: Str) -> Str? {

@@ -62,7 +62,8 @@ test kind {
   "# ok 1"                  => :comment("ok 1")
   "Bail out!  no disk"      => :bail_out("no disk")
   "    BAIL OUT!"           => :bail_out("")
-  "  --- "                  => :block_start
+  "  --- "                  => :block_start("")
+  "  ---  !!str |-"         => :block_start("!!str |-")
   "  ..."                   => :stray
   "TAP version 14"          => :version
   " \t"                     => :blank
@@ -88,6 +89,13 @@ test "text that only resembles TAP is stray" {
     "2..3",
     "1..2.5",
     "--- FAIL",
+    "    --- FAIL: TestSums (0.00s)",
+    "  --- a/file.txt",
+    "  --- >> entering",
+    "  --- | ---",
+    "  --- !! warning !!",
+    "  ----------",
+    "  ---#",
     "TAP version next",
     "Bail oué!",
   )
