@@ -86,8 +86,10 @@ test "a heading with nothing under it is an ordinary test" {
 
 test "bad numbers at any depth reach the verdict, even under a TODO" {
   output = "        1..2\n        ok 1\n    ok 1 - sums\n    1..1\nnot ok 1 # TODO\n1..1\n"
+  expect not read_all(output).verdict.suite.passed()
+  expect results(output).map(each => each.outcome) == [:passed, :failed, :failed]
   expect verdict(output) == """
-    FAIL: planned 1, ran 1
+    FAIL: planned 1, ran 1; #1 failed
       in subtest "sums" on line 1: planned 2, ran 1; no result for #2
     """
 }
