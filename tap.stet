@@ -87,6 +87,9 @@ export fn Reader.finish(take self, exit: Exit) -> Ending {
         == (last.parser.is_complete_and_passing() and exit.may_pass() and not is_cut_off)
   }
 
+  // A runner gets the same answer from the suite's summary as from the verdict.
+  claim suite.passed() == result.verdict.passed
+
   // No result or plan is delivered twice, or out of order.
   claim is_in_order(entries)
 

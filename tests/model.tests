@@ -65,7 +65,7 @@ fn Case.number(self, position: Int) -> Int {
 
 fn Case.outcome(self) -> Outcome {
   subtest = @subtest else return @status.outcome
-  if not subtest.is_numbered_well() { return :failed }
+  if not subtest.is_numbered_well_throughout() { return :failed }
   if subtest.has_failure() and @status != :todo { :failed } else { @status.outcome }
 }
 
