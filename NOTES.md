@@ -1,7 +1,7 @@
 # Notes
 
 ## Open questions
-1. **Is a failure inside a TODO parent unexpected?** Perl prints a subtest that's meant to fail with plain `not ok` lines, and puts `# TODO` on the parent alone. So a parent that says `not ok … # TODO` is an expected failure, and the suite can pass. No other parent excuses a failure, and no parent excuses a bad plan or bad numbers.
+1. **Is a failure inside a TODO parent unexpected?** Perl prints a subtest that's meant to fail with plain `not ok` lines, and puts `# TODO` on the parent alone. So a parent that says `not ok … # TODO` is an expected failure, and the suite can pass. No other parent excuses a failure, and no parent excuses a bad plan or bad numbers at any depth below it.
 2. **Is `not ok … # SKIP` a failure?** TAP readers disagree. Here it is, as in Perl's `prove`, since that can't hide a real one.
 3. **Where does a diagnostic block end if its `...` is missing?** Nowhere: guessing could count its text as results. It takes in the rest of the output, and the suite fails with the line that the block began on.
 

@@ -3,8 +3,8 @@
 must only panic explicitly
 
 import ./events { TestResult }
-import ./suite { Suite, outcome_of }
-import ./summary { Outcome, Problem, Summary, Unfinished }
+import ./suite { Ended, Suite, outcome_of }
+import ./summary { Outcome, Problem, Unfinished }
 import ./syntax { PlanLine, TestLine }
 import ./tally { Entry, Tally, subtests_fit, tally_of }
 
@@ -13,8 +13,6 @@ pub type Nesting {
   // Outermost first. A level that has printed nothing yet is left out, so that one deeply indented
   // line can't open thousands of suites.
   pub readonly subtests: List<Suite> = [],
-  // The subtests that ended with problems.
-  pub readonly broken: List<Summary> = [],
 }
   claim every subtest in @subtests { subtest.depth > 0 }
   claim every later in 0..@subtests.size {
@@ -23,7 +21,7 @@ pub type Nesting {
 
 // Whether there's a problem, at any depth, that no later line can mend.
 pub spec fn Nesting.is_broken(self) -> Bool {
-  @top.is_broken() or not @broken.is_empty() or any subtest in @subtests { subtest.is_broken() }
+  @top.is_broken() or any subtest in @subtests { subtest.is_broken() }
 }
 
 // The plan and results of the suite that's open at this depth, which are empty if there's none.
@@ -80,10 +78,12 @@ pub spec fn Nesting.has_failure_below(self, depth: Int) -> Bool {
   any subtest in @subtests { subtest.depth > depth and not subtest.failed.is_empty() }
 }
 
-// Whether one has a plan or results, and they don't match.
+// Whether one has a plan or results, and they don't match, or a subtest of its own was broken.
 pub spec fn Nesting.has_bad_numbers_below(self, depth: Int) -> Bool {
   any subtest in @subtests {
-    subtest.depth > depth and subtest.has_plan_or_results() and not subtest.is_well_formed()
+    subtest.depth > depth
+      and subtest.has_plan_or_results()
+      and not (subtest.is_well_formed() and subtest.broken.is_empty())
   }
 }
 
@@ -128,14 +128,18 @@ pub fn Nesting.record(edit self, test_line: TestLine, depth: Size, line: Int) ->
     result.subtest is some(summary) and not summary.passed()
   }
 
-  // One that says `not ok … # TODO` is only failed for a subtest's problems, and not its failures.
+  // One that says `not ok … # TODO` is only failed for problems in its subtest or further down, and
+  // not for failures.
   claim if expects_to_fail and result.outcome == :failed {
-    result.subtest is some(summary) and not summary.problems.is_empty()
+    result.subtest is some(summary)
+      and (not summary.problems.is_empty()
+        or any subtest in old @subtests { subtest.depth > depth and not subtest.broken.is_empty() })
   }
 
   // The result is counted in the suite at its depth, so a failure carries on upward.
   claim @depth() == depth and @innermost().numbers.last() == result.number
   claim if result.outcome == :failed { not @innermost().failed.is_empty() }
+  claim if (old self).has_bad_numbers_below(depth) { not @innermost().broken.is_empty() }
   claim @adds(old self, result.entry())
 
   // It's recorded as it was read, and goes by its position if it has no number.
@@ -143,10 +147,12 @@ pub fn Nesting.record(edit self, test_line: TestLine, depth: Size, line: Int) ->
   claim test_line.number is :given(_) or result.number == @tally_at(depth).numbers.size
   claim if test_line.number is :too_large { @is_broken() }
 
-  subtest = @end_subtest_of(test_line, depth, line)
-  outcome = outcome_with(outcome_of(test_line.is_ok, test_line.directive), subtest)
+  ended = @end_subtest_of(test_line, depth, line)
+  outcome = outcome_with(outcome_of(test_line.is_ok, test_line.directive), ended)
   @move_to(depth, line)
   number = @innermost().record(test_line.number, outcome, line)
+  subtest = ended?.summary
+  if take ended is some(done) { @innermost().add_broken(take done.broken) }
   TestResult {
     line,
     depth,
@@ -172,22 +178,29 @@ pub fn Nesting.abandon_all(edit self) {
   while @subtests.pop() is some(subtest) { @abandon(subtest) }
 }
 
-// A failure in a subtest is only expected if the parent's line says `not ok … # TODO`.
-fn outcome_with(own: Outcome, subtest: Summary?) -> Outcome {
-  summary = subtest else return own
-  is_excused = own == :expected_failure and summary.problems.is_empty()
-  if summary.passed() or is_excused { own } else { :failed }
+// A failure in a subtest is only expected if the parent's line says `not ok … # TODO`. Nothing
+// excuses a broken subtest, however far down it is.
+fn outcome_with(own: Outcome, subtest: Ended?) -> Outcome {
+  ended = subtest else return own
+  if not ended.broken.is_empty() { return :failed }
+  if ended.summary.passed() or own == :expected_failure { own } else { :failed }
 }
 
-fn Nesting.end_subtest_of(edit self, parent: TestLine, depth: Size, line: Int) -> Summary? {
-  claim if (old self).has_failure_below(depth) { result is some(summary) and not summary.passed() }
-  claim if (old self).has_bad_numbers_below(depth) {
-    result is some(summary) and not summary.problems.is_empty()
+fn Nesting.end_subtest_of(edit self, parent: TestLine, depth: Size, line: Int) -> Ended? {
+  spec has_failed = result is some(ended) and not ended.summary.passed()
+  spec has_broken = result is some(ended) and not ended.broken.is_empty()
+
+  claim if (old self).has_failure_below(depth) { has_failed }
+  claim if (old self).has_bad_numbers_below(depth) { has_broken }
+  claim if has_broken { has_failed }
+  claim if has_broken and result is some(ended) and ended.summary.problems.is_empty() {
+    any subtest in old @subtests { subtest.depth > depth and not subtest.broken.is_empty() }
   }
 
   claim @top.tally() == (old @top).tally()
     and @top.has_oversized_plan() == (old @top).has_oversized_plan()
   claim @is_broken()
+    or has_broken
     or (not (old self).is_broken() and every at: Size {
       tally = (old self).tally_at(at)
       if at <= depth {
@@ -195,19 +208,17 @@ fn Nesting.end_subtest_of(edit self, parent: TestLine, depth: Size, line: Int) -
       } else {
         @tally_at(at).is_empty()
           and (tally.is_empty() or tally.is_whole())
-          and (tally.failed.is_empty() or (result is some(summary) and not summary.passed()))
+          and (tally.failed.is_empty() or has_failed)
       }
     })
 
   if @depth() <= depth { return none }
   @move_to(depth + 1, line)
-  subtest = @subtests.pop() else panic("only the top suite is at depth 0")
+  var subtest = @subtests.pop() else panic("only the top suite is at depth 0")
   if subtest.is_empty() { return none }
 
-  var summary = subtest.summarize()
-  if summary.name == "" { summary.name = parent.description }
-  @keep_if_broken(summary)
-  summary
+  subtest.name_if_unnamed(parent.description)
+  subtest.end()
 }
 
 // Whether each of these subtests that has begun, from this depth down, is still open as it was,
@@ -222,15 +233,26 @@ spec fn Nesting.keeps_track_of(self, before: [Suite], depth: Int) -> Bool {
     }
 }
 
+// Whether each open subtest is as it was, or is new and empty, or has a problem.
+spec fn Nesting.has_only_changed_by_problems(self, before: [Suite]) -> Bool {
+  every at, open in @subtests {
+    (at < before.size and identical(open, before[at]))
+      or open.is_empty()
+      or not open.problems.is_empty()
+  }
+}
+
 // Makes the innermost suite one of this depth. Any deeper one has missed its parent's result.
 fn Nesting.move_to(edit self, depth: Size, line: Int) {
   claim @depth() == depth
   claim @keeps_track_of(old @subtests, depth)
+  claim @has_only_changed_by_problems(old @subtests)
   claim @keeps(old self)
   claim @top.has_oversized_plan() == (old @top).has_oversized_plan()
 
   while @depth() > depth {
     invariant @keeps(old self)
+    invariant @has_only_changed_by_problems(old @subtests)
 
     subtest = @subtests.pop() else panic("only the top suite is at depth 0")
     @open_down_to(depth, subtest.line)
@@ -244,14 +266,10 @@ fn Nesting.open_down_to(edit self, depth: Size, line: Int) {
   if @depth() < depth { @subtests.push(Suite.new("", depth, line)) }
 }
 
-fn Nesting.abandon(edit self, subtest: Suite) {
-  @keep_if_broken(subtest.summarize())
-  @innermost()
-    .add_problem(:unfinished_subtest(Unfinished { name: subtest.name, line: subtest.line }))
-}
-
-fn Nesting.keep_if_broken(edit self, summary: Summary) {
-  if not summary.problems.is_empty() { @broken.push(summary) }
+fn Nesting.abandon(edit self, take subtest: Suite) {
+  edit outer = @innermost()
+  outer.add_problem(:unfinished_subtest(Unfinished { name: subtest.name, line: subtest.line }))
+  outer.add_broken(subtest.end().broken)
 }
 
 fn Nesting.depth(self) -> Size { @subtests.last()?.depth else 0 }

@@ -199,7 +199,7 @@ pub fn Parser.read_line(edit self, text: Str, edit events: List<Event>) {
     @pending?.outcome is some(:failed | :expected_failure)
   }
 
-  // Results that don't match their subtest's plan fail any parent.
+  // Results that don't match their subtest's plan fail any parent, and each parent above that.
   claim if counted is :test_line(_) and was.suites.has_bad_numbers_below(depth) {
     @pending?.outcome == :failed
   }
@@ -253,7 +253,7 @@ pub spec fn Parser.is_complete_and_passing(self) -> Bool {
   @suites.top.is_well_formed()
     and @suites.top.failed.is_empty()
     and @suites.subtests.is_empty()
-    and @suites.broken.is_empty()
+    and @suites.top.broken.is_empty()
     and @block is none
     and @bail_out_reason is none
 }
@@ -285,8 +285,7 @@ pub fn Parser.finish(edit self, exit: Exit, edit events: List<Event>) -> Verdict
   }
 
   suite = @suites.top.summarize()
-  broken_subtests = @suites.broken
-  Verdict { passed: suite.passed() and broken_subtests.is_empty(), suite, broken_subtests }
+  Verdict { passed: suite.passed(), suite, broken_subtests: @suites.top.broken }
 }
 
 // Stray text leaves a result pending, since it can come between a result and its diagnostics.

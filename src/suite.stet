@@ -17,15 +17,23 @@ pub type Suite {
   pub readonly numbers: List<Int> = [],
   pub readonly failed: List<Int> = [],
   pub readonly problems: List<Problem> = [],
+  // The subtests, at any depth below it, that have ended with problems.
+  pub readonly broken: List<Summary> = [],
   counts: Counts = Counts {},
 }
   claim @failed.size <= @numbers.size
+  // A suite with a broken subtest can't pass.
+  claim @broken.is_empty() or not @failed.is_empty() or not @problems.is_empty()
   // Nothing that counts against a suite is ever forgotten.
   claim every method {
     (old @numbers).is_prefix_of(@numbers)
       and (old @failed).is_prefix_of(@failed)
       and (old @problems).is_prefix_of(@problems)
+      and (old @broken).is_prefix_of(@broken)
   }
+
+// A subtest that has ended. The broken ones are those below it, and then itself if it has problems.
+pub data Ended { summary: Summary, broken: List<Summary> }
 
 pub fn Suite.new(name: Str, depth: Size, line: Int) -> Suite { Suite { name, depth, line } }
 
@@ -35,7 +43,9 @@ pub spec fn Suite.tally(self) -> Tally {
 }
 
 // Whether it has a problem that no later line can mend.
-pub spec fn Suite.is_broken(self) -> Bool { not @problems.is_empty() or @has_oversized_plan() }
+pub spec fn Suite.is_broken(self) -> Bool {
+  not @problems.is_empty() or not @broken.is_empty() or @has_oversized_plan()
+}
 
 pub spec fn Suite.has_oversized_plan(self) -> Bool { @plan is some(plan) and plan.count is none }
 
@@ -59,7 +69,19 @@ pub table outcome_of(is_ok: Bool, directive: Directive?) -> Outcome {
   false | _              => :failed
 }
 
+// Names a subtest that had no heading to name it.
+pub fn Suite.name_if_unnamed(edit self, name: Str) {
+  if @name == "" { @name = name }
+}
+
 pub fn Suite.add_problem(edit self, take problem: Problem) { @problems.push(problem) }
+
+// Takes over a subtest's broken ones, once it has the failure or the problem that they caused.
+pub fn Suite.add_broken(edit self, take subtests: List<Summary>) {
+  proved require subtests.is_empty() or not @failed.is_empty() or not @problems.is_empty()
+
+  @broken.append(subtests)
+}
 
 pub fn Suite.set_plan(edit self, plan: PlanLine, line: Int) {
   // The first plan remembers where it came among the results, and a second is a problem.
@@ -120,6 +142,13 @@ pub fn Suite.summarize(self) -> Summary {
     failed: @failed,
     problems: @plan_problems() + @number_problems(planned) + @problems,
   }
+}
+
+pub fn Suite.end(take self) -> Ended {
+  summary = @summarize()
+  var broken = take @broken
+  if not summary.problems.is_empty() { broken.push(summary) }
+  Ended { summary, broken }
 }
 
 fn Suite.plan_problems(self) -> List<Problem> {
