@@ -26,6 +26,11 @@ test "a directive is split from the description" {
   expect test_line(`not ok 1 - a \# b # ToDo: issue \#4`).directive == :todo("issue #4")
 }
 
+test "a directive's colon needs no space after it" {
+  expect test_line("ok 1 # SKIP:no db").directive == :skip("no db")
+  expect test_line("not ok 1 # TODO:later").directive == :todo("later")
+}
+
 test "text that only resembles a directive stays in the description" {
   description = each("page.html#todo", "a # todos are listed", "a # TODO-list", "a # b # TODO")
   expect test_line("not ok - {description}") == TestLine { is_ok: false, description }
