@@ -31,6 +31,15 @@ test "a directive's colon needs no space after it" {
   expect test_line("not ok 1 # TODO:later").directive == :todo("later")
 }
 
+test "a directive and its reason read back, however they're spelled" (text: Text) {
+  word = each("TODO", "todo", "SKIP", "Skipped", "skipping")
+  reason = "<{text}>"
+  escaped = reason.replace(`\`, `\\`).replace("#", `\#`)
+  line = test_line("ok 1 - net #{each("", " ")}{word}{each(" ", "\t", ":", ": ")}{escaped}")
+  expect line.description == "net"
+  expect line.directive == if word.lower_ascii() == "todo" { :todo(reason) } else { :skip(reason) }
+}
+
 test "text that only resembles a directive stays in the description" {
   description = each("page.html#todo", "a # todos are listed", "a # TODO-list", "a # b # TODO")
   expect test_line("not ok - {description}") == TestLine { is_ok: false, description }
