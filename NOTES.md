@@ -18,7 +18,7 @@
 - Numbers may come in any order. A result with no number goes by its position in its suite.
 - Every subtest needs a plan and a parent's result. `1..0` with no results passes. A plan or a heading at the parent's level, before that result, leaves the subtest with no parent, and that fails the suite.
 - `ok … # TODO` is an unexpected pass, which doesn't fail the suite.
-- Only the first `#` that begins a word can begin a directive, which is TODO, SKIP, SKIPPED or SKIPPING in any case, with or without a colon.
+- Only the first `#` that begins a word can begin a directive, which is TODO, SKIP, SKIPPED or SKIPPING in any case, followed by a blank, a colon or the end of the line.
 - A comment belongs to the result before it if it's at that result's level, and the result isn't complete yet. So a comment after a block belongs to no result.
 - Stray text is delivered at once, and so can overtake a result that's waiting for diagnostics. Every event has its line number.
 - `---` opens a block if it's indented deeper than a result that's waiting, or by 2, 6, 10 and so on. It may be followed by a YAML header (a tag, an anchor, `|` or `>`, and a comment), which begins the block's text. With anything else after it, as in `--- FAIL: x` or `--- {}`, it's stray text. The block ends at a `...` with the same margin. Its text is passed on, and isn't parsed as YAML.

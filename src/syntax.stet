@@ -9,6 +9,7 @@ pub const indent_per_level = 4
 pub const block_indent = 2
 
 const blanks = ascii_set(" \t")
+const directive_ends = ascii_set(" \t:")
 const digits = ascii_set("0123456789")
 const scalar_options = ascii_set("+-123456789")
 
@@ -149,9 +150,9 @@ fn split_directive(text: Str) -> (Str, Directive?) {
 }
 
 fn parse_directive(text: Str) -> Directive? {
-  word_end = text.find_in(blanks) else text.size
-  word = text[..word_end].trim_suffix(":").lower_ascii()
-  reason = unescape(text[word_end..].trim())
+  word_end = text.find_in(directive_ends) else text.size
+  word = text[..word_end].lower_ascii()
+  reason = unescape(text[word_end..].trim_prefix(":").trim())
   match word {
     "todo" => :todo(reason)
     "skip" | "skipped" | "skipping" => :skip(reason)
