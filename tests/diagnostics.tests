@@ -26,6 +26,11 @@ test "comments and a block go to the result before them" {
   expect third.comments == [] and third.block is none
 }
 
+test "a comment keeps the blanks at its end, which may be why the test failed" {
+  output = "not ok 1\n#      got: 'a \n# b'\n# expected: 'a\r\n# b'\n"
+  expect results(output)[0].comments == ["     got: 'a ", "b'", "expected: 'a", "b'"]
+}
+
 test "stray text doesn't part a result from its diagnostics" {
   stray = each("x=3", "", "---", "...", "      x=3", "    # at another depth")
   found = results("not ok 1\n{stray}\n# why\n{stray}\n  ---\n  got: 5\n  ...\n")
