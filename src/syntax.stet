@@ -72,6 +72,12 @@ pub fn parse(text: Str) -> Line {
   claim if result.kind is :heading(_) { is_level and words.starts_with("# Subtest") }
   claim if result.kind is :bail_out(_) { is_level and words.starts_with_no_case_ascii("bail out!") }
 
+  // A line that begins with `#` is a comment or a heading, and a comment keeps all of its text.
+  claim (result.kind is :comment(_) | :heading(_)) == words.starts_with("#")
+  claim if result.kind is :comment(comment) {
+    text.trim_start() == "#" + comment or text.trim_start() == "# " + comment
+  }
+
   body = text.trim_start()
   indent = text.size - body.size
   is_on_a_level = indent % indent_per_level == 0 and text.bytes.skip(0, " ") == indent
