@@ -81,14 +81,15 @@ pub fn parse(text: Str) -> Line {
   body = text.trim_start()
   indent = text.size - body.size
   is_on_a_level = indent % indent_per_level == 0 and text.bytes.skip(0, " ") == indent
-  Line { indent, kind: kind_of(body.trim_end(), is_on_a_level) }
+  Line { indent, kind: kind_of(body, is_on_a_level) }
 }
 
 // Only a line that's indented to a level can affect the verdict, so that most debugging text can't.
-fn kind_of(body: Str, is_on_a_level: Bool) -> Kind {
+fn kind_of(unindented: Str, is_on_a_level: Bool) -> Kind {
+  body = unindented.trim_end()
   if body == "" { return :blank }
   if after_word(body, "---") is some(rest) and is_yaml_header(rest) { return :block_start(rest) }
-  if body.strip_prefix("#") is some(comment) {
+  if unindented.strip_prefix("#") is some(comment) {
     if is_on_a_level and subtest_name(comment) is some(name) { return :heading(unescape(name)) }
     return :comment(comment.trim_prefix(" "))
   }
@@ -119,7 +120,7 @@ fn is_yaml_header(text: Str) -> Bool {
 }
 
 fn subtest_name(comment: Str) -> Str? {
-  if comment == " Subtest" { return "" }
+  if comment.trim_end() == " Subtest" { return "" }
   (try comment.strip_prefix(" Subtest:")).trim()
 }
 

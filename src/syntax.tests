@@ -71,6 +71,7 @@ test kind {
   "1..99999999999999999999" => :plan(PlanLine { count: none, comment: "" })
   "# Subtest: parsing"      => :heading("parsing")
   "# Subtest"               => :heading("")
+  "# Subtest "              => :heading("")
   "# Subtests are fun"      => :comment("Subtests are fun")
   "  #   got: 3"            => :comment("  got: 3")
   "# ok 1"                  => :comment("ok 1")
