@@ -10,6 +10,7 @@ test "missing, duplicate and unplanned numbers are listed in order" {
   expect described([5, 2], 9) == "[1, 3-4, 6-9] [] []"
   expect described([3, 1, 3, 1, 1], 3) == "[2] [1, 3] []"
   expect described([4, 0, 1], 1) == "[] [] [0, 4]"
+  expect described([1, 5, 5], 1) == "[] [5] [5]"
 }
 
 test "the largest plan is no more work than a small one" {
