@@ -20,6 +20,10 @@ pub spec fn fulfill(numbers: [Int], planned: Int) -> Bool {
     and every number in 1..=planned { numbers.has(number) }
 }
 
+spec fn is_ascending(numbers: [Int]) -> Bool {
+  every at in 1..numbers.size { numbers[at - 1] < numbers[at] }
+}
+
 spec fn covers(spans: [Span], number: Int) -> Bool {
   any span in spans { span.first <= number <= span.last }
 }
@@ -42,6 +46,12 @@ pub fn compare(numbers: [Int], planned: Int) -> Mismatch {
 
   claim every number: Int {
     result.unplanned.has(number) == (numbers.has(number) and not 1 <= number <= planned)
+  }
+
+  // No list names a number twice.
+  claim is_ascending(result.duplicates) and is_ascending(result.unplanned)
+  claim every at in 1..result.missing.size {
+    result.missing[at - 1].last < result.missing[at].first
   }
 
   claim fulfill(numbers, planned)
