@@ -60,7 +60,8 @@ pub fn compare(numbers: [Int], planned: Int) -> Mismatch {
   ascending = numbers.sorted()
   missing = gaps(ascending, planned)
   duplicates = repeats(ascending)
-  unplanned = ascending.filter(number => number < 1 or number > planned)
+  var unplanned = ascending.filter(number => number < 1 or number > planned)
+  unplanned.dedup()
 
   prove missing.is_empty() or covers(missing, missing[0].first)
   prove duplicates.is_empty() or numbers.count_of(duplicates[0]) > 1
@@ -95,10 +96,12 @@ fn gaps(ascending: [Int], planned: Int) -> List<Span> {
 fn repeats(ascending: [Int]) -> List<Int> {
   proved require ascending.is_sorted()
   claim every number: Int { result.has(number) == (ascending.count_of(number) > 1) }
+  claim is_ascending(result)
 
   var repeated = List<Int>()
   for at, number in ascending {
     invariant every other: Int { repeated.has(other) == (ascending[..at].count_of(other) > 1) }
+    invariant is_ascending(repeated)
 
     if at > 0 and ascending[at - 1] == number and repeated.last() != number {
       repeated.push(number)
