@@ -115,7 +115,6 @@ export fn Reader.finish(take self, exit: Exit) -> Ending {
     proof still_accounts(@parser, events, old @parser, [], @delivered)
   }
 
-  prove @parser.accounts_for(@delivered + events)
   spec read = @parser.entries(@delivered + events)
   verdict = @parser.finish(exit, edit events)
   prove entries_in(@delivered + events) == read

@@ -24,6 +24,10 @@ spec fn is_ascending(numbers: [Int]) -> Bool {
   every at in 1..numbers.size { numbers[at - 1] < numbers[at] }
 }
 
+spec fn are_apart(spans: [Span]) -> Bool {
+  every at in 1..spans.size { spans[at - 1].last < spans[at].first }
+}
+
 spec fn covers(spans: [Span], number: Int) -> Bool {
   any span in spans { span.first <= number <= span.last }
 }
@@ -49,10 +53,8 @@ pub fn compare(numbers: [Int], planned: Int) -> Mismatch {
   }
 
   // No list names a number twice.
+  claim are_apart(result.missing)
   claim is_ascending(result.duplicates) and is_ascending(result.unplanned)
-  claim every at in 1..result.missing.size {
-    result.missing[at - 1].last < result.missing[at].first
-  }
 
   claim fulfill(numbers, planned)
     == (result.missing.is_empty() and result.duplicates.is_empty() and result.unplanned.is_empty())
@@ -72,6 +74,7 @@ pub fn compare(numbers: [Int], planned: Int) -> Mismatch {
 fn gaps(ascending: [Int], planned: Int) -> List<Span> {
   proved require ascending.is_sorted()
   claim every span in result { span.first <= span.last }
+  claim are_apart(result)
   claim every number: Int {
     covers(result, number) == (1 <= number <= planned and not ascending.has(number))
   }
@@ -79,6 +82,7 @@ fn gaps(ascending: [Int], planned: Int) -> List<Span> {
   var spans = List<Span>(), reached = 0
   for at, number in ascending {
     invariant reached == 0 or (1 <= reached <= planned and ascending[..at].has(reached))
+    invariant are_apart(spans) and (spans.last() is not some(span) or span.last <= reached)
     invariant every seen in ascending[..at] { seen <= reached or seen > planned }
     invariant every other: Int {
       covers(spans, other) == (1 <= other <= reached and not ascending.has(other))
