@@ -54,6 +54,9 @@ pub fn Parser.new() -> Parser {
 // Whether the next line will be read as TAP.
 pub spec fn Parser.is_reading_tap(self) -> Bool { @block is none and @bail_out_reason is none }
 
+// Whether the suite will fail, whatever comes next, for a reason other than a result that failed.
+pub spec fn Parser.is_broken(self) -> Bool { @suites.is_broken() or @bail_out_reason is not none }
+
 // Whether the line would be read as a result or a plan.
 pub spec fn Parser.counts(self, text: Str) -> Bool {
   @is_reading_tap() and syntax.parse(text).kind is :test_line(_) | :plan(_)
@@ -204,6 +207,13 @@ pub fn Parser.read_line(edit self, text: Str, edit events: List<Event>) {
     @pending?.outcome == :failed
   }
 
+  // No failure goes unseen, however it's indented. With no `#`, it can't be a TODO.
+  claim if was.is_reading_tap() and syntax.says_not_ok(text) and not text.has('#') {
+    @is_broken() or (@pending is some(own) and own.line == @line and own.outcome == :failed)
+  }
+
+  claim if was.is_broken() { @is_broken() }
+
   claim if counted is :bail_out(reason) {
     @bail_out_reason == reason
   } else {
@@ -264,7 +274,7 @@ pub fn Parser.finish(edit self, exit: Exit, edit events: List<Event>) -> Verdict
 
   // So a break that was noted on any line fails it, and the verdict reports what was counted.
   spec top = (old @suites).top.tally()
-  claim if result.passed { not (old @suites).is_broken() and top.is_whole() }
+  claim if result.passed { not (old self).is_broken() and top.is_whole() }
   claim result.suite.planned == top.plans.first() and result.suite.ran == top.numbers.size
   claim result.suite.failed == top.failed and result.suite.says_what_is_missing(top.numbers)
 

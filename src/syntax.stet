@@ -49,6 +49,11 @@ spec fn begins_with_word(text: [u8], word: [u8]) -> Bool {
   word.is_prefix_of(text) and text.get(word.size) is none | some(' ' | '\t')
 }
 
+// Whether the line begins with the words `not ok`, after any indentation at all.
+pub spec fn says_not_ok(text: Str) -> Bool {
+  begins_with_word(text.trim_start().trim_end(), "not ok")
+}
+
 pub fn parse(text: Str) -> Line {
   spec words = text.trim_start().trim_end()
   spec is_level = result.indent % 4 == 0 and every at in 0..result.indent { text.get(at) == ' ' }
@@ -66,6 +71,8 @@ pub fn parse(text: Str) -> Line {
     == (is_level and begins_with_word(words, "ok"))
   claim (result.kind is :test_line(TestLine { is_ok: false, .. }))
     == (is_level and begins_with_word(words, "not ok"))
+
+  claim if result.kind is :test_line(line) and not text.has('#') { line.directive is none }
 
   // Nothing else that can affect the verdict is recognized off a level, or without its first word.
   claim if result.kind is :plan(_) { is_level and words.starts_with("1..") }
@@ -133,6 +140,8 @@ fn parse_plan(body: Str) -> PlanLine? {
 
 // Parses what follows `ok` or `not ok`.
 fn parse_test(is_ok: Bool, text: Str) -> TestLine {
+  claim text.has('#') or result.directive is none
+
   (numeral, rest) = split_digits(text)
   number: Number = match numeral.to_int() {
     some(value) => :given(value)
@@ -147,6 +156,8 @@ fn parse_test(is_ok: Bool, text: Str) -> TestLine {
 // Only the first `#` that begins a word can begin a directive, so neither `\#` nor the `#` in
 // `page.html#todo` can excuse a failure.
 fn split_directive(text: Str) -> (Str, Directive?) {
+  claim text.has('#') or result.1 is none
+
   for at, byte in text.bytes {
     if byte != '#' or (at > 0 and not blanks.has(text[at - 1])) { continue }
     directive = parse_directive(text[at + 1..].trim()) else break

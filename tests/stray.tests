@@ -67,3 +67,55 @@ test "stray text changes nothing but line numbers" (lines: List<(Stray?, Line)>,
 
   expect outline(read_all(noisy, exit)) == outline(read_all(clean, exit))
 }
+
+const failures: List<Text> = [
+  "not ok",
+  "not ok 2 - x",
+  "not ok\t1 ",
+  "not ok # SKIP",
+  `not ok - a \# TODO`,
+  `not ok - a {`,
+]
+
+type Failure = Int where 0 <= it < 6
+
+// A failure whose margin is some spaces and tabs that don't make a level.
+data Misindented { tabs: List<Bool>, failure: Failure }
+
+fn Misindented.margin(self) -> Text {
+  margin = @tabs.map(is_tab => if is_tab { "\t" } else { " " }).join("")
+  if margin.has('\t') or margin.size % 4 != 0 { margin } else { margin + " " }
+}
+
+fn without_strays(events: [Event]) -> List<Event> { events.filter(event => event is not :stray(_)) }
+
+test "a failure off a level only fails the suite" (lines: List<(Misindented?, Line)>, exit: Exit) {
+  var harmless = "", failing = "", first: Int? = none
+  for (misindented, line) in lines {
+    if misindented is some(extra) and not is_in_block(harmless) {
+      has_bailed_out = read_all(harmless).events.any(event => event is :bail_out(_))
+      if first is none and not has_bailed_out { first = harmless.count("\n") + 1 }
+      harmless.add("x = 3\n")
+      failing.add("{extra.margin()}{failures[extra.failure]}\n")
+    }
+
+    text = "{"    ".repeat(line.depth)}{line.kind.text}\n"
+    harmless.add(text)
+    failing.add(text)
+  }
+
+  without = read_all(harmless, exit)
+  found = read_all(failing, exit)
+  expect without_strays(found.events) == without_strays(without.events)
+  expect found.events.size == without.events.size
+  expect found.verdict.passed == (without.verdict.passed and first is none)
+
+  reason = first.map(line => {
+    "; the \"not ok\" on line {line} isn't indented by a multiple of four spaces"
+  })
+
+  expect "{found.verdict}".count("not ok") == if first is none { 0 } else { 1 }
+  if reason is some(words) {
+    expect "{found.verdict}".replace(words, "") == "{without.verdict}".replace("PASS", "FAIL")
+  }
+}
