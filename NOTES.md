@@ -1,7 +1,6 @@
 # Notes
 
 ## Open questions
-1. **Do any of your tests indent subtests by two spaces or a tab?** TAP 14 says four spaces, so those lines are stray text. A `not ok` among them is missed, and the suite **passes** if its parent says ok, as it does in Perl's `prove`. Reading them would let more indented debugging text count as results.
 2. **Do any use subtests in braces (`ok 1 - name {`), as Perl's Test2 can?** They aren't TAP 14, and their lines are taken as a subtest of the *next* result. So the wrong test is failed, a good suite that ends with one fails, and a TODO on the next test can excuse a failure under a parent that says ok. Reading them means holding a parent until its `}`.
 3. **Can debugging text look like TAP?** Then it counts as TAP. `ok connecting` can stand in for a missing last test and **pass** the suite, a Python traceback's `    ok = run()` fails the next test, and a comment such as `# Subtest: x` ends a result's diagnostics. Text with no newline hides the result that's printed after it, which is then missing. Requiring a number on each result would stop the first two, but TAP doesn't require one.
 4. **Is a failure inside a TODO parent unexpected?** Perl prints a subtest that's meant to fail with plain `not ok` lines, and puts `# TODO` on the parent alone. So a parent that says `not ok … # TODO` is an expected failure, and the suite can pass. No other parent excuses a failure, and no parent excuses a bad plan or bad numbers at any depth below it.
@@ -18,10 +17,11 @@
 3. Text inside a diagnostic block is never counted as a result.
 4. A suite that dies early never passes, and the verdict says which tests are missing.
 5. Each result is delivered once, in order, with its own diagnostics, as soon as they're complete.
-6. Neither a line of stray text outside a block nor the way that the output is cut into chunks changes a result or the verdict.
+6. Neither a line of stray text outside a block nor the way that the output is cut into chunks changes a result or the verdict. The one exception is a `not ok` that's indented wrongly, which fails the suite.
 
 ## Other rules
 - A result, plan, heading or bail-out has to be indented by a multiple of four spaces. Otherwise it's stray text, or a comment if it begins with `#`.
+- Outside a block and before any bail-out, a line that would be a `not ok` result without a TODO, but for its indentation, fails the suite. It changes no result, and is passed on as stray text. The verdict names only the first.
 - Numbers may come in any order. A result with no number goes by its position in its suite. Any digits right after `ok` are its number, even in `ok 64-bit sums`.
 - Every subtest needs a plan and a parent's result. `1..0` with no results passes.
 - `ok … # TODO` is an unexpected pass, which doesn't fail the suite.

@@ -42,11 +42,12 @@ pub type Parser {
   pub readonly pending: TestResult? = none,  // It has been counted, and may get more diagnostics.
   block: Block? = none,                      // It belongs to the pending result, if there is one.
   bail_out_reason: Text? = none,
+  misindented_failure: Int? = none,  // The line of the first one.
 }
 
 pub fn Parser.new() -> Parser {
   claim result.line == 0 and result.is_reading_tap() and result.pending is none
-  claim not result.suites.is_broken() and result.suites.subtests.is_empty()
+  claim not result.is_broken() and result.suites.subtests.is_empty()
 
   Parser {}
 }
@@ -55,7 +56,9 @@ pub fn Parser.new() -> Parser {
 pub spec fn Parser.is_reading_tap(self) -> Bool { @block is none and @bail_out_reason is none }
 
 // Whether the suite will fail, whatever comes next, for a reason other than a result that failed.
-pub spec fn Parser.is_broken(self) -> Bool { @suites.is_broken() or @bail_out_reason is not none }
+pub spec fn Parser.is_broken(self) -> Bool {
+  @suites.is_broken() or @bail_out_reason is not none or @misindented_failure is not none
+}
 
 // Whether the line would be read as a result or a plan.
 pub spec fn Parser.counts(self, text: Str) -> Bool {
@@ -226,6 +229,14 @@ pub fn Parser.read_line(edit self, text: Str, edit events: List<Event>) {
       and events == old events + [:stray(Excerpt { line: @line, text })]
   }
 
+  // So is a failure that isn't on a level, except that the first one's line is kept.
+  claim if counted is :misindented_failure {
+    self == Parser { ..was, line: @line, misindented_failure: was.misindented_failure else @line }
+      and events == old events + [:stray(Excerpt { line: @line, text })]
+  } else {
+    @misindented_failure == was.misindented_failure
+  }
+
   @line += 1
   if edit @block is some(block) {
     if block.is_closed_by(text) { @end_block(edit events) } else { block.add_line(text) }
@@ -266,6 +277,7 @@ pub spec fn Parser.is_complete_and_passing(self) -> Bool {
     and @suites.top.broken.is_empty()
     and @block is none
     and @bail_out_reason is none
+    and @misindented_failure is none
 }
 
 pub fn Parser.finish(edit self, exit: Exit, edit events: List<Event>) -> Verdict {
@@ -284,6 +296,7 @@ pub fn Parser.finish(edit self, exit: Exit, edit events: List<Event>) -> Verdict
   claim entries_in(events) == (old self).entries(old events)
 
   @suites.abandon_all()
+  if @misindented_failure is some(line) { @suites.add_problem(:misindented_failure(line)) }
   if @block is some(block) { @suites.add_problem(:unclosed_block(block.line)) }
   @end_block(edit events)
   @deliver_pending(edit events)
@@ -322,6 +335,10 @@ fn Parser.read_outside_block(edit self, text: Str, edit events: List<Event>) {
     }
     :comment(comment) => @read_comment(comment, line.depth(), edit events)
     :block_start(header) => @read_block_start(text, header, line.indent, edit events)
+    :misindented_failure => {
+      if @misindented_failure is none { @misindented_failure = @line }
+      events.push(:stray(@excerpt(text)))
+    }
     :stray => events.push(:stray(@excerpt(text)))
     :version | :blank => {}
   }

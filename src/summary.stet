@@ -43,11 +43,12 @@ pub type Problem =
   | duplicates(List<Int>)    // The numbers that have several results.
   | unplanned(List<Int>)     // The numbers that are outside the plan.
   | unfinished_subtest(Unfinished)
-  | unclosed_block(Int)  // The line of a diagnostic block that the output ended in.
-  | cut_off(Int)         // The last line, a result or a plan, which may not be whole.
-  | bailed_out(Text)     // The reason that followed `Bail out!`.
-  | exit_code(Int)       // The process exited with this code, which isn't 0.
-  | killed(Int)          // The process was ended by this signal.
+  | misindented_failure(Int)  // The first line that says `not ok` off a level, with no TODO.
+  | unclosed_block(Int)       // The line of a diagnostic block that the output ended in.
+  | cut_off(Int)              // The last line, a result or a plan, which may not be whole.
+  | bailed_out(Text)          // The reason that followed `Bail out!`.
+  | exit_code(Int)            // The process exited with this code, which isn't 0.
+  | killed(Int)               // The process was ended by this signal.
 
 pub Problem is Shown {
   fn text(self) -> Text {
@@ -60,6 +61,8 @@ pub Problem is Shown {
       :duplicates(numbers) => "more than one result for {listed(numbers)}"
       :unplanned(numbers) => "the plan doesn't include {listed(numbers)}"
       :unfinished_subtest(subtest) => "{subtest_label(subtest.name, subtest.line)} never finished"
+      :misindented_failure(line) =>
+        "the \"not ok\" on line {line} isn't indented by a multiple of four spaces"
       :unclosed_block(line) => "the diagnostic block on line {line} was never closed"
       :cut_off(line) => "the output stops in the middle of line {line}"
       :bailed_out(reason) => if reason == "" { "bailed out" } else { "bailed out: {reason}" }

@@ -35,7 +35,8 @@ pub type Kind =
   | heading(Text)  // `# Subtest: name`
   | comment(Text)
   | bail_out(Text)
-  | block_start(Text)  // `---`, and the YAML header that follows it, if there is one
+  | block_start(Text)    // `---`, and the YAML header that follows it, if there is one
+  | misindented_failure  // A `not ok` with no TODO, which would be a result if it were on a level
   | version
   | blank
   | stray
@@ -72,7 +73,11 @@ pub fn parse(text: Str) -> Line {
   claim (result.kind is :test_line(TestLine { is_ok: false, .. }))
     == (is_level and begins_with_word(words, "not ok"))
 
-  claim if result.kind is :test_line(line) and not text.has('#') { line.directive is none }
+  // Off a level, `not ok` is a failure too, unless it has a directive.
+  claim if result.kind is :misindented_failure { says_not_ok(text) and not is_level }
+  claim if says_not_ok(text) and not text.has('#') {
+    result.kind is :test_line(TestLine { directive: none, .. }) | :misindented_failure
+  }
 
   // Nothing else that can affect the verdict is recognized off a level, or without its first word.
   claim if result.kind is :plan(_) { is_level and words.starts_with("1..") }
@@ -91,7 +96,8 @@ pub fn parse(text: Str) -> Line {
   Line { indent, kind: kind_of(body, is_on_a_level) }
 }
 
-// Only a line that's indented to a level can affect the verdict, so that most debugging text can't.
+// Apart from a failure, only a line that's indented to a level can affect the verdict, so that most
+// debugging text can't.
 fn kind_of(unindented: Str, is_on_a_level: Bool) -> Kind {
   body = unindented.trim_end()
   if body == "" { return :blank }
@@ -101,7 +107,10 @@ fn kind_of(unindented: Str, is_on_a_level: Bool) -> Kind {
     return :comment(comment.trim_prefix(" "))
   }
 
-  if not is_on_a_level { return :stray }
+  if not is_on_a_level {
+    return if is_failure(body) { :misindented_failure } else { :stray }
+  }
+
   if after_word(body, "ok") is some(rest) { return :test_line(parse_test(true, rest)) }
   if after_word(body, "not ok") is some(rest) { return :test_line(parse_test(false, rest)) }
   if parse_plan(body) is some(plan) { return :plan(plan) }
@@ -111,6 +120,11 @@ fn kind_of(unindented: Str, is_on_a_level: Bool) -> Kind {
   }
 
   :stray
+}
+
+fn is_failure(body: Str) -> Bool {
+  after_word(body, "not ok") is some(rest)
+    and parse_test(false, rest).directive is not some(:todo(_))
 }
 
 // Whether the text has nothing but tags, anchors, `|` or `>`, and a comment. Taking any text would

@@ -18,3 +18,8 @@ test "a TODO that's indented wrongly is harmless, as is text that only resembles
   expect verdict("1..1\n  not ok 1 - x # TODO later\n  not okay\n  status: not ok\nok 1 - a\n")
     == "PASS: planned 1, ran 1"
 }
+
+test "a failure in a block or after a bail-out isn't indented wrongly" {
+  expect verdict("1..1\nok 1\n  ---\n  not ok 2\n  ...\n") == "PASS: planned 1, ran 1"
+  expect verdict("1..0\nBail out!\n  not ok 1\n") == "FAIL: planned 0, ran 0; bailed out"
+}

@@ -15,7 +15,7 @@ table Status | words: Str | directive: Str | outcome: Outcome {
 
 // Text that would change the verdict if it were read as TAP.
 const baits: List<Text> = ["ok 1", "  not ok 1", "  1..7", "  Bail out!", "  ...", "---", "é", ""]
-const strays: List<Text> = ["okay", "  not ok", "---", "  ...", "1..2..3", "    x = é"]
+const strays: List<Text> = ["okay", "  not ok # TODO", "---", "  ...", "1..2..3", "    x = é"]
 
 type Bait = Int where 0 <= it < 8
 type Stray = Int where 0 <= it < 6

@@ -22,7 +22,7 @@ table Kind | text: Str {
 type Depth = Int where 0 <= it <= 2
 data Line { depth: Depth, kind: Kind }
 
-const strays: List<Text> = ["x = 3", "okay", "  not ok", "\tok 1", "---", "  ...", "1..2..3"]
+const strays: List<Text> = ["x = 3", "okay", "  not ok # TODO", "\tok 1", "---", "  ...", "1..2..3"]
 type Stray = Int where 0 <= it < 7
 
 // All that the events and the verdict say, apart from stray text and line numbers.
