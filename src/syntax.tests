@@ -46,6 +46,13 @@ test "text that only resembles a directive stays in the description" {
   expect test_line(`not ok - a \# TODO`) == TestLine { is_ok: false, description: "a # TODO" }
 }
 
+test "only a blank, a colon or the line's end ends a directive's word" {
+  word = each("TODO", "skip", "Skipped", "skipping")
+  next = Char(u8(each(0..=255)))
+  is_directive = test_line("not ok 1 # {word}{next}x").directive is not none
+  expect is_directive == (next is ' ' | '\t' | ':')
+}
+
 test "an escaped description reads back the same" (text: Text) {
   description = "<{text}>"
   escaped = description.replace(`\`, `\\`).replace("#", `\#`)

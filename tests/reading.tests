@@ -23,6 +23,11 @@ test "results are numbered, described and counted" {
     == Counts { passed: 1, failed: 1, skipped: 1, expected_failures: 1, unexpected_passes: 1 }
 }
 
+test "a word that only begins with TODO excuses no failure" {
+  line = each("not ok 1 - reads # todo.txt", "not ok 1 # TODO(ann)")
+  expect verdict("1..1\n{line}\n") == "FAIL: planned 1, ran 1; #1 failed"
+}
+
 test "missing or duplicate numbers fail, though every line says ok" {
   expect verdict("1..3\nok 3\nok 1\nok 2\n") == "PASS: planned 3, ran 3"
   expect verdict("1..3\nok 1\nok 3\n") == "FAIL: planned 3, ran 2; no result for #2"
