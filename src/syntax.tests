@@ -124,6 +124,19 @@ test "text that only resembles TAP is stray" {
   expect kind(text) == :stray
 }
 
+test "only a tag, an anchor, a scalar's style or a comment may follow a block's `---`" {
+  first = Char(u8(each('!'..='~')))
+  line = "  --- {each("", "!tag ")}{first}"
+  expect (kind(line) is :block_start(_)) == (first is '!' | '&' | '|' | '>' | '#')
+  expect (kind("{line}text") is :block_start(_)) == (first is '!' | '&' | '#')
+}
+
+test "only a sign or a digit from 1 to 9 may be joined to a header's `|` or `>`" {
+  option = Char(u8(each('!'..='~')))
+  line = "  --- {each("|", ">")}{option}"
+  expect (kind(line) is :block_start(_)) == (option is '+' | '-' | '1'..='9')
+}
+
 test "four spaces are one level" {
   expect parse("ok").depth() == 0
   expect parse("        ok").depth() == 2

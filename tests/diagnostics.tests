@@ -79,6 +79,10 @@ test "a block may open with a YAML header, which begins its text" {
   expect results(output).map(each => each.block) == ["|\n  not ok 1 - quoted\n", none]
 }
 
+test "debugging text that only begins as a YAML header does hides no result" {
+  expect verdict("1..2\nok 1\n  --- >>>\nok 2\n") == "PASS: planned 2, ran 2"
+}
+
 test "a block that has no result is delivered by itself" {
   output = "1..1\nok 1\n  ---\n  ...\n  ---\n    ok 2\n  ...\n"
   expect read_all(output).events[2..] == [:block(Excerpt { line: 5, text: "  ok 2\n" })]
