@@ -9,6 +9,9 @@ const perl: [u8] = embed "samples/perl.tap"
 // From Node 22's test runner. One error message has `...`, `ok 5` and `Bail out!` in it.
 const node: [u8] = embed "samples/node.tap"
 
+// From Perl's Test2, with standard error merged in. Its subtests are in braces.
+const test2: [u8] = embed "samples/test2.tap"
+
 fn outline(found: [TestResult]) -> Text {
   found.map(each => "{">".repeat(each.depth)}{each.number} {each.outcome.name}").join(", ")
 }
@@ -27,6 +30,16 @@ test "Perl's output is read" {
     FAIL: ran 10; #2, #3, #9, #10 failed; no plan was printed; exited with code 255
       in subtest "dies" on line 53: planned 2, ran 1; no result for #2
     """
+}
+
+test "Test2's output is read" {
+  found = results(test2)
+  expect outline(found)
+    == ">1 failed, >2 passed, 1 failed, 2 passed, >>1 passed, >1 passed, >>>1 passed, "
+      + ">>1 passed, >2 passed, 3 passed, >1 expected_failure, 4 unexpected_pass, 5 passed"
+  expect found[2].comments == ["Failed test 'parse'", "at t2.pl line 4."]
+  expect "{read_all(test2, :code(1)).verdict}"
+    == "FAIL: planned 5, ran 5; #1 failed; exited with code 1"
 }
 
 test "Node's output is read" {
