@@ -15,13 +15,17 @@ table Status | words: Str | directive: Str | outcome: Outcome {
 
 // Text that would change the verdict if it were read as TAP.
 const baits: List<Text> = ["ok 1", "  not ok 1", "  1..7", "  Bail out!", "  ...", "---", "é", ""]
-const strays: List<Text> = ["okay", "  not ok # TODO", "---", "  ...", "1..2..3", "    x = é"]
+
+const strays: List<Text> = [
+  "okay", "  not ok # TODO", "---", "  ...", "1..2..3", "    x = é", "  }", "};",
+]
 
 type Bait = Int where 0 <= it < 8
-type Stray = Int where 0 <= it < 6
+type Stray = Int where 0 <= it < 8
 type Small = Int where 0 <= it <= 4
 type Numbering = in_turn | absent | fixed(Small)
 type Planning = first | last | absent | fixed(Small)
+type Layout = before_parent | in_braces | in_unclosed_braces
 
 // YAML lets a document's `---` be followed by a tag, an anchor, a block scalar's header and a
 // comment, each of which is optional.
@@ -55,6 +59,7 @@ data Case {
   block: Block?,
   has_heading: Bool,
   subtest: Tree?,
+  layout: Layout,
 }
 
 data Tree { planning: Planning, cases: List<Case> }
@@ -63,9 +68,13 @@ fn Case.number(self, position: Int) -> Int {
   if @numbering is :fixed(number) { number } else { position }
 }
 
+fn Case.is_well_formed(self) -> Bool {
+  @layout != :in_unclosed_braces and (@subtest is not some(tree) or tree.is_well_formed())
+}
+
 fn Case.outcome(self) -> Outcome {
   subtest = @subtest else return @status.outcome
-  if not subtest.is_numbered_well_throughout() { return :failed }
+  if not @is_well_formed() { return :failed }
   if subtest.has_failure() and @status != :todo { :failed } else { @status.outcome }
 }
 
@@ -89,25 +98,40 @@ fn Tree.is_numbered_well(self) -> Bool {
   numbers.sorted() == List.filled_by(@cases.size, at => at + 1)
 }
 
-fn Tree.is_numbered_well_throughout(self) -> Bool {
-  @is_numbered_well()
-    and @cases.all(case => case.subtest is not some(tree) or tree.is_numbered_well_throughout())
+fn Tree.is_well_formed(self) -> Bool {
+  @is_numbered_well() and @cases.all(case => case.is_well_formed())
 }
 
 // Drops the subtests that would print nothing. Most generated trees have a bad plan or number
-// somewhere, so this can mend those too.
-fn Tree.tidy(edit self, mends_numbers: Bool) {
+// somewhere, or braces that are never closed, so this can mend those too.
+fn Tree.tidy(edit self, mends_numbers: Bool, closes_braces: Bool) {
   if mends_numbers and @planning is :absent | :fixed(_) { @planning = :last }
+  var is_in_braces = false
   for edit case in @cases {
     if mends_numbers and case.numbering is :fixed(_) { case.numbering = :in_turn }
-    if edit case.subtest is some(tree) { tree.tidy(mends_numbers) }
+    if closes_braces and case.layout == :in_unclosed_braces { case.layout = :in_braces }
+    if edit case.subtest is some(tree) { tree.tidy(mends_numbers, closes_braces) }
     if case.subtest is some(Tree { planning: :absent, cases: [] }) { case.subtest = none }
+    if case.subtest is none { case.layout = :before_parent }
+
+    // With no heading, its subtest would be more of the one that was left open.
+    if is_in_braces and case.subtest is not none and case.layout == :before_parent {
+      case.has_heading = true
+    }
+
+    is_in_braces = case.layout == :in_unclosed_braces
+    if is_in_braces {
+      case.has_comment = false
+      case.block = none
+    }
   }
 }
 
 data Expected {
+  line: Int,
   depth: Int,
   number: Int,
+  description: Text,
   outcome: Outcome,
   comments: List<Text>,
   block: Text?,
@@ -120,21 +144,32 @@ fn Tree.print(self, depth: Int, edit output: Text, edit expected: List<Expected>
   if @planning is :fixed(count) { output.add("{margin}1..{count}\n") }
   for at, case in @cases {
     if case.has_heading { output.add("{margin}# Subtest: case\n") }
-    if case.subtest is some(tree) { tree.print(depth + 1, edit output, edit expected) }
+    if case.layout == :before_parent and case.subtest is some(tree) {
+      tree.print(depth + 1, edit output, edit expected)
+    }
 
+    line = output.count("\n") + 1
     number = case.number(at + 1)
     numeral = if case.numbering is :absent { "" } else { " {number}" }
-    output.add("{margin}{case.status.words}{numeral} - case{case.status.directive}\n")
+    brace = if case.layout == :before_parent { "" } else { ` {` }
+    output.add("{margin}{case.status.words}{numeral} - case{brace}{case.status.directive}\n")
     if case.stray is some(stray) { output.add("{strays[stray]}\n") }
+    if case.layout != :before_parent and case.subtest is some(tree) {
+      tree.print(depth + 1, edit output, edit expected)
+    }
+
+    if case.layout == :in_braces { output.add("{margin}}\n") }
     if case.has_comment { output.add("{margin}# not ok\n") }
     if case.block is some(block) {
       output.add("{margin}  {"--- {block.header_text()}".trim_end()}\n")
-      for line in block.lines() + ["..."] { output.add("{margin}  {line}\n") }
+      for text in block.lines() + ["..."] { output.add("{margin}  {text}\n") }
     }
 
     expected.push(Expected {
+      line,
       depth,
       number,
+      description: "case",
       outcome: case.outcome(),
       comments: if case.has_comment { ["not ok"] } else { [] },
       block: case.block.map(block => block.text()),
@@ -145,14 +180,20 @@ fn Tree.print(self, depth: Int, edit output: Text, edit expected: List<Expected>
   if @planning is :last { output.add("{margin}1..{@cases.size}\n") }
 }
 
-test "the reader agrees with the tree that was printed" (generated: Tree, mends_numbers: Bool) {
+test "the reader agrees with the tree that was printed" (
+  generated: Tree,
+  mends_numbers: Bool,
+  closes_braces: Bool,
+) {
   var tree = copy generated, output = "", expected = List<Expected>()
-  tree.tidy(mends_numbers)
+  tree.tidy(mends_numbers, closes_braces)
   tree.print(0, edit output, edit expected)
 
   found = results(output).map(result => Expected {
+    line: result.line,
     depth: result.depth,
     number: result.number,
+    description: result.description,
     outcome: result.outcome,
     comments: result.comments,
     block: result.block,
@@ -161,18 +202,19 @@ test "the reader agrees with the tree that was printed" (generated: Tree, mends_
 
   expect found == expected
   expect read_all(output).verdict.suite.counts == tree.counts()
-  expect read_all(output).verdict.passed
-    == (tree.is_numbered_well_throughout() and not tree.has_failure())
+  expect read_all(output).verdict.passed == (tree.is_well_formed() and not tree.has_failure())
 }
 
 test "output that stops before its last result or plan never passes" (generated: Tree, cut: u16) {
   var tree = copy generated, output = "", expected = List<Expected>()
-  tree.tidy(true)
+  tree.tidy(true, true)
   tree.print(0, edit output, edit expected)
 
   lines = output.lines()
-  last = lines.find_last_where(line => line == "1..{tree.cases.size}" or line.contains(" - case"))
-    else panic("every tree has a plan")
+  last = lines.find_last_where(line => {
+    line == "1..{tree.cases.size}" or (line.contains(" - case") and not line.starts_with(" "))
+  }) else panic("every tree has a plan")
+
   before_last = lines[..last].sum(line => line.size + 1)
   expect not read_all(output.bytes[..Int(cut) % (before_last + 1)], :unknown).verdict.passed
 
@@ -181,12 +223,43 @@ test "output that stops before its last result or plan never passes" (generated:
   expect not read_all(whole_lines, :code(0)).verdict.passed
 }
 
+test "output that stops inside braces fails their parent, even a TODO" (generated: Tree, cut: u16) {
+  var tree = copy generated, subtest = "", expected = List<Expected>()
+  tree.tidy(true, true)
+  tree.print(1, edit subtest, edit expected)
+
+  lines = subtest.lines()
+  printed = lines[..Int(cut) % lines.size + 1].join("\n")
+  output = "1..1\n{each(`ok 1 - a {`, `not ok 1 - a { # TODO`)}\n{printed}\n"
+  expect results(output).last() is some(parent) and parent.line == 2 and parent.outcome == :failed
+  expect not read_all(output).verdict.passed
+}
+
 const pieces: List<Text> = [
-  "\n", "\nok", "\nnot ok", "\n1..", "\n    ", "\n    ok", "\n        ok", "\n    1..", "\n  ---",
-  "\n  ...", "\n# Subtest", "#", " 1", "1", " # TODO", "é", "\r", "Bail out!",
+  "\n",
+  "\nok",
+  "\nnot ok",
+  "\n1..",
+  "\n    ",
+  "\n    ok",
+  "\n        ok",
+  "\n    1..",
+  "\n  ---",
+  "\n  ...",
+  "\n# Subtest",
+  "#",
+  " 1",
+  "1",
+  " # TODO",
+  "é",
+  "\r",
+  "Bail out!",
+  ` {`,
+  "\n}",
+  "}",
 ]
 
-type Piece = Int where 0 <= it < 18
+type Piece = Int where 0 <= it < 21
 
 test "any output is read the same, byte by byte or all at once" (chosen: List<Piece>) {
   output = chosen.map(piece => pieces[piece]).join("")

@@ -11,6 +11,8 @@ table Kind | text: Str {
   not_ok   | "not ok"
   numbered | "ok 2"
   todo     | "not ok # TODO"
+  parent   | `ok - a {`
+  brace    | "}"
   plan     | "1..1"
   heading  | "# Subtest: a"
   comment  | "# why"
@@ -22,8 +24,11 @@ table Kind | text: Str {
 type Depth = Int where 0 <= it <= 2
 data Line { depth: Depth, kind: Kind }
 
-const strays: List<Text> = ["x = 3", "okay", "  not ok # TODO", "\tok 1", "---", "  ...", "1..2..3"]
-type Stray = Int where 0 <= it < 7
+const strays: List<Text> = [
+  "x = 3", "okay", "  not ok # TODO", "\tok 1", "---", "  ...", "1..2..3", " }",
+]
+
+type Stray = Int where 0 <= it < 8
 
 // All that the events and the verdict say, apart from stray text and line numbers.
 fn outline(ending: Ending) -> Text {
