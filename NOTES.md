@@ -1,7 +1,6 @@
 # Notes
 
 ## Open questions
-2. **Do any use subtests in braces (`ok 1 - name {`), as Perl's Test2 can?** They aren't TAP 14, and their lines are taken as a subtest of the *next* result. So the wrong test is failed, a good suite that ends with one fails, and a TODO on the next test can excuse a failure under a parent that says ok. Reading them means holding a parent until its `}`.
 3. **Can debugging text look like TAP?** Then it counts as TAP. `ok connecting` can stand in for a missing last test and **pass** the suite, a Python traceback's `    ok = run()` fails the next test, and a comment such as `# Subtest: x` ends a result's diagnostics. Text with no newline hides the result that's printed after it, which is then missing. Requiring a number on each result would stop the first two, but TAP doesn't require one.
 4. **Is a failure inside a TODO parent unexpected?** Perl prints a subtest that's meant to fail with plain `not ok` lines, and puts `# TODO` on the parent alone. So a parent that says `not ok … # TODO` is an expected failure, and the suite can pass. No other parent excuses a failure, and no parent excuses a bad plan or bad numbers at any depth below it.
 5. **Is `not ok … # SKIP` a failure?** TAP readers disagree. Here it is, as in Perl's `prove`, since that can't hide a real one. Node prints it for a test that skips and then throws, and passes that test.
@@ -14,10 +13,12 @@
 ## Rules that must always hold
 1. A suite with missing or duplicate test numbers never passes, even if every line says ok.
 2. An unexpected failure in a subtest fails its parent.
-3. Text inside a diagnostic block is never counted as a result.
+3. Text inside a diagnostic block is never a result, a closing brace or a wrongly indented failure.
 4. A suite that dies early never passes, and the verdict says which tests are missing.
-5. Each result is delivered once, in order, with its own diagnostics, as soon as they're complete.
+5. Each result is delivered once, in order, with its own diagnostics, as soon as they're complete. A parent comes after its subtest's results, even if its line came first.
 6. Neither a line of stray text outside a block nor the way that the output is cut into chunks changes a result or the verdict. The one exception is a `not ok` that's indented wrongly, which fails the suite.
+7. A failure in a subtest in braces fails the test that opened them, under the usual rule for a TODO, and never a test beside it.
+8. A suite with braces that were never closed doesn't pass.
 
 ## Other rules
 - A result, plan, heading or bail-out has to be indented by a multiple of four spaces. Otherwise it's stray text, or a comment if it begins with `#`.
@@ -30,8 +31,12 @@
 - Stray text is delivered at once, and so can overtake a result that's waiting for diagnostics. Every event has its line number.
 - `---` opens a block if it's indented deeper than a result that's waiting, or by 2, 6, 10 and so on. It may be followed by a YAML header (a tag, an anchor, `|` or `>`, and a comment), which begins the block's text. With anything else after it, as in `--- FAIL: x` or `--- {}`, it's stray text. The block ends at a `...` with the same margin. Its text is passed on, and isn't parsed as YAML.
 - `# Subtest: name` may be level with the parent or with the subtest. One that's deeper than every open suite is taken to be level with its subtest. A heading with no subtest under it is harmless, unless no result or plan follows it.
+- A result opens braces if its description ends in the word `{`, it isn't already a subtest's parent, and it's still waiting for diagnostics when a deeper result, plan or heading comes. Otherwise the `{` is just text. A `}` alone on a line, at that result's level and outside a block, closes them, and any other `}` is stray text. Braces nest, and mix with the other kind of subtest.
+- The result that opened braces is their subtest's parent. Its description loses the `{` and names the subtest, which no heading does. It keeps its line number, which is the subtest's too, and any comments from before the subtest's first line. It takes more diagnostics after the `}`, as if its line stood there.
+- If a bail-out, the end of the output, a result, plan or heading at the parent's level or above, or the `}` of outer braces comes before the `}`, the subtest never finished. Its parent is delivered at once as failed, even if it's a TODO. The problem is listed in the parent's suite, and the subtest's summary only says what the subtest printed.
+- Braces that have opened hold a subtest, which needs a plan even if it only printed a heading.
 - After `Bail out!` at any depth, every line is stray text.
 - A nonzero exit code or a signal fails the suite, even after a complete plan.
-- A last result or plan with no newline is counted, but fails the suite as cut off unless the exit code is 0. Inside a block or after a bail-out, a last line is neither.
+- A last result or plan with no newline is counted, but fails the suite as cut off unless the exit code is 0. Inside a block or after a bail-out, a last line is neither. A last `}` closes its braces, and isn't cut off.
 - A byte order mark or a color code at the start of a line makes it stray text.
 - Blank lines and `TAP version` lines are dropped. Pragmas are stray text, and have no effect.

@@ -10,8 +10,9 @@ pub data TestResult {
   depth: Size,
   // The number on the line, or the result's position in its suite if it has none that's usable.
   number: Int,
+  // This leaves out a `{` that opened its subtest.
   description: Text,
-  // This is `failed` if its subtest failed, even where the line says `ok`.
+  // This is `failed` if its subtest failed or never finished, even where the line says `ok`.
   outcome: Outcome,
   // What follows SKIP or TODO, if the line has either.
   reason: Text?,
@@ -22,6 +23,11 @@ pub data TestResult {
   // The lines of its diagnostic block, without their margin. They're usually YAML, and begin with
   // anything that followed the `---`.
   block: Text? = none,
+}
+
+// Whether a subtest that came next would be its own. Until that's known, its outcome may change.
+pub fn TestResult.may_open_braces(self) -> Bool {
+  @subtest is none and syntax.before_brace(@description) is not none
 }
 
 // A line such as `1..5`.

@@ -115,7 +115,8 @@ pub fn Nesting.set_plan(edit self, plan: PlanLine, depth: Size, line: Int) {
   @innermost().set_plan(plan, line)
 }
 
-// Counts a result, which is the parent of the subtest before it, if there is one.
+// Counts a result, which is the parent of the subtest before it, if there is one. A result that may
+// open braces is left for `count`, `close_braces` or `abandon_braces`.
 pub fn Nesting.record(edit self, test_line: TestLine, depth: Size, line: Int) -> TestResult {
   spec expects_to_fail = not test_line.is_ok and test_line.directive is some(:todo(_))
 
@@ -148,20 +149,51 @@ pub fn Nesting.record(edit self, test_line: TestLine, depth: Size, line: Int) ->
   claim if test_line.number is :too_large { @is_broken() }
 
   ended = @end_subtest_of(test_line, depth, line)
-  outcome = outcome_with(outcome_of(test_line.is_ok, test_line.directive), ended)
   @move_to(depth, line)
-  number = @innermost().record(test_line.number, outcome, line)
-  subtest = ended?.summary
-  if take ended is some(done) { @innermost().add_broken(take done.broken) }
-  TestResult {
+  own = TestResult {
     line,
     depth,
-    number,
+    number: @innermost().read_number(test_line.number, line),
     description: test_line.description,
-    outcome,
+    outcome: outcome_of(test_line.is_ok, test_line.directive),
     reason: if test_line.directive is some(:skip(reason) | :todo(reason)) { reason } else { none },
-    subtest,
+    subtest: none,
   }
+
+  if take ended is some(subtest) { return @count_parent(own, subtest) }
+  if not own.may_open_braces() { @count(own) }
+  own
+}
+
+// Counts a result of the innermost suite.
+pub fn Nesting.count(edit self, result: TestResult) {
+  @innermost().count(result.number, result.outcome)
+}
+
+// Opens the subtest at once, so that a heading inside the braces can't name it.
+pub fn Nesting.open_braces(edit self, parent: TestResult) {
+  @subtests.push(Suite.new(parent.description, parent.depth + 1, parent.line))
+}
+
+pub fn Nesting.close_braces(edit self, take parent: TestResult) -> TestResult {
+  subtest = @leave_subtest_of(parent.depth, parent.line)
+  @move_to(parent.depth, parent.line)
+  @count_parent(parent, subtest.end())
+}
+
+// Fails a parent whose `}` never came, and ends all that's open inside its braces.
+pub fn Nesting.abandon_braces(edit self, take parent: TestResult) -> TestResult {
+  while @depth() > parent.depth + 1 {
+    @abandon(@subtests.pop() else panic("only the top suite is at depth 0"))
+  }
+
+  subtest = @leave_subtest_of(parent.depth, parent.line)
+  @move_to(parent.depth, parent.line)
+  summary = subtest.summarize()
+  @abandon(subtest)
+  failed = TestResult { ..parent, outcome: :failed, subtest: summary }
+  @count(failed)
+  failed
 }
 
 // Notes a problem of the output as a whole.
@@ -178,10 +210,17 @@ pub fn Nesting.abandon_all(edit self) {
   while @subtests.pop() is some(subtest) { @abandon(subtest) }
 }
 
+fn Nesting.count_parent(edit self, take parent: TestResult, take subtest: Ended) -> TestResult {
+  parent.outcome = outcome_with(parent.outcome, subtest)
+  parent.subtest = take subtest.summary
+  @count(parent)
+  @innermost().add_broken(take subtest.broken)
+  parent
+}
+
 // A failure in a subtest is only expected if the parent's line says `not ok … # TODO`. Nothing
 // excuses a broken subtest, however far down it is.
-fn outcome_with(own: Outcome, subtest: Ended?) -> Outcome {
-  ended = subtest else return own
+fn outcome_with(own: Outcome, ended: Ended) -> Outcome {
   if not ended.broken.is_empty() { return :failed }
   if ended.summary.passed() or own == :expected_failure { own } else { :failed }
 }
@@ -213,12 +252,16 @@ fn Nesting.end_subtest_of(edit self, parent: TestLine, depth: Size, line: Int) -
     })
 
   if @depth() <= depth { return none }
-  @move_to(depth + 1, line)
-  var subtest = @subtests.pop() else panic("only the top suite is at depth 0")
+  var subtest = @leave_subtest_of(depth, line)
   if subtest.is_empty() { return none }
 
   subtest.name_if_unnamed(parent.description)
   subtest.end()
+}
+
+fn Nesting.leave_subtest_of(edit self, depth: Size, line: Int) -> Suite {
+  @move_to(depth + 1, line)
+  @subtests.pop() else panic("only the top suite is at depth 0")
 }
 
 // Whether each of these subtests that has begun, from this depth down, is still open as it was,

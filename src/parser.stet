@@ -3,6 +3,7 @@
 must only panic explicitly
 
 import ./block { Block }
+import ./braces { Braces }
 import ./events { Event, Excerpt, Heading, Plan, TestResult, entries_in, results_in }
 import ./nesting { Nesting }
 import ./summary { Summary, subtest_label }
@@ -39,8 +40,10 @@ pub Verdict is Shown {
 pub type Parser {
   line: Int = 0,
   suites: Nesting = Nesting.new(),
-  pub readonly pending: TestResult? = none,  // It has been counted, and may get more diagnostics.
-  block: Block? = none,                      // It belongs to the pending result, if there is one.
+  braces: Braces = Braces.new(),
+  // A result that may get more diagnostics. It has been counted, unless it may open braces.
+  pub readonly pending: TestResult? = none,
+  block: Block? = none,  // It belongs to the pending result, if there is one.
   bail_out_reason: Text? = none,
   misindented_failure: Int? = none,  // The line of the first one.
 }
@@ -295,11 +298,12 @@ pub fn Parser.finish(edit self, exit: Exit, edit events: List<Event>) -> Verdict
   claim results_in(events) == results_in(old events) + (old self).held()
   claim entries_in(events) == (old self).entries(old events)
 
+  unclosed_block = @block?.line
+  @end_block(edit events)
+  @deliver_from(0, edit events)
   @suites.abandon_all()
   if @misindented_failure is some(line) { @suites.add_problem(:misindented_failure(line)) }
-  if @block is some(block) { @suites.add_problem(:unclosed_block(block.line)) }
-  @end_block(edit events)
-  @deliver_pending(edit events)
+  if unclosed_block is some(line) { @suites.add_problem(:unclosed_block(line)) }
   if @bail_out_reason is some(reason) { @suites.add_problem(:bailed_out(reason)) }
   match exit {
     :code(code) => if code != 0 { @suites.add_problem(:exit_code(code)) }
@@ -316,22 +320,26 @@ fn Parser.read_outside_block(edit self, text: Str, edit events: List<Event>) {
   line = syntax.parse(text)
   match line.kind {
     :test_line(test_line) => {
-      @deliver_pending(edit events)
+      @make_way_at(line.depth(), edit events)
       @pending = @suites.record(test_line, line.depth(), @line)
     }
     :plan(plan) => {
-      @deliver_pending(edit events)
+      @make_way_at(line.depth(), edit events)
       @read_plan(plan, line.depth(), edit events)
     }
     :heading(name) => {
-      @deliver_pending(edit events)
+      @make_way_at(line.depth(), edit events)
       depth = @suites.announce(name, line.depth(), @line)
       events.push(:heading(Heading { line: @line, depth, name }))
     }
     :bail_out(reason) => {
-      @deliver_pending(edit events)
+      @deliver_from(0, edit events)
       @bail_out_reason = reason
       events.push(:bail_out(@excerpt(reason)))
+    }
+    :closing_brace if @braces.are_open_at(line.depth()) => {
+      @deliver_from(line.depth() + 1, edit events)
+      @pending = @braces.close(edit @suites)
     }
     :comment(comment) => @read_comment(comment, line.depth(), edit events)
     :block_start(header) => @read_block_start(text, header, line.indent, edit events)
@@ -339,8 +347,19 @@ fn Parser.read_outside_block(edit self, text: Str, edit events: List<Event>) {
       if @misindented_failure is none { @misindented_failure = @line }
       events.push(:stray(@excerpt(text)))
     }
-    :stray => events.push(:stray(@excerpt(text)))
+    :stray | :closing_brace => events.push(:stray(@excerpt(text)))
     :version | :blank => {}
+  }
+}
+
+// Prepares for a result, a plan or a heading, which may be the first line in braces.
+fn Parser.make_way_at(edit self, depth: Size, edit events: List<Event>) {
+  if @pending is some(result) and result.depth < depth and result.may_open_braces() {
+    description = syntax.before_brace(result.description) else panic("it may open braces")
+    @braces.open(TestResult { ..result, description }, edit @suites)
+    @pending = none
+  } else {
+    @deliver_from(depth, edit events)
   }
 }
 
@@ -383,7 +402,16 @@ fn Parser.end_block(edit self, edit events: List<Event>) {
 }
 
 fn Parser.deliver_pending(edit self, edit events: List<Event>) {
-  if @pending.take() is some(result) { events.push(:result(result)) }
+  result = @pending.take() else return
+  if result.may_open_braces() { @suites.count(result) }
+  events.push(:result(result))
+}
+
+// Delivers the pending result, and then each parent at this depth or deeper that has missed its
+// `}`.
+fn Parser.deliver_from(edit self, depth: Int, edit events: List<Event>) {
+  @deliver_pending(edit events)
+  for parent in take @braces.abandon(depth, edit @suites) { events.push(:result(parent)) }
 }
 
 fn Parser.read_plan(edit self, plan: PlanLine, depth: Size, edit events: List<Event>) {

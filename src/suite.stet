@@ -99,18 +99,21 @@ pub fn Suite.set_plan(edit self, plan: PlanLine, line: Int) {
   @plan = Plan { count: plan.count, comment: plan.comment, line, results_before: @numbers.size }
 }
 
-// Counts a result, and returns its number. One with no usable number goes by its position.
-pub fn Suite.record(edit self, written: Number, outcome: Outcome, line: Int) -> Int {
+// Returns the next result's number. One with no usable number goes by its position.
+pub fn Suite.read_number(edit self, written: Number, line: Int) -> Int {
   claim if written is :given(number) { result == number }
-  claim @numbers == old @numbers + [result]
-  claim @failed == if outcome == :failed { old @failed + [result] } else { old @failed }
 
   if written is :too_large { @add_problem(:number_too_large(line)) }
-  number = if written is :given(given) { given } else { @numbers.size + 1 }
+  if written is :given(given) { given } else { @numbers.size + 1 }
+}
+
+pub fn Suite.count(edit self, number: Int, outcome: Outcome) {
+  claim @numbers == old @numbers + [number]
+  claim @failed == if outcome == :failed { old @failed + [number] } else { old @failed }
+
   @numbers.push(number)
   @counts.add(outcome)
   if outcome == :failed { @failed.push(number) }
-  number
 }
 
 pub spec fn Suite.has_plan_or_results(self) -> Bool { @plan is not none or not @numbers.is_empty() }

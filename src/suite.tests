@@ -4,6 +4,12 @@ fn planning(count: Int?) -> Suite {
   suite
 }
 
+fn Suite.record(edit self, written: Number, outcome: Outcome, line: Int) -> Int {
+  number = @read_number(written, line)
+  @count(number, outcome)
+  number
+}
+
 fn Suite.pass(edit self, numbers: [Int]) {
   for number in numbers { _ = @record(:given(number), :passed, 2) }
 }

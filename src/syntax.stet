@@ -35,7 +35,8 @@ pub type Kind =
   | heading(Text)  // `# Subtest: name`
   | comment(Text)
   | bail_out(Text)
-  | block_start(Text)    // `---`, and the YAML header that follows it, if there is one
+  | block_start(Text)  // `---`, and the YAML header that follows it, if there is one
+  | closing_brace
   | misindented_failure  // A `not ok` with no TODO, which would be a result if it were on a level
   | version
   | blank
@@ -96,6 +97,12 @@ pub fn parse(text: Str) -> Line {
   Line { indent, kind: kind_of(body, is_on_a_level) }
 }
 
+// Returns the rest of a description whose last word is `{`.
+pub fn before_brace(description: Str) -> Str? {
+  rest = try description.strip_suffix(`{`)
+  if rest == "" or blanks.has(rest[rest.size - 1]) { rest.trim_end() } else { none }
+}
+
 // Apart from a failure, only a line that's indented to a level can affect the verdict, so that most
 // debugging text can't.
 fn kind_of(unindented: Str, is_on_a_level: Bool) -> Kind {
@@ -113,6 +120,7 @@ fn kind_of(unindented: Str, is_on_a_level: Bool) -> Kind {
 
   if after_word(body, "ok") is some(rest) { return :test_line(parse_test(true, rest)) }
   if after_word(body, "not ok") is some(rest) { return :test_line(parse_test(false, rest)) }
+  if body == "}" { return :closing_brace }
   if parse_plan(body) is some(plan) { return :plan(plan) }
   if after_any_case(body, "bail out!") is some(reason) { return :bail_out(unescape(reason.trim())) }
   if after_word(body, "TAP version") is some(number) and number.to_u64() is not none {
