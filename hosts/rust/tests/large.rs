@@ -59,3 +59,25 @@ fn long_lines_and_long_diagnostics_are_read() {
     ));
     assert_eq!((results, verdict.passed), (1, true));
 }
+
+#[test]
+fn two_thousand_levels_of_braces_pass_only_if_they_are_closed() {
+    let margin = |depth| "    ".repeat(depth);
+    let opening: String = (0..2000)
+        .map(|depth| format!("{0}1..1\n{0}ok 1 {{\n", margin(depth)))
+        .chain([format!("{}1..0\n", margin(2000))])
+        .collect();
+    let closing: String = (0..2000).rev().map(|depth| margin(depth) + "}\n").collect();
+    let (results, verdict) = read(&format!("{opening}{closing}"));
+    assert_eq!((results, verdict.passed), (2000, true));
+
+    let (results, verdict) = read(&opening);
+    assert_eq!((results, verdict.suite.failed), (2000, vec![1]));
+}
+
+#[test]
+fn a_million_subtests_in_braces_are_read() {
+    let lines = "ok - a {\n    ok\n    1..1\n}\n".repeat(1_000_000);
+    let (results, verdict) = read(&format!("{lines}1..1000000\n"));
+    assert_eq!((results, verdict.passed), (2_000_000, true));
+}
