@@ -73,16 +73,17 @@ export fn Reader.finish(take self, exit: Exit) -> Ending {
   spec suite = result.verdict.suite
 
   // A last line with no newline is read as any other is. Then the pending result is delivered, and
-  // the suite passes exactly when it's complete, nothing may be cut off and its process ended well.
+  // each parent whose braces are open, as failed. The suite passes exactly when it's complete,
+  // nothing may be cut off and its process ended well.
   claim if old @unfinished_line.is_empty() {
-    results_in(result.events) == (old @parser).held()
+    (old @parser).delivers(results_in(result.events), [], 0)
       and result.verdict.passed == ((old @parser).is_complete_and_passing() and exit.may_pass())
   }
 
   claim if not old @unfinished_line.is_empty()
       and step(old @parser, old @unfinished_line, []) returns some(last) {
     is_cut_off = exit is not :code(0) and (old @parser).counts(decode(old @unfinished_line))
-    results_in(result.events) == results_in(last.events) + last.parser.held()
+    last.parser.delivers(results_in(result.events), results_in(last.events), 0)
       and result.verdict.passed
         == (last.parser.is_complete_and_passing() and exit.may_pass() and not is_cut_off)
   }
@@ -115,9 +116,10 @@ export fn Reader.finish(take self, exit: Exit) -> Ending {
     proof still_accounts(@parser, events, old @parser, [], @delivered)
   }
 
-  spec read = @parser.entries(@delivered + events)
+  spec before = Step { parser: @parser, events }
   verdict = @parser.finish(exit, edit events)
-  prove entries_in(@delivered + events) == read
+  proof still_accounts(@parser, events, before.parser, before.events, @delivered)
+  spec read = entries_in(@delivered + events)
   proof tally.soundness_hides_nothing(read)
   Ending { events, verdict }
 }

@@ -21,6 +21,8 @@ pub fn Block.is_closed_by(self, line: Str) -> Bool {
 }
 
 pub fn Block.add_line(edit self, line: Str) {
+  claim @text == old @text + line.trim_prefix(@margin) + "\n"
+
   @text.add(line.trim_prefix(@margin))
   @text.push('\n')
 }

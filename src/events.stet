@@ -53,6 +53,23 @@ pub spec fn results_in(events: [Event]) -> [TestResult] {
   events.filter_map(event => if event is :result(result) { result } else { none })
 }
 
+pub spec fn plans_in(events: [Event]) -> [Plan] {
+  events.filter_map(event => if event is :plan(plan) { plan } else { none })
+}
+
+// Whether this is the parent that opened braces, as its subtest left it. Only a subtest that didn't
+// pass changes its outcome.
+pub spec fn TestResult.is_closing_of(self, parent: TestResult) -> Bool {
+  self == TestResult { ..parent, outcome: @outcome, subtest: @subtest }
+    and @subtest is some(summary)
+    and (@outcome == parent.outcome or (@outcome == :failed and not summary.passed()))
+}
+
+// Whether this is the parent that opened braces, failed because they were never closed.
+pub spec fn TestResult.is_failure_of(self, parent: TestResult) -> Bool {
+  self == TestResult { ..parent, outcome: :failed, subtest: @subtest }
+}
+
 // Whether the two are the same, apart from their comments and blocks.
 pub spec fn TestResult.is_same_result(self, other: TestResult) -> Bool {
   self == TestResult { ..other, comments: @comments, block: @block }

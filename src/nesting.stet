@@ -13,8 +13,10 @@ pub type Nesting {
   // Outermost first. A level that has printed nothing yet is left out, so that one deeply indented
   // line can't open thousands of suites.
   pub readonly subtests: List<Suite> = [],
+  // Every result and plan that it has counted.
+  pub readonly entries: ProofOnly<List<Entry>> = proof_only([]),
 }
-  claim every subtest in @subtests { subtest.depth > 0 }
+  claim @top.depth == 0 and every subtest in @subtests { subtest.depth > 0 }
   claim every later in 0..@subtests.size {
     every earlier in 0..later { @subtests[earlier].depth < @subtests[later].depth }
   }
@@ -38,7 +40,9 @@ spec fn tally_among(subtests: [Suite], depth: Int) -> Tally {
 // Whether nothing has been counted or forgotten since `before`. A subtest can be dropped, but only
 // by breaking the whole suite.
 pub spec fn Nesting.keeps(self, before: Nesting) -> Bool {
-  @top.tally() == before.top.tally()
+  opaque
+  @entries == before.entries
+    and @top.tally() == before.top.tally()
     and (@top.has_oversized_plan() or not before.top.has_oversized_plan())
     and (@is_broken()
       or (not before.is_broken()
@@ -47,7 +51,9 @@ pub spec fn Nesting.keeps(self, before: Nesting) -> Bool {
 
 // Whether just this entry has been counted since `before`.
 pub spec fn Nesting.adds(self, before: Nesting, entry: Entry) -> Bool {
-  @top.agrees_with(before.top.tally().after(entry, 0))
+  opaque
+  @entries == before.entries + [entry]
+    and @top.agrees_with(before.top.tally().after(entry, 0))
     and (@top.has_oversized_plan() or not before.top.has_oversized_plan())
     and (@is_broken()
       or (not before.is_broken() and every depth: Size {
@@ -59,18 +65,20 @@ pub spec fn Nesting.adds(self, before: Nesting, entry: Entry) -> Bool {
       }))
 }
 
-// Whether it has gone on from `before` as the entries have, which is by one entry at most.
-pub spec fn Nesting.follows(self, before: Nesting, entries: [Entry], earlier: [Entry]) -> Bool {
-  if entries == earlier { return @keeps(before) }
-  entries.last() is some(entry) and entries == earlier + [entry] and @adds(before, entry)
+// Whether this is what its entries amount to. Once it's broken, that's only so of the top suite.
+pub spec fn Nesting.adds_up(self) -> Bool {
+  opaque
+  @top.agrees_with(tally_of(@entries, 0))
+    and (@is_broken()
+      or (subtests_fit(@entries)
+        and every depth: Size { @tally_at(depth) == tally_of(@entries, depth) }))
 }
 
-// Whether this is what the entries amount to. Once it's broken, that's only so of the top suite.
-pub spec fn Nesting.accounts_for(self, entries: [Entry]) -> Bool {
-  @top.agrees_with(tally_of(entries, 0))
-    and (@is_broken()
-      or (subtests_fit(entries)
-        and every depth: Size { @tally_at(depth) == tally_of(entries, depth) }))
+// Whether it has gone on from `before` by counting these entries, and forgotten nothing.
+pub spec fn Nesting.follows(self, before: Nesting, added: [Entry]) -> Bool {
+  @entries == before.entries + added
+    and (@adds_up() or not before.adds_up())
+    and (@is_broken() or not before.is_broken())
 }
 
 // Whether a subtest that's open below this depth has had an unexpected failure.
@@ -87,7 +95,16 @@ pub spec fn Nesting.has_bad_numbers_below(self, depth: Int) -> Bool {
   }
 }
 
-pub fn Nesting.new() -> Nesting { Nesting {} }
+// Whether the innermost suite is at this depth, and has a failure and a problem.
+pub spec fn Nesting.has_just_abandoned_at(self, depth: Int) -> Bool {
+  @depth() == depth and not @innermost().failed.is_empty() and not @innermost().problems.is_empty()
+}
+
+pub fn Nesting.new() -> Nesting {
+  claim result.adds_up()
+
+  Nesting {}
+}
 
 // Opens the subtest that a heading names, and returns its depth. A heading is level with the
 // subtest's parent, except that older producers indent it like the subtest itself.
@@ -113,6 +130,9 @@ pub fn Nesting.set_plan(edit self, plan: PlanLine, depth: Size, line: Int) {
 
   @move_to(depth, line)
   @innermost().set_plan(plan, line)
+  if plan.count is some(count) {
+    @entries = proof_only(@entries + [Entry { line, depth, kind: :plan(count) }])
+  }
 }
 
 // Counts a result, which is the parent of the subtest before it, if there is one. A result that may
@@ -138,14 +158,23 @@ pub fn Nesting.record(edit self, test_line: TestLine, depth: Size, line: Int) ->
   }
 
   // The result is counted in the suite at its depth, so a failure carries on upward.
-  claim @depth() == depth and @innermost().numbers.last() == result.number
-  claim if result.outcome == :failed { not @innermost().failed.is_empty() }
+  claim @depth() == depth
+  claim if not result.may_open_braces() {
+    @innermost().numbers.last() == result.number
+      and (result.outcome != :failed or not @innermost().failed.is_empty())
+  }
+
   claim if (old self).has_bad_numbers_below(depth) { not @innermost().broken.is_empty() }
-  claim @adds(old self, result.entry())
+  claim if result.may_open_braces() { @keeps(old self) } else { @adds(old self, result.entry()) }
+
+  // It only has a subtest if one was open.
+  claim if (old self).depth() <= depth { result.subtest is none }
 
   // It's recorded as it was read, and goes by its position if it has no number.
   claim result.says(test_line) and result.depth == depth and result.line == line
-  claim test_line.number is :given(_) or result.number == @tally_at(depth).numbers.size
+  claim test_line.number is :given(_)
+    or result.number == @tally_at(depth).numbers.size + if result.may_open_braces() { 1 } else { 0 }
+  claim result.comments.is_empty() and result.block is none
   claim if test_line.number is :too_large { @is_broken() }
 
   ended = @end_subtest_of(test_line, depth, line)
@@ -166,28 +195,52 @@ pub fn Nesting.record(edit self, test_line: TestLine, depth: Size, line: Int) ->
 }
 
 // Counts a result of the innermost suite.
-pub fn Nesting.count(edit self, result: TestResult) {
-  @innermost().count(result.number, result.outcome)
+pub fn Nesting.count(edit self, own: TestResult) {
+  proved require @depth() == own.depth
+  claim @adds(old self, own.entry())
+
+  @innermost().count(own.number, own.outcome)
+  @entries = proof_only(@entries + [own.entry()])
 }
 
 // Opens the subtest at once, so that a heading inside the braces can't name it.
 pub fn Nesting.open_braces(edit self, parent: TestResult) {
+  proved require @depth() == parent.depth < Size.largest()
+  claim @keeps(old self)
+
   @subtests.push(Suite.new(parent.description, parent.depth + 1, parent.line))
 }
 
 pub fn Nesting.close_braces(edit self, take parent: TestResult) -> TestResult {
-  subtest = @leave_subtest_of(parent.depth, parent.line)
+  claim result.is_closing_of(parent)
+  claim if (old self).has_failure_below(parent.depth) {
+    result.outcome is :failed | :expected_failure
+  }
+
+  claim if (old self).has_bad_numbers_below(parent.depth) { result.outcome == :failed }
+
+  // Nothing is left of the subtest for the next result to take.
+  claim @depth() == parent.depth
+  claim @adds(old self, result.entry())
+
+  subtest = @leave_subtest_of(parent.depth, parent.line) else panic("its braces are open")
   @move_to(parent.depth, parent.line)
   @count_parent(parent, subtest.end())
 }
 
 // Fails a parent whose `}` never came, and ends all that's open inside its braces.
 pub fn Nesting.abandon_braces(edit self, take parent: TestResult) -> TestResult {
+  claim result.is_failure_of(parent)
+  claim @has_just_abandoned_at(parent.depth)
+  claim @adds(old self, result.entry())
+
   while @depth() > parent.depth + 1 {
+    invariant @keeps(old self)
+
     @abandon(@subtests.pop() else panic("only the top suite is at depth 0"))
   }
 
-  subtest = @leave_subtest_of(parent.depth, parent.line)
+  subtest = @leave_subtest_of(parent.depth, parent.line) else panic("its braces are open")
   @move_to(parent.depth, parent.line)
   summary = subtest.summarize()
   @abandon(subtest)
@@ -197,7 +250,11 @@ pub fn Nesting.abandon_braces(edit self, take parent: TestResult) -> TestResult 
 }
 
 // Notes a problem of the output as a whole.
-pub fn Nesting.add_problem(edit self, take problem: Problem) { @top.add_problem(problem) }
+pub fn Nesting.add_problem(edit self, take problem: Problem) {
+  claim @top.problems == (old @top).problems + [problem] and @keeps(old self)
+
+  @top.add_problem(problem)
+}
 
 // Ends the subtests that the output stopped in, even those that only printed a heading.
 pub fn Nesting.abandon_all(edit self) {
@@ -207,10 +264,14 @@ pub fn Nesting.abandon_all(edit self) {
     not @top.problems.is_empty()
   }
 
+  claim @keeps(old self)
+
   while @subtests.pop() is some(subtest) { @abandon(subtest) }
 }
 
 fn Nesting.count_parent(edit self, take parent: TestResult, take subtest: Ended) -> TestResult {
+  proved require @depth() == parent.depth
+
   parent.outcome = outcome_with(parent.outcome, subtest)
   parent.subtest = take subtest.summary
   @count(parent)
@@ -251,17 +312,17 @@ fn Nesting.end_subtest_of(edit self, parent: TestLine, depth: Size, line: Int) -
       }
     })
 
-  if @depth() <= depth { return none }
-  var subtest = @leave_subtest_of(depth, line)
+  var subtest = try @leave_subtest_of(depth, line)
   if subtest.is_empty() { return none }
 
   subtest.name_if_unnamed(parent.description)
   subtest.end()
 }
 
-fn Nesting.leave_subtest_of(edit self, depth: Size, line: Int) -> Suite {
+fn Nesting.leave_subtest_of(edit self, depth: Size, line: Int) -> Suite? {
+  if @depth() <= depth { return none }
   @move_to(depth + 1, line)
-  @subtests.pop() else panic("only the top suite is at depth 0")
+  @subtests.pop()
 }
 
 // Whether each of these subtests that has begun, from this depth down, is still open as it was,
@@ -315,20 +376,22 @@ fn Nesting.abandon(edit self, take subtest: Suite) {
   outer.add_broken(subtest.end().broken)
 }
 
-fn Nesting.depth(self) -> Size { @subtests.last()?.depth else 0 }
+pub fn Nesting.depth(self) -> Size { @subtests.last()?.depth else 0 }
 
 fn Nesting.innermost(self) -> edit Suite {
   if @subtests.is_empty() { @top } else { @subtests[@subtests.size - 1] }
 }
 
-// `first` has the entries that came before both lists.
-pub proof fn following_accounts(
-  now: Nesting,
-  before: Nesting,
-  entries: [Entry],
-  earlier: [Entry],
-  first: [Entry],
-) {
-  require before.accounts_for(first + earlier), now.follows(before, entries, earlier)
-  claim now.accounts_for(first + entries)
+pub proof fn keeping_follows(now: Nesting, before: Nesting) {
+  require now.keeps(before)
+
+  about now.keeps(before)
+  claim now.follows(before, [])
+}
+
+pub proof fn adding_follows(now: Nesting, before: Nesting, entry: Entry) {
+  require now.adds(before, entry)
+
+  about now.adds(before, entry)
+  claim now.follows(before, [entry])
 }

@@ -2,13 +2,17 @@
 
 must only panic explicitly
 
+part proofs/parser
+
 import ./block { Block }
 import ./braces { Braces }
-import ./events { Event, Excerpt, Heading, Plan, TestResult, entries_in, results_in }
+import ./events { Event, Excerpt, Heading, Plan, TestResult, entries_in, plans_in, results_in }
 import ./nesting { Nesting }
+import ./replay { step_on }
+import ./suite { Suite }
 import ./summary { Summary, subtest_label }
 import ./syntax { Kind, Line, PlanLine, TestLine, block_indent, indent_per_level }
-import ./tally { Entry, is_in_order }
+import ./tally { Entry, is_sound, tally_of }
 
 // How the suite's process ended.
 pub type Exit =
@@ -38,7 +42,7 @@ pub Verdict is Shown {
 }
 
 pub type Parser {
-  line: Int = 0,
+  line: Size = 0,
   suites: Nesting = Nesting.new(),
   braces: Braces = Braces.new(),
   // A result that may get more diagnostics. It has been counted, unless it may open braces.
@@ -47,10 +51,13 @@ pub type Parser {
   bail_out_reason: Text? = none,
   misindented_failure: Int? = none,  // The line of the first one.
 }
+  claim if @pending is some(result) { @braces.enclose(result.depth) }
+  claim if @pending is some(result) and result.may_open_braces() { @suites.depth() == result.depth }
 
 pub fn Parser.new() -> Parser {
   claim result.line == 0 and result.is_reading_tap() and result.pending is none
   claim not result.is_broken() and result.suites.subtests.is_empty()
+  claim result.braces.parents.is_empty() and result.accounts_for([])
 
   Parser {}
 }
@@ -77,20 +84,42 @@ spec fn Parser.starts_a_block(self, line: Line) -> Bool {
   @starts_its_block(line) or (line.kind is :block_start(_) and line.indent % 4 == 2)
 }
 
+// Whether the line is a result, a plan or a heading that's the first in the pending result's
+// braces.
+spec fn Parser.opens_braces(self, line: Line) -> Bool {
+  line.kind is :test_line(_) | :plan(_) | :heading(_) and @opens_braces_at(line.indent / 4)
+}
+
+spec fn Parser.opens_braces_at(self, depth: Int) -> Bool {
+  @pending is some(result) and result.may_open_braces() and result.depth < depth
+}
+
+spec fn Parser.closes_braces(self, line: Line) -> Bool {
+  line.kind is :closing_brace and any parent in @braces.parents { parent.depth == line.indent / 4 }
+}
+
+// The depth from which the line leaves any open braces with no `}`.
+spec fn Parser.abandons_from(self, line: Line) -> Int? {
+  if not @is_reading_tap() or @opens_braces(line) { return none }
+  if line.kind is :test_line(_) | :plan(_) | :heading(_) { return line.indent / 4 }
+  if line.kind is :bail_out(_) { return 0 }
+  if @closes_braces(line) { line.indent / 4 + 1 } else { none }
+}
+
 // Whether the line isn't TAP, or comes after a bail-out. A block's text isn't stray.
 pub spec fn Parser.is_stray(self, text: Str) -> Bool {
   line = syntax.parse(text)
-  is_separator = line.kind is :block_start(_) and not @starts_a_block(line)
-  @block is none and (line.kind is :stray or is_separator or @bail_out_reason is not none)
+  is_idle = (line.kind is :block_start(_) and not @starts_a_block(line))
+    or (line.kind is :closing_brace and not @closes_braces(line))
+  @block is none and (line.kind is :stray or is_idle or @bail_out_reason is not none)
 }
 
 // Whether the pending result can have no more diagnostics after this line.
 spec fn Parser.is_completed_by(self, text: Str) -> Bool {
   if @block is some(block) { return block.is_closed_by(text) }
   line = syntax.parse(text)
-  @is_reading_tap()
-    and (line.kind is :test_line(_) | :plan(_) | :heading(_) | :bail_out(_)
-      or (@starts_a_block(line) and not @starts_its_block(line)))
+  @abandons_from(line) is not none
+    or (@is_reading_tap() and @starts_a_block(line) and not @starts_its_block(line))
 }
 
 // The line's comment, if it's level with the pending result.
@@ -105,25 +134,70 @@ pub spec fn Parser.held(self) -> [TestResult] {
   if @block is some(block) { [TestResult { ..result, block: block.text }] } else { [result] }
 }
 
-// Every result and plan that has been read, given the events that have been delivered.
+// Whether `after` is `before`, then the pending result, and then each parent at this depth or
+// deeper, as failed.
+pub spec fn Parser.delivers(self, after: [TestResult], before: [TestResult], depth: Int) -> Bool {
+  first = before + @held()
+  first.is_prefix_of(after) and @braces.fail_as(after[first.size..], depth)
+}
+
+// The pending result, if it hasn't been counted.
+spec fn Parser.uncounted(self) -> TestResult? {
+  if @pending is some(result) and result.may_open_braces() { result } else { none }
+}
+
+// The numbers of an open suite's results, with the pending one's even if it hasn't been counted.
+spec fn Parser.numbers_of(self, suite: Suite) -> [Int] {
+  if @uncounted() is some(result) and result.depth == suite.depth {
+    suite.numbers + [result.number]
+  } else {
+    suite.numbers
+  }
+}
+
+// Whether a subtest that's open below this depth has had an unexpected failure.
+spec fn Parser.has_failure_below(self, depth: Int) -> Bool {
+  @suites.has_failure_below(depth)
+    or (@uncounted() is some(result) and result.depth > depth and result.outcome == :failed)
+}
+
+// Whether one has a plan or results, and they don't match, or a subtest of its own was broken.
+spec fn Parser.has_bad_numbers_below(self, depth: Int) -> Bool {
+  any subtest in @suites.subtests {
+    subtest.depth > depth
+      and (subtest.has_plan_or_results() or not @numbers_of(subtest).is_empty())
+      and not (subtest.is_well_formed_with(@numbers_of(subtest)) and subtest.broken.is_empty())
+  }
+}
+
+// Every result and plan that has been counted, given the events that have been delivered.
 pub spec fn Parser.entries(self, events: [Event]) -> [Entry] {
-  entries_in(events) + if @pending is some(result) { [result.entry()] } else { [] }
+  is_counted = @uncounted() is none
+  entries_in(events) + if is_counted and @pending is some(result) { [result.entry()] } else { [] }
+}
+
+// Whether all that it has read is in order, and from before this line.
+spec fn Parser.is_in_order_before(self, line: Int) -> Bool {
+  limit = @uncounted()?.line else line
+  (@uncounted() is none or limit < line) and @braces.keep_order(@suites.entries, limit)
 }
 
 // Whether what it has counted is what these events and the pending result amount to.
 pub spec fn Parser.accounts_for(self, events: [Event]) -> Bool {
-  entries = @entries(events)
-  @suites.accounts_for(entries)
-    and is_in_order(entries)
-    and (entries.last() is not some(last) or last.line <= @line)
+  @suites.entries == @entries(events) and @suites.adds_up() and @is_in_order_before(@line + 1)
 }
 
-// Whether it has gone on from `was` by one line, and counted any entry that the line added.
+// Whether it has counted just what it has added to the events or the pending result since `was`.
+spec fn Parser.counts_up(self, events: [Event], was: Parser, before: [Event]) -> Bool {
+  if @suites.entries.size < was.suites.entries.size { return false }
+  added = @suites.entries[was.suites.entries.size..]
+  @suites.follows(was.suites, added) and @entries(events) == was.entries(before) + added
+}
+
+// Whether it has done that, and kept the entries in order.
 pub spec fn Parser.follows(self, events: [Event], was: Parser, before: [Event]) -> Bool {
-  entries = @entries(events)
-  @line == was.line + 1
-    and @suites.follows(was.suites, entries, was.entries(before))
-    and (entries == was.entries(before) or entries.last()?.line == @line)
+  @counts_up(events, was, before)
+    and (@is_in_order_before(@line + 1) or not was.is_in_order_before(was.line + 1))
 }
 
 // Reads one line, which doesn't include its line ending.
@@ -132,6 +206,9 @@ pub fn Parser.read_line(edit self, text: Str, edit events: List<Event>) {
   spec line = syntax.parse(text)
   spec depth = line.indent / 4
   spec counted = if was.is_reading_tap() { line.kind } else { Kind.stray }
+  spec opens = was.is_reading_tap() and was.opens_braces(line)
+  spec closes = was.is_reading_tap() and was.closes_braces(line)
+  spec ends_subtest = closes or (counted is :test_line(_) and not was.braces.are_open_at(depth))
 
   // A block opens at a `---` that's deeper than the pending result, or that's indented by 2, 6, 10
   // and so on, and nowhere else.
@@ -146,11 +223,12 @@ pub fn Parser.read_line(edit self, text: Str, edit events: List<Event>) {
       and block.text == if header == "" { "" } else { header + "\n" }
   }
 
-  // Text inside a block is never counted, never starts a result and never bails out.
-  claim if old @block is not none {
-    identical(@suites, old @suites)
-      and @bail_out_reason == old @bail_out_reason
-      and (identical(@pending, old @pending) or @pending is none)
+  // Text inside a block is never counted, starts no result, closes no braces and never bails out.
+  claim if was.block is some(block) {
+    (identical(@suites, was.suites) or (block.is_closed_by(text) and was.uncounted() is not none))
+      and identical(@braces, was.braces)
+      and @bail_out_reason == was.bail_out_reason
+      and (identical(@pending, was.pending) or @pending is none)
   }
 
   // A block lasts until its closing line, and nothing is delivered before that.
@@ -164,15 +242,32 @@ pub fn Parser.read_line(edit self, text: Str, edit events: List<Event>) {
 
   claim if was.block is some(block) and block.is_closed_by(text) { @block is none }
 
-  // A result is delivered by the line that completes it, and by no other.
+  // A result is delivered by the line that completes it, and by no other. A parent that has missed
+  // its `}` comes next, as failed.
   claim (old events).is_prefix_of(events)
-  claim results_in(events)
-    == results_in(old events) + if was.is_completed_by(text) { was.held() } else { [] }
+  claim if was.is_reading_tap() and was.abandons_from(line) is some(from) {
+    was.delivers(results_in(events), results_in(old events), from)
+  }
 
-  // Then it's no longer pending, though the line's own result may be.
-  claim if counted is :test_line(_) {
-    @pending is some(own) and own.line == @line and own.comments.is_empty() and own.block is none
-  } else if was.is_completed_by(text) or was.pending is none {
+  claim if was.abandons_from(line) is none {
+    results_in(events)
+      == results_in(old events) + if was.is_completed_by(text) { was.held() } else { [] }
+  }
+
+  // Then it's no longer pending, though the line's own result may be, or the parent of a `}`.
+  claim if counted is :test_line(test_line) {
+    @pending is some(own)
+      and own.says(test_line)
+      and own.line == @line
+      and own.depth == depth
+      and own.comments.is_empty()
+      and own.block is none
+  } else if closes {
+    @pending is some(own)
+      and own.depth == depth
+      and was.braces.parents.get(@braces.parents.size) is some(parent)
+      and own.is_closing_of(parent)
+  } else if opens or was.is_completed_by(text) or was.pending is none {
     @pending is none
   } else {
     @pending is some(now)
@@ -182,20 +277,36 @@ pub fn Parser.read_line(edit self, text: Str, edit events: List<Event>) {
       and now.comments == before.comments + was.comments_on(line)
   }
 
-  // A result or a plan is counted as it was read, and no other line is counted.
-  claim if counted is :test_line(test_line) {
-    @pending is some(own)
-      and own.says(test_line)
-      and own.depth == depth
-      and @entries(events) == was.entries(old events) + [own.entry()]
-  } else if counted is :plan(PlanLine { count: some(count), .. }) {
-    @entries(events) == was.entries(old events) + [Entry { line: @line, depth, kind: :plan(count) }]
+  // A result that opens braces is held without its `{`, until a line closes or abandons them.
+  claim if opens {
+    was.pending is some(parent)
+      and syntax.before_brace(parent.description) is some(description)
+      and @braces.parents == was.braces.parents + [TestResult { ..parent, description }]
+  } else if was.abandons_from(line) is some(from) {
+    @braces.parents.is_prefix_of(was.braces.parents) and every at, parent in was.braces.parents {
+      (at < @braces.parents.size) == (parent.depth < if closes { depth } else { from })
+    }
   } else {
-    @entries(events) == was.entries(old events)
+    identical(@braces, was.braces)
   }
 
-  claim @follows(events, was, old events)
-  claim counted is :test_line(_) | :plan(_) | :heading(_) or identical(@suites, was.suites)
+  // Braces that miss their `}` break the suite.
+  claim if was.abandons_from(line) is some(from) and not was.braces.enclose(from) { @is_broken() }
+
+  // A plan is delivered as it was read. What's delivered or pending is counted, and nothing else.
+  claim if counted is :plan(PlanLine { count: some(count), comment }) {
+    plans_in(events) == plans_in(old events) + [Plan { line: @line, depth, count, comment }]
+  }
+
+  claim if counted is not :plan(PlanLine { count: some(_), .. }) {
+    plans_in(events) == plans_in(old events)
+  }
+
+  claim @line == was.line + 1 and @follows(events, was, old events)
+  claim identical(@suites, was.suites)
+    or counted is :test_line(_) | :plan(_) | :heading(_)
+    or not identical(@braces, was.braces)
+    or (was.is_completed_by(text) and was.uncounted() is not none)
 
   // A number that's too large to count breaks the suite.
   claim if counted is :plan(PlanLine { count: none, .. })
@@ -204,13 +315,19 @@ pub fn Parser.read_line(edit self, text: Str, edit events: List<Event>) {
   }
 
   // An unexpected failure in a subtest fails its parent, unless that says `not ok … # TODO`.
-  claim if counted is :test_line(_) and was.suites.has_failure_below(depth) {
+  claim if ends_subtest and was.has_failure_below(depth) {
     @pending?.outcome is some(:failed | :expected_failure)
   }
 
   // Results that don't match their subtest's plan fail any parent, and each parent above that.
-  claim if counted is :test_line(_) and was.suites.has_bad_numbers_below(depth) {
-    @pending?.outcome == :failed
+  claim if ends_subtest and was.has_bad_numbers_below(depth) { @pending?.outcome == :failed }
+
+  // What was in braces is never left for the test beside them, whether or not they were closed.
+  claim if closes { @suites.depth() == depth }
+  claim if counted is :test_line(_)
+      and (was.braces.are_open_at(depth)
+        or (was.braces.enclose(depth) and was.suites.depth() <= depth)) {
+    @pending is some(own) and own.subtest is none
   }
 
   // No failure goes unseen, however it's indented. With no `#`, it can't be a TODO.
@@ -240,7 +357,13 @@ pub fn Parser.read_line(edit self, text: Str, edit events: List<Event>) {
     @misindented_failure == was.misindented_failure
   }
 
+  proof unfold Parser.read_outside_block
+  proof unfold Parser.make_way_at
+  proof unfold Parser.read_result
+  proof unfold Parser.read_plan
+  proof unfold Parser.end_block
   @line += 1
+  prove @is_in_order_before(@line + 1) or not was.is_in_order_before(@line)
   if edit @block is some(block) {
     if block.is_closed_by(text) { @end_block(edit events) } else { block.add_line(text) }
   } else if @bail_out_reason is not none {
@@ -257,10 +380,12 @@ pub fn Parser.read_unended_line(edit self, text: Str, exit: Exit, edit events: L
 
   // Inside a block or after a bail-out, it's no more TAP than any other line is.
   claim if not was.is_reading_tap() {
-    identical(@suites, was.suites) and @bail_out_reason == was.bail_out_reason
+    (identical(@suites, was.suites) or (was.is_completed_by(text) and was.uncounted() is not none))
+      and identical(@braces, was.braces)
+      and @bail_out_reason == was.bail_out_reason
   }
 
-  claim @follows(events, was, old events)
+  claim @line == was.line + 1 and @follows(events, was, old events)
   claim if was.is_stray(text) { self == Parser { ..was, line: @line } }
   claim if was.counts(text) and exit is not :code(0) {
     @suites.top.problems.last() == :cut_off(@line)
@@ -274,8 +399,10 @@ pub fn Parser.read_unended_line(edit self, text: Str, exit: Exit, edit events: L
 }
 
 pub spec fn Parser.is_complete_and_passing(self) -> Bool {
-  @suites.top.is_well_formed()
+  @suites.top.is_well_formed_with(@numbers_of(@suites.top))
     and @suites.top.failed.is_empty()
+    and @uncounted()?.outcome != :failed
+    and @braces.parents.is_empty()
     and @suites.subtests.is_empty()
     and @suites.top.broken.is_empty()
     and @block is none
@@ -288,19 +415,37 @@ pub fn Parser.finish(edit self, exit: Exit, edit events: List<Event>) -> Verdict
   claim result.passed == ((old self).is_complete_and_passing() and exit.may_pass())
 
   // So a break that was noted on any line fails it, and the verdict reports what was counted.
-  spec top = (old @suites).top.tally()
-  claim if result.passed { not (old self).is_broken() and top.is_whole() }
-  claim result.suite.planned == top.plans.first() and result.suite.ran == top.numbers.size
-  claim result.suite.failed == top.failed and result.suite.says_what_is_missing(top.numbers)
+  claim if result.passed { not (old self).is_broken() }
+  claim if (old @suites).adds_up() {
+    top = tally_of(@suites.entries, 0)
+    suite = result.suite
+    suite.ran == top.numbers.size
+      and suite.failed == top.failed
+      and (suite.planned == top.plans.first()
+        or suite.problems.first() is some(:number_too_large(_)))
+      and suite.says_what_is_missing(top.numbers)
+      and (not result.passed or (is_sound(@suites.entries) and suite.planned == top.plans.first()))
+  }
 
-  // The result that was pending is delivered, with as much of its block as there is.
+  // The result that was pending is delivered, with as much of its block as there is, and then each
+  // parent whose braces are open, as failed.
   claim (old events).is_prefix_of(events)
-  claim results_in(events) == results_in(old events) + (old self).held()
-  claim entries_in(events) == (old self).entries(old events)
+  claim (old self).delivers(results_in(events), results_in(old events), 0)
+  claim plans_in(events) == plans_in(old events)
+  claim @pending is none and @follows(events, old self, old events)
 
   unclosed_block = @block?.line
   @end_block(edit events)
+  prove @follows(events, old self, old events)
+  spec ended = self
   @deliver_from(0, edit events)
+  prove @line == ended.line
+  prove @is_in_order_before(@line + 1) or not ended.is_in_order_before(@line + 1)
+  prove @braces.parents.is_empty()
+  prove @is_complete_and_passing() == (old self).is_complete_and_passing()
+    or unclosed_block is not none
+  prove @follows(events, old self, old events)
+  spec counted = @suites
   @suites.abandon_all()
   if @misindented_failure is some(line) { @suites.add_problem(:misindented_failure(line)) }
   if unclosed_block is some(line) { @suites.add_problem(:unclosed_block(line)) }
@@ -311,17 +456,24 @@ pub fn Parser.finish(edit self, exit: Exit, edit events: List<Event>) -> Verdict
     :unknown => {}
   }
 
+  prove @suites.follows(counted, [])
   suite = @suites.top.summarize()
+  prove if suite.passed() { not @suites.is_broken() and @suites.subtests.is_empty() }
+  prove if suite.passed() { @suites.top.tally().is_whole() }
   Verdict { passed: suite.passed(), suite, broken_subtests: @suites.top.broken }
 }
 
 // Stray text leaves a result pending, since it can come between a result and its diagnostics.
 fn Parser.read_outside_block(edit self, text: Str, edit events: List<Event>) {
+  proved require @block is none
+  claim @counts_up(events, old self, old events)
+  claim @is_in_order_before(@line + 1) or not (old self).is_in_order_before(@line)
+
   line = syntax.parse(text)
   match line.kind {
     :test_line(test_line) => {
       @make_way_at(line.depth(), edit events)
-      @pending = @suites.record(test_line, line.depth(), @line)
+      @read_result(test_line, line.depth())
     }
     :plan(plan) => {
       @make_way_at(line.depth(), edit events)
@@ -354,9 +506,24 @@ fn Parser.read_outside_block(edit self, text: Str, edit events: List<Event>) {
 
 // Prepares for a result, a plan or a heading, which may be the first line in braces.
 fn Parser.make_way_at(edit self, depth: Size, edit events: List<Event>) {
-  if @pending is some(result) and result.depth < depth and result.may_open_braces() {
-    description = syntax.before_brace(result.description) else panic("it may open braces")
-    @braces.open(TestResult { ..result, description }, edit @suites)
+  proved require @block is none
+  claim @pending is none and @braces.enclose(depth) and @counts_up(events, old self, old events)
+  claim @is_in_order_before(@line) or not (old self).is_in_order_before(@line)
+  claim plans_in(events) == plans_in(old events) and (old events).is_prefix_of(events)
+  claim if (old @braces).are_open_at(depth)
+      or ((old @braces).enclose(depth) and (old @suites).depth() <= depth) {
+    @suites.depth() <= depth
+  }
+
+  claim if (old self).opens_braces_at(depth) {
+    events == old events
+  } else {
+    (old self).delivers(results_in(events), results_in(old events), depth)
+  }
+
+  if @pending is some(parent) and parent.depth < depth and parent.may_open_braces() {
+    description = syntax.before_brace(parent.description) else panic("it may open braces")
+    @braces.open(TestResult { ..parent, description }, edit @suites)
     @pending = none
   } else {
     @deliver_from(depth, edit events)
@@ -392,9 +559,21 @@ fn Parser.read_block_start(
 
 // A result has at most one block, so the end of that block completes it.
 fn Parser.end_block(edit self, edit events: List<Event>) {
+  claim @counts_up(events, old self, old events) and plans_in(events) == plans_in(old events)
+  claim every line: Int {
+    @is_in_order_before(line) or not (old self).is_in_order_before(line)
+  }
+
+  claim @block is none and (old events).is_prefix_of(events)
+  claim if old @block is not none {
+    @pending is none and results_in(events) == results_in(old events) + (old self).held()
+  } else {
+    identical(self, old self) and events == old events
+  }
+
   block = @block.take() else return
-  if edit @pending is some(result) {
-    result.block = block.text
+  if edit @pending is some(own) {
+    own.block = block.text
     @deliver_pending(edit events)
   } else {
     events.push(:block(Excerpt { line: block.line, text: block.text }))
@@ -402,19 +581,112 @@ fn Parser.end_block(edit self, edit events: List<Event>) {
 }
 
 fn Parser.deliver_pending(edit self, edit events: List<Event>) {
-  result = @pending.take() else return
-  if result.may_open_braces() { @suites.count(result) }
-  events.push(:result(result))
+  spec was = old self
+
+  claim @pending is none and @counts_up(events, was, old events)
+  claim every line: Int {
+    @is_in_order_before(line) or not was.is_in_order_before(line)
+  }
+
+  claim every depth: Size {
+    @suites.has_failure_below(depth) or not was.has_failure_below(depth)
+  }
+
+  claim every depth: Size {
+    @suites.has_bad_numbers_below(depth) or not was.has_bad_numbers_below(depth)
+  }
+
+  claim if was.pending is some(own) {
+    events == old events + [:result(own)]
+  } else {
+    events == old events
+  }
+
+  claim @is_complete_and_passing() == was.is_complete_and_passing()
+  claim @suites.depth() == was.suites.depth()
+  claim was.uncounted() is not none or identical(@suites, was.suites)
+
+  own = @pending.take() else return
+  if own.may_open_braces() { @suites.count(own) }
+  events.push(:result(own))
 }
 
-// Delivers the pending result, and then each parent at this depth or deeper that has missed its
+// Delivers the pending result, and then each parent at this depth or deeper, which has missed its
 // `}`.
 fn Parser.deliver_from(edit self, depth: Int, edit events: List<Event>) {
+  spec was = old self
+
+  proved require @block is none
+  claim (old events).is_prefix_of(events) and plans_in(events) == plans_in(old events)
+  claim was.delivers(results_in(events), results_in(old events), depth)
+  claim @pending is none and @counts_up(events, was, old events)
+  claim every line: Int {
+    @is_in_order_before(line) or not was.is_in_order_before(line)
+  }
+
+  claim @is_complete_and_passing() == was.is_complete_and_passing()
+  claim @braces.parents.is_prefix_of(was.braces.parents)
+    and every at, parent in was.braces.parents {
+      (at < @braces.parents.size) == (parent.depth < depth)
+    }
+
+  claim if was.braces.enclose(depth) {
+    identical(@braces, was.braces)
+      and @suites.depth() == was.suites.depth()
+      and (was.uncounted() is not none or identical(@suites, was.suites))
+  } else {
+    @suites.is_broken()
+  }
+
+  claim every parent in was.braces.parents {
+    parent.depth < depth or @suites.depth() <= parent.depth
+  }
+
+  // What would have failed a result that's above all of those parents still will.
+  claim every above: Size {
+    if every parent in was.braces.parents { parent.depth < depth or parent.depth > above } {
+      (@suites.has_failure_below(above) or not was.has_failure_below(above))
+        and (@suites.has_bad_numbers_below(above) or not was.has_bad_numbers_below(above))
+    }
+  }
+
   @deliver_pending(edit events)
-  for parent in take @braces.abandon(depth, edit @suites) { events.push(:result(parent)) }
+  spec first = results_in(events)
+  failed = @braces.abandon(depth, edit @suites)
+  spec last = results_in(failed)
+  events.append(failed)
+  prove first == results_in(old events) + was.held()
+  prove results_in(events)[first.size..] == last
+}
+
+fn Parser.read_result(edit self, test_line: TestLine, depth: Size) {
+  proved require @pending is none and @braces.enclose(depth)
+  claim @counts_up([], old self, [])
+  claim @is_in_order_before(@line + 1) or not (old self).is_in_order_before(@line)
+
+  claim if (old @suites).depth() <= depth { @pending is some(own) and own.subtest is none }
+
+  own = @suites.record(test_line, depth, @line)
+  proof braces.order_extends(@braces, (old @suites).entries, own.entry())
+  @pending = own
 }
 
 fn Parser.read_plan(edit self, plan: PlanLine, depth: Size, edit events: List<Event>) {
+  proved require @pending is none and @braces.enclose(depth)
+  claim @counts_up(events, old self, old events)
+  claim @is_in_order_before(@line + 1) or not (old self).is_in_order_before(@line)
+  claim results_in(events) == results_in(old events)
+  claim if plan.count is some(count) {
+    plans_in(events)
+      == plans_in(old events) + [Plan { line: @line, depth, count, comment: plan.comment }]
+  } else {
+    events == old events
+  }
+
+  proof if plan.count is some(count) {
+    braces.order_extends(@braces, @suites.entries, Entry { line: @line, depth, kind: :plan(count) })
+  }
+
   @suites.set_plan(plan, depth, @line)
   if plan.count is some(count) {
     events.push(:plan(Plan { line: @line, depth, count, comment: plan.comment }))
@@ -422,26 +694,3 @@ fn Parser.read_plan(edit self, plan: PlanLine, depth: Size, edit events: List<Ev
 }
 
 fn Parser.excerpt(self, text: Str) -> Excerpt { Excerpt { line: @line, text } }
-
-// `before` and `events` are one push's, and `earlier` has the events of the pushes before it.
-pub proof fn still_accounts(
-  now: Parser,
-  events: [Event],
-  was: Parser,
-  before: [Event],
-  earlier: [Event],
-) {
-  require was.accounts_for(earlier + before)
-  require now.follows(events, was, before)
-  claim now.accounts_for(earlier + events)
-
-  prove now.entries(earlier + events) == entries_in(earlier) + now.entries(events)
-
-  nesting.following_accounts(
-    now.suites,
-    was.suites,
-    now.entries(events),
-    was.entries(before),
-    entries_in(earlier),
-  )
-}

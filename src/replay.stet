@@ -2,7 +2,7 @@
 // that chunks make no difference.
 
 import ./events { Event }
-import ./parser { Parser }
+import ./parser { Parser, earlier_events_change_nothing }
 
 // A reader's state, and every event that it has delivered.
 pub spec data Replay { parser: Parser, unfinished_line: List<u8>, events: List<Event> }
@@ -34,8 +34,12 @@ pub data Step { parser: Parser, events: List<Event> }
 // Calls the real `Parser.read_line`, which a claim can't do itself. To a proof, the result is none
 // if that call doesn't return.
 pub fn step(from: Parser, line: [u8], earlier: [Event]) -> Step? {
+  step_on(from, (line.strip_suffix("\r") else line).utf8_lossy(), earlier)
+}
+
+pub fn step_on(from: Parser, text: Str, earlier: [Event]) -> Step? {
   var next = copy from, events = copy earlier
-  next.read_line((line.strip_suffix("\r") else line).utf8_lossy(), edit events)
+  next.read_line(text, edit events)
   Step { parser: next, events }
 }
 
@@ -60,12 +64,8 @@ pub proof fn ends_a_line(
   require step(before.parser, line, before.events) == after
   claim replays_to(output + ['\n'], after.parser, [], delivered + after.events)
 
-  earlier_events_change_nothing(before.parser, line, before.events)
-}
-
-proof fn earlier_events_change_nothing(from: Parser, line: List<u8>, earlier: List<Event>) {
-  claim if step(from, line, earlier) returns some(after)
-      and step(from, line, []) returns some(alone) {
-    after.parser == alone.parser and after.events == earlier + alone.events
+  text = (line.strip_suffix("\r") else line).utf8_lossy()
+  if text.size <= Size.max_items() {
+    earlier_events_change_nothing(before.parser, text, before.events)
   }
 }

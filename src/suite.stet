@@ -119,12 +119,15 @@ pub fn Suite.count(edit self, number: Int, outcome: Outcome) {
 pub spec fn Suite.has_plan_or_results(self) -> Bool { @plan is not none or not @numbers.is_empty() }
 
 // Whether there's one plan, before or after the results, which has each of them exactly once.
-pub spec fn Suite.is_well_formed(self) -> Bool {
+pub spec fn Suite.is_well_formed(self) -> Bool { @is_well_formed_with(@numbers) }
+
+// Whether it would be, if these were its results' numbers.
+pub spec fn Suite.is_well_formed_with(self, numbers: [Int]) -> Bool {
   plan = @plan else return false
   count = plan.count else return false
   @problems.is_empty()
-    and numbering.fulfill(@numbers, count)
-    and (plan.results_before == 0 or plan.results_before >= @numbers.size)
+    and numbering.fulfill(numbers, count)
+    and (plan.results_before == 0 or plan.results_before >= numbers.size)
 }
 
 pub fn Suite.summarize(self) -> Summary {

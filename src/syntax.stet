@@ -85,6 +85,8 @@ pub fn parse(text: Str) -> Line {
   claim if result.kind is :heading(_) { is_level and words.starts_with("# Subtest") }
   claim if result.kind is :bail_out(_) { is_level and words.starts_with_no_case_ascii("bail out!") }
 
+  claim (result.kind is :closing_brace) == (is_level and words == "}")
+
   // A line that begins with `#` is a comment or a heading, and a comment keeps all of its text.
   claim (result.kind is :comment(_) | :heading(_)) == words.starts_with("#")
   claim if result.kind is :comment(comment) {
@@ -99,6 +101,10 @@ pub fn parse(text: Str) -> Line {
 
 // Returns the rest of a description whose last word is `{`.
 pub fn before_brace(description: Str) -> Str? {
+  claim (result is not none)
+    == (description == `{` or description.ends_with(` {`) or description.ends_with("\t\{"))
+  claim if result is some(name) { name == description[..description.size - 1].trim_end() }
+
   rest = try description.strip_suffix(`{`)
   if rest == "" or blanks.has(rest[rest.size - 1]) { rest.trim_end() } else { none }
 }

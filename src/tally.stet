@@ -37,9 +37,17 @@ pub spec fn Tally.fits_under(self, parent: Outcome) -> Bool {
   (@is_empty() or @is_whole()) and (@failed.is_empty() or parent is :failed | :expected_failure)
 }
 
-// Whether each entry is from a later line than the one before it, so that none is there twice.
+// Entries go by their lines, except that a parent follows what's in its braces.
+pub spec fn Entry.precedes(self, other: Entry) -> Bool {
+  @line < other.line
+    or (@line > other.line and @depth > other.depth and other.kind is :result(_, _))
+}
+
+// No two entries that are in order have the same line, so none is there twice.
 pub spec fn is_in_order(entries: [Entry]) -> Bool {
-  every at in 1..entries.size { entries[at - 1].line < entries[at].line }
+  every later in 0..entries.size {
+    every earlier in 0..later { entries[earlier].precedes(entries[later]) }
+  }
 }
 
 // The suite that's open at this depth, after these entries.
