@@ -102,11 +102,6 @@ pub fn Braces.abandon(edit self, depth: Int, edit suites: Nesting) -> List<Event
       failed.is_empty() and identical(suites, old suites)
     }
 
-    invariant suites.follows(old suites, entries_in(failed))
-    invariant every line: Int {
-      if (old self).keep_order((old suites).entries, line) { @keep_order(suites.entries, line) }
-    }
-
     failed.push(:result(suites.abandon_braces(@parents.remove(@parents.size - 1))))
   }
 

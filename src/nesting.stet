@@ -235,8 +235,6 @@ pub fn Nesting.abandon_braces(edit self, take parent: TestResult) -> TestResult 
   claim @adds(old self, result.entry())
 
   while @depth() > parent.depth + 1 {
-    invariant @keeps(old self)
-
     @abandon(@subtests.pop() else panic("only the top suite is at depth 0"))
   }
 

@@ -84,8 +84,7 @@ spec fn Parser.starts_a_block(self, line: Line) -> Bool {
   @starts_its_block(line) or (line.kind is :block_start(_) and line.indent % 4 == 2)
 }
 
-// Whether the line is a result, a plan or a heading that's the first in the pending result's
-// braces.
+// Whether the line is the first result, plan or heading in the pending result's braces.
 spec fn Parser.opens_braces(self, line: Line) -> Bool {
   line.kind is :test_line(_) | :plan(_) | :heading(_) and @opens_braces_at(line.indent / 4)
 }
@@ -109,9 +108,10 @@ spec fn Parser.abandons_from(self, line: Line) -> Int? {
 // Whether the line isn't TAP, or comes after a bail-out. A block's text isn't stray.
 pub spec fn Parser.is_stray(self, text: Str) -> Bool {
   line = syntax.parse(text)
-  is_idle = (line.kind is :block_start(_) and not @starts_a_block(line))
-    or (line.kind is :closing_brace and not @closes_braces(line))
-  @block is none and (line.kind is :stray or is_idle or @bail_out_reason is not none)
+  is_separator = line.kind is :block_start(_) and not @starts_a_block(line)
+  is_unmatched = line.kind is :closing_brace and not @closes_braces(line)
+  @block is none
+    and (line.kind is :stray or is_separator or is_unmatched or @bail_out_reason is not none)
 }
 
 // Whether the pending result can have no more diagnostics after this line.
@@ -194,7 +194,7 @@ spec fn Parser.counts_up(self, events: [Event], was: Parser, before: [Event]) ->
   @suites.follows(was.suites, added) and @entries(events) == was.entries(before) + added
 }
 
-// Whether it has done that, and kept the entries in order.
+// Whether it has counted what it has added since `was`, and kept the entries in order.
 pub spec fn Parser.follows(self, events: [Event], was: Parser, before: [Event]) -> Bool {
   @counts_up(events, was, before)
     and (@is_in_order_before(@line + 1) or not was.is_in_order_before(was.line + 1))
@@ -357,6 +357,7 @@ pub fn Parser.read_line(edit self, text: Str, edit events: List<Event>) {
     @misindented_failure == was.misindented_failure
   }
 
+  // These helpers only claim what's hard to prove from here, so the rest is read from their code.
   proof unfold Parser.read_outside_block
   proof unfold Parser.make_way_at
   proof unfold Parser.read_result
