@@ -117,6 +117,12 @@ test "a suite that dies inside a block fails, and keeps what it wrote" {
     == "FAIL: planned 1, ran 1; the diagnostic block on line 3 was never closed"
 }
 
+test "a block with no `...` runs to the next one with its margin, even a later result's" {
+  output = "1..3\nok 1\n  ---\nok 2\n  ---\n  ...\nok 3\n"
+  expect results(output).map(each => each.block) == ["ok 2\n---\n", none]
+  expect verdict(output) == "FAIL: planned 3, ran 2; no result for #2"
+}
+
 test "a block that has no result is delivered even if the suite dies inside it" {
   ending = read_all("1..0\n  ---\n  got: 5\n")
   expect ending.events[1..] == [:block(Excerpt { line: 2, text: "got: 5\n" })]

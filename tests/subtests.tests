@@ -73,6 +73,11 @@ test "a heading inside a subtest names the next level down" {
   expect verdict(output) == "PASS: planned 1, ran 1"
 }
 
+test "a subtest with no heading can get its first child's name" {
+  output = "    # Subtest: b\n        1..0\n    ok 1 - b\n    1..1\nok 1 - a\n1..1\n"
+  expect results(output).map(each => each.subtest?.name) == ["b", "b"]
+}
+
 test "a heading with nothing under it is harmless before a plan or another heading" {
   output = each("# Subtest: a\n1..1\nok\n", "# Subtest: a\n# Subtest: b\nok\n1..1\n")
   expect verdict(output) == "PASS: planned 1, ran 1"
