@@ -384,6 +384,7 @@ pub fn Parser.read_unended_line(edit self, text: Str, exit: Exit, edit events: L
     (identical(@suites, was.suites) or (was.is_completed_by(text) and was.uncounted() is not none))
       and identical(@braces, was.braces)
       and @bail_out_reason == was.bail_out_reason
+      and @misindented_failure == was.misindented_failure
   }
 
   claim @line == was.line + 1 and @follows(events, was, old events)
