@@ -12,6 +12,11 @@ None.
 6. Neither a line of stray text outside a block nor the way that the output is cut into chunks changes a result or the verdict. The one exception is a `not ok` that's indented wrongly, which fails the suite.
 7. A failure in a subtest in braces fails the test that opened them, under the usual rule for a TODO, and never a test beside it.
 8. A suite with braces that were never closed doesn't pass.
+9. The report has each failure that no expected failure excuses exactly once, and no other result.
+10. A failure's path names the tests that it ran in, and never a test beside them.
+11. No line of output or diagnostics is shown in two places in the report.
+12. The way that the output is cut into chunks doesn't change the report.
+13. Memory doesn't grow with the output or diagnostics of tests that have passed.
 
 ## Other rules
 - A result, plan, heading or bail-out has to be indented by a multiple of four spaces. Otherwise it's stray text, or a comment if it begins with `#`.
@@ -37,3 +42,12 @@ None.
 - A last result or plan with no newline is counted, but fails the suite as cut off unless the exit code is 0. Inside a block or after a bail-out, a last line is neither. A last `}` closes its braces, and isn't cut off.
 - A byte order mark or a color code at the start of a line makes it stray text.
 - Blank lines and `TAP version` lines are dropped. Pragmas are stray text, and have no effect.
+
+### The report
+- Each result that's delivered as failed has an entry, parents too, in the order of delivery. A failure anywhere under a parent that's delivered as an expected failure has none. A suite that passes has an empty report.
+- A path has a step for each subtest that the result is in, outermost first, and then one for the result. A subtest's step is its parent's number and description, whatever its heading says. One that never got a parent goes by the verdict's words for it. A level that the indentation skipped only has a step if the verdict counts it as a subtest.
+- An entry's diagnostics are its comments, its block's lines and its late comments, all uncut.
+- A loose comment at a failed result's level is its late comment, if it comes before the next result, plan, heading, bail-out or `}` that closes braces. A parent of braces takes them after its `}`. An expected failure has none, and those of a failure that's excused are left out with it.
+- Each stray line, and each other loose comment, is output of the next result's line, at any depth. If a `}` closes braces first, it's added to their parent's output. If neither follows, it's part of the last output.
+- Each entry, and the last output, keeps its last 50 lines of output, and counts the rest. The output of a result with no entry is left out, and so is a block that has no result.
+- In the text, an entry begins `failed: PATH (line N)`, and the last output, if there's any, begins `last output:`. Under either come `(lines left out: N)` if any were, the output after `? ` or `# `, and the diagnostics after `| `, each indented by two spaces. An empty line keeps the space after its mark.
