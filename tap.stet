@@ -7,11 +7,14 @@ import ./src/events { Event, TestResult, entries_in, results_in }
 import ./src/numbering
 import ./src/parser { Exit, Parser, Verdict, still_accounts }
 import ./src/replay { Step, ends_a_line, replay, replays_to, step, within_a_line }
+import ./src/report { Report }
+import ./src/reporter { Reporter }
 import ./src/tally { is_in_order, is_sound, tally_of }
 
 // Reads the output of one suite. Push the output as it arrives, and finish when the process ends.
 pub type Reader {
   parser: Parser,
+  reporter: Reporter,
   unfinished_line: List<u8>,
   // All the chunks that `push` has been given, joined, and every event that it has returned.
   pub readonly output: ProofOnly<List<u8>> = proof_only([]),
@@ -21,13 +24,13 @@ pub type Reader {
   claim @parser.accounts_for(@delivered)
   claim replays_to(@output, @parser, @unfinished_line, @delivered)
 
-// The last events, and the verdict on the whole suite.
-pub data Ending { events: List<Event>, verdict: Verdict }
+// The last events, the report of what failed, and the verdict on the whole suite.
+pub data Ending { events: List<Event>, report: Report, verdict: Verdict }
 
 export fn Reader.new() -> Reader {
   claim result.output.is_empty() and result.delivered.is_empty()
 
-  Reader { parser: Parser.new(), unfinished_line: [] }
+  Reader { parser: Parser.new(), reporter: Reporter.new(), unfinished_line: [] }
 }
 
 // Reads more output, and returns the events that it completes. A chunk may end anywhere, even
@@ -47,7 +50,9 @@ export fn Reader.push(edit self, chunk: [u8]) -> List<Event> {
     spec before = Step { parser: @parser, events }
     proof within_a_line(done, rest[..end], @parser, @unfinished_line, @delivered + events)
     @unfinished_line.extend(rest[..end])
+    first = events.size
     @parser.read_line(decode(@unfinished_line), edit events)
+    @reporter.follow(events[first..])
     spec after = Step { parser: @parser, events }
     proof still_accounts(@parser, events, before.parser, before.events, @delivered)
     proof ends_a_line(done + rest[..end], @unfinished_line, before, after, @delivered)
@@ -66,7 +71,7 @@ export fn Reader.push(edit self, chunk: [u8]) -> List<Event> {
 // It will still be delivered as an event.
 export fn Reader.pending(self) -> TestResult? { @parser.pending }
 
-// Ends the output, and gives the verdict.
+// Ends the output, and gives the report and the verdict.
 export fn Reader.finish(take self, exit: Exit) -> Ending {
   spec entries = entries_in(old @delivered + result.events)
   spec top = tally_of(entries, 0)
@@ -113,15 +118,18 @@ export fn Reader.finish(take self, exit: Exit) -> Ending {
   var events = List<Event>()
   if not @unfinished_line.is_empty() {
     @parser.read_unended_line(decode(@unfinished_line), exit, edit events)
+    @reporter.follow(events)
     proof still_accounts(@parser, events, old @parser, [], @delivered)
   }
 
   spec before = Step { parser: @parser, events }
+  first = events.size
   verdict = @parser.finish(exit, edit events)
+  @reporter.follow(events[first..])
   proof still_accounts(@parser, events, before.parser, before.events, @delivered)
   spec read = entries_in(@delivered + events)
   proof tally.soundness_hides_nothing(read)
-  Ending { events, verdict }
+  Ending { events, report: @reporter.finish(verdict.passed), verdict }
 }
 
 fn decode(line: [u8]) -> Text { (line.strip_suffix("\r") else line).utf8_lossy() }

@@ -2,15 +2,17 @@ import /src/events { TestResult }
 import /src/parser { Exit }
 import /tap { Ending, Reader }
 
-// Returns every event of the output, and its verdict.
+// Returns every event of the output, its report and its verdict.
 pub fn read_all(output: [u8], exit: Exit = :code(0)) -> Ending {
   var reader = Reader.new()
   events = reader.push(output)
   ending = reader.finish(exit)
-  Ending { events: events + ending.events, verdict: ending.verdict }
+  Ending { ..ending, events: events + ending.events }
 }
 
 pub fn verdict(output: Str, exit: Exit = :code(0)) -> Text { "{read_all(output, exit).verdict}" }
+
+pub fn report(output: Str, exit: Exit = :code(0)) -> Text { "{read_all(output, exit).report}" }
 
 pub fn results(output: [u8]) -> List<TestResult> {
   read_all(output).events.filter_map(event => if event is :result(found) { found } else { none })

@@ -266,7 +266,7 @@ test "any output is read the same, byte by byte or all at once" (chosen: List<Pi
   var reader = Reader.new(), events = List<Event>()
   for byte in output.bytes { events.append(reader.push([byte])) }
   ending = reader.finish(:code(0))
-  expect Ending { events: events + ending.events, verdict: ending.verdict } == read_all(output)
+  expect Ending { ..ending, events: events + ending.events } == read_all(output)
 }
 
 test "any bytes get a verdict that can be shown" (output: [u8]) {

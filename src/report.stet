@@ -1,0 +1,49 @@
+// What failed in a run and why, and how to put that in words.
+
+must only panic explicitly
+
+// A result's number and description.
+pub data TestName { number: Int, description: Text }
+
+// A subtest that a failure is in, or the result that failed.
+pub type PathStep = test(TestName)
+
+pub PathStep is Shown {
+  fn text(self) -> Text {
+    match self {
+      :test(name) => if name.description == "" {
+        "#{name.number}"
+      } else {
+        "#{name.number} {name.description}"
+      }
+    }
+  }
+}
+
+// A result that failed, and that no expected failure excuses.
+pub data Failure {
+  line: Int,
+  // The subtests that it's in, outermost first, and then the result itself.
+  path: List<PathStep> = [],
+  // Its diagnostics are its comments, and then the lines of its block.
+  comments: List<Text> = [],
+  block: List<Text> = [],
+}
+
+// It's empty if the suite passed. Every line of its text ends with a newline.
+pub data Report {
+  // In the order that their results were delivered.
+  entries: List<Failure> = [],
+}
+
+pub Report is Shown {
+  fn text(self) -> Text {
+    var text = ""
+    for entry in @entries {
+      text.add("failed: {entry.path.map(step => "{step}").join(" > ")} (line {entry.line})\n")
+      for line in entry.comments + entry.block { text.add("  | {line}\n") }
+    }
+
+    text
+  }
+}

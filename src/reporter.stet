@@ -1,0 +1,75 @@
+// Follows what the parser delivers, and keeps what the report needs.
+
+must only panic explicitly
+
+import ./events { Event, TestResult }
+import ./report { Failure, PathStep, Report, TestName }
+
+// A step, and the run of entries that have it in their paths. The depth is that of the suite that
+// the step is in.
+data Scope { step: PathStep, depth: Size, start: Size, end: Size }
+
+pub type Reporter {
+  // The failures that haven't been excused yet. Their paths are empty until the end, since a
+  // subtest's parent comes after it, and may excuse it.
+  entries: List<Failure> = [],
+  scopes: List<Scope> = [],  // Each comes after those inside it.
+}
+  claim every scope in @scopes { scope.start <= scope.end <= @entries.size }
+  claim every later in 0..@scopes.size {
+    every earlier in 0..later { @scopes[earlier].end <= @scopes[later].end }
+  }
+
+pub fn Reporter.new() -> Reporter { Reporter {} }
+
+// Takes in the events of one line, or of the end of the output.
+pub fn Reporter.follow(edit self, events: [Event]) {
+  for event in events {
+    if event is :result(result) { @add_result(result) }
+  }
+}
+
+pub fn Reporter.finish(take self, passed: Bool) -> Report {
+  if passed { return Report {} }
+
+  var entries = take @entries
+  for _, scope in reverse @scopes {
+    for at in scope.start..scope.end { entries[at].path.push(scope.step) }
+  }
+
+  Report { entries }
+}
+
+fn Reporter.add_result(edit self, result: TestResult) {
+  start = @first_entry_below(result.depth)
+  if result.outcome == :expected_failure { return @drop_from(start) }
+  if result.outcome == :failed {
+    @entries.push(Failure {
+      line: result.line,
+      comments: result.comments,
+      block: lines_of(result.block else ""),
+    })
+  }
+
+  if start < @entries.size {
+    name = TestName { number: result.number, description: result.description }
+    @scopes.push(Scope { step: :test(name), depth: result.depth, start, end: @entries.size })
+  }
+}
+
+// Where the entries begin that are in the open subtests below this depth. A subtest's line wouldn't
+// tell, since a deeper subtest in it may have printed first.
+fn Reporter.first_entry_below(self, depth: Int) -> Size {
+  @scopes.last_where(scope => scope.depth <= depth)?.end else 0
+}
+
+fn Reporter.drop_from(edit self, start: Size) {
+  while @scopes.last() is some(scope) and scope.end > start { _ = @scopes.pop() }
+  @entries.truncate(start)
+}
+
+// `Str.lines` would cut a carriage return from the end of a line.
+fn lines_of(block: Str) -> List<Text> {
+  lines = block.strip_suffix("\n") else return []
+  lines.split('\n').map(line => Text(line))
+}

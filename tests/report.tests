@@ -1,0 +1,71 @@
+// The report of what failed, which comes with the verdict.
+
+import ./helpers { read_all, report, verdict }
+
+test "a failure has an entry with its path and diagnostics, and so has each parent" {
+  output = """
+    1..2
+    ok 1 - loads
+    # fine
+        not ok 1 - sum
+        # got 2
+          ---
+          wanted: 3
+
+          ...
+        ok 2 - product
+        1..2
+    ok 2 - parser
+    # at parser.t line 3.
+
+    """
+
+  expect report(output)
+    == "failed: #2 parser > #1 sum (line 4)\n  | got 2\n  | wanted: 3\n  | \n"
+      + "failed: #2 parser (line 12)\n  | at parser.t line 3.\n"
+}
+
+test "an expected failure excuses all that's under it, unless it's delivered as failed" {
+  output = """
+    1..2
+    debug: in x
+            not ok 1 - x
+            1..1
+        not ok 1 - inner
+        1..1
+    not ok 1 - a # TODO later
+    # Subtest: other name
+        1..2
+        not ok
+    not ok 2 - b # TODO later
+
+    """
+
+  expect report(output) == """
+    failed: #2 b > #1 (line 10)
+    failed: #2 b (line 11)
+
+    """
+}
+
+test "an expected failure excuses nothing beside it" {
+  todo = each(
+    "    not ok 2 # TODO\n",
+    "        not ok\n        1..1\n    not ok 2 # TODO\n",
+    "    not ok 2 \{ # TODO\n        not ok\n        1..1\n    }\n",
+  )
+
+  expect report("ok 1 - a \{\n    not ok 1 - x\n{todo}    1..2\n}\n1..1\n")
+    == "failed: #1 a > #1 x (line 2)\nfailed: #1 a (line 1)\n"
+}
+
+test "a failure in braces isn't under the result that cuts them off" {
+  expect report("1..2\nok 1 - a \{\n    not ok 1 - x\n    1..1\nnot ok 2 - b\n")
+    == "failed: #1 a > #1 x (line 3)\nfailed: #1 a (line 2)\nfailed: #2 b (line 5)\n"
+}
+
+test "a block's lines are uncut, even if the suite dies in it" {
+  expect report("not ok\n  --- |\n  a \r\r\n  b", :signal(9))
+    == "failed: #1 (line 1)\n  | |\n  | a \r\n  | b\n"
+  expect report("not ok\n  ---\n  ...\n") == "failed: #1 (line 1)\n"
+}
