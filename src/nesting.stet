@@ -8,11 +8,15 @@ import ./summary { Outcome, Problem, Unfinished }
 import ./syntax { PlanLine, TestLine }
 import ./tally { Entry, Tally, subtests_fit, tally_of }
 
+// A subtest that never got a parent. The suite that it was left in may be several levels up.
+pub data Orphan { subtest: Unfinished, depth: Size, outer_depth: Size }
+
 pub type Nesting {
   pub readonly top: Suite = Suite.new("", 0, 1),
   // Outermost first. A level that has printed nothing yet is left out, so that one deeply indented
   // line can't open thousands of suites.
   pub readonly subtests: List<Suite> = [],
+  pub readonly orphans: List<Orphan> = [],  // In the order that they ended.
   // Every result and plan that it has counted.
   pub readonly entries: ProofOnly<List<Entry>> = proof_only([]),
 }
@@ -235,7 +239,7 @@ pub fn Nesting.abandon_braces(edit self, take parent: TestResult) -> TestResult 
   claim @adds(old self, result.entry())
 
   while @depth() > parent.depth + 1 {
-    @abandon(@subtests.pop() else panic("only the top suite is at depth 0"))
+    @orphan(@subtests.pop() else panic("only the top suite is at depth 0"))
   }
 
   subtest = @leave_subtest_of(parent.depth, parent.line) else panic("its braces are open")
@@ -264,7 +268,7 @@ pub fn Nesting.abandon_all(edit self) {
 
   claim @keeps(old self)
 
-  while @subtests.pop() is some(subtest) { @abandon(subtest) }
+  while @subtests.pop() is some(subtest) { @orphan(subtest) }
 }
 
 fn Nesting.count_parent(edit self, take parent: TestResult, take subtest: Ended) -> TestResult {
@@ -358,7 +362,7 @@ fn Nesting.move_to(edit self, depth: Size, line: Int) {
 
     subtest = @subtests.pop() else panic("only the top suite is at depth 0")
     @open_down_to(depth, subtest.line)
-    if not subtest.is_empty() { @abandon(subtest) }
+    if not subtest.is_empty() { @orphan(subtest) }
   }
 
   @open_down_to(depth, line)
@@ -366,6 +370,12 @@ fn Nesting.move_to(edit self, depth: Size, line: Int) {
 
 fn Nesting.open_down_to(edit self, depth: Size, line: Int) {
   if @depth() < depth { @subtests.push(Suite.new("", depth, line)) }
+}
+
+fn Nesting.orphan(edit self, take subtest: Suite) {
+  unfinished = Unfinished { name: subtest.name, line: subtest.line }
+  @orphans.push(Orphan { subtest: unfinished, depth: subtest.depth, outer_depth: @depth() })
+  @abandon(subtest)
 }
 
 fn Nesting.abandon(edit self, take subtest: Suite) {

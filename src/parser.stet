@@ -7,7 +7,7 @@ part proofs/parser
 import ./block { Block }
 import ./braces { Braces }
 import ./events { Event, Excerpt, Heading, Plan, TestResult, entries_in, plans_in, results_in }
-import ./nesting { Nesting }
+import ./nesting { Nesting, Orphan }
 import ./replay { step_on }
 import ./suite { Suite }
 import ./summary { Summary, subtest_label }
@@ -61,6 +61,9 @@ pub fn Parser.new() -> Parser {
 
   Parser {}
 }
+
+// The subtests that have ended with no parent, which no event tells of.
+pub fn Parser.orphans(self) -> [Orphan] { @suites.orphans }
 
 // Whether the next line will be read as TAP.
 pub spec fn Parser.is_reading_tap(self) -> Bool { @block is none and @bail_out_reason is none }

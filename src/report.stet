@@ -2,11 +2,15 @@
 
 must only panic explicitly
 
+import ./summary { Unfinished, subtest_label }
+
 // A result's number and description.
 pub data TestName { number: Int, description: Text }
 
 // A subtest that a failure is in, or the result that failed.
-pub type PathStep = test(TestName)
+pub type PathStep =
+  | test(TestName)          // The result, or a subtest's parent.
+  | unfinished(Unfinished)  // A subtest that never got a parent.
 
 pub PathStep is Shown {
   fn text(self) -> Text {
@@ -16,6 +20,7 @@ pub PathStep is Shown {
       } else {
         "#{name.number} {name.description}"
       }
+      :unfinished(subtest) => subtest_label(subtest.name, subtest.line)
     }
   }
 }

@@ -3,6 +3,7 @@
 must only panic explicitly
 
 import ./events { Event, TestResult }
+import ./nesting { Orphan }
 import ./report { Failure, PathStep, Report, TestName }
 
 // A step, and the run of entries that have it in their paths. The depth is that of the suite that
@@ -14,6 +15,7 @@ pub type Reporter {
   // subtest's parent comes after it, and may excuse it.
   entries: List<Failure> = [],
   scopes: List<Scope> = [],  // Each comes after those inside it.
+  orphans_seen: Size = 0,
 }
   claim every scope in @scopes { scope.start <= scope.end <= @entries.size }
   claim every later in 0..@scopes.size {
@@ -22,11 +24,18 @@ pub type Reporter {
 
 pub fn Reporter.new() -> Reporter { Reporter {} }
 
-// Takes in the events of one line, or of the end of the output.
-pub fn Reporter.follow(edit self, events: [Event]) {
+// Takes in the events of one line, or of the end of the output. `orphans` has all that the parser
+// has found so far. A line ends results and subtests from the inside out, so their depths give the
+// order between the two lists.
+pub fn Reporter.follow(edit self, events: [Event], orphans: [Orphan]) {
   for event in events {
-    if event is :result(result) { @add_result(result) }
+    if event is :result(result) {
+      @add_orphans_below(result.depth, orphans)
+      @add_result(result)
+    }
   }
+
+  @add_orphans_below(0, orphans)
 }
 
 pub fn Reporter.finish(take self, passed: Bool) -> Report {
@@ -54,6 +63,17 @@ fn Reporter.add_result(edit self, result: TestResult) {
   if start < @entries.size {
     name = TestName { number: result.number, description: result.description }
     @scopes.push(Scope { step: :test(name), depth: result.depth, start, end: @entries.size })
+  }
+}
+
+fn Reporter.add_orphans_below(edit self, depth: Size, orphans: [Orphan]) {
+  while orphans.get(@orphans_seen) is some(orphan) and orphan.depth > depth {
+    @orphans_seen += 1
+    start = @first_entry_below(orphan.depth - 1)
+    if start < @entries.size {
+      step = PathStep.unfinished(orphan.subtest)
+      @scopes.push(Scope { step, depth: orphan.outer_depth, start, end: @entries.size })
+    }
   }
 }
 

@@ -69,3 +69,44 @@ test "a block's lines are uncut, even if the suite dies in it" {
     == "failed: #1 (line 1)\n  | |\n  | a \r\n  | b\n"
   expect report("not ok\n  ---\n  ...\n") == "failed: #1 (line 1)\n"
 }
+
+fn paths(output: Str) -> List<Text> {
+  read_all(output).report.entries.map(entry => entry.path.map(step => "{step}").join(" > "))
+}
+
+test "a subtest that never got a parent goes by the verdict's words for it" {
+  rest = each("", "Bail out!\n", "1..1\nok 1 - b\n", "# Subtest: b\nnot ok 1 - b # TODO\n")
+  output = "# Subtest: a\n        not ok 1 - x\n{rest}"
+  expect paths(output) == [`subtest "a" on line 1 > the subtest on line 2 > #1 x`]
+  expect verdict(output).contains(`subtest "a" on line 1 never finished`)
+  expect verdict(output).contains("the subtest on line 2 never finished")
+}
+
+test "a subtest that never got a parent isn't under the subtest beside it, or its parent" {
+  expect paths("    not ok 1 - x\n# Subtest: b\n    not ok 1 - y\n    1..1\nok 1 - b\n")
+    == ["the subtest on line 1 > #1 x", "#1 b > #1 y", "#1 b"]
+  expect paths("        not ok 1 - x\n1..1\n    not ok 1 - y\n    1..1\nnot ok 1 # TODO\n")
+    == ["the subtest on line 1 > #1 x"]
+}
+
+test "a path follows subtests with and without parents that end on the same line" {
+  output = """
+    # Subtest: a
+        ok 1 - b \{
+            # Subtest: c
+                ok 1 - d \{
+                    not ok 1 - x
+
+    """
+
+  b = `subtest "a" on line 1 > #1 b`
+  d = b + ` > subtest "c" on line 3 > #1 d`
+  expect paths(output + each("", "1..1\n", "Bail out!\n")) == ["{d} > #1 x", d, b]
+}
+
+test "a level that was skipped only has a step if the verdict counts it as a subtest" {
+  deep = "            not ok 1 - x\n"
+  expect paths(deep) == ["the subtest on line 1 > #1 x"]
+  expect paths("{deep}ok 1 - a\n") == ["#1 a > the subtest on line 1 > #1 x", "#1 a"]
+  expect paths("{deep}    1..1\n") == ["the subtest on line 1 > the subtest on line 1 > #1 x"]
+}
