@@ -51,8 +51,8 @@ export fn Reader.push(edit self, chunk: [u8]) -> List<Event> {
     proof within_a_line(done, rest[..end], @parser, @unfinished_line, @delivered + events)
     @unfinished_line.extend(rest[..end])
     first = events.size
-    @parser.read_line(decode(@unfinished_line), edit events)
-    @reporter.follow(events[first..], @parser.orphans())
+    role = @parser.read_line(decode(@unfinished_line), edit events)
+    @reporter.follow(role, events[first..], @parser.orphans())
     spec after = Step { parser: @parser, events }
     proof still_accounts(@parser, events, before.parser, before.events, @delivered)
     proof ends_a_line(done + rest[..end], @unfinished_line, before, after, @delivered)
@@ -117,15 +117,15 @@ export fn Reader.finish(take self, exit: Exit) -> Ending {
 
   var events = List<Event>()
   if not @unfinished_line.is_empty() {
-    @parser.read_unended_line(decode(@unfinished_line), exit, edit events)
-    @reporter.follow(events, @parser.orphans())
+    role = @parser.read_unended_line(decode(@unfinished_line), exit, edit events)
+    @reporter.follow(role, events, @parser.orphans())
     proof still_accounts(@parser, events, old @parser, [], @delivered)
   }
 
   spec before = Step { parser: @parser, events }
   first = events.size
   verdict = @parser.finish(exit, edit events)
-  @reporter.follow(events[first..], @parser.orphans())
+  @reporter.follow(:other, events[first..], @parser.orphans())
   proof still_accounts(@parser, events, before.parser, before.events, @delivered)
   spec read = entries_in(@delivered + events)
   proof tally.soundness_hides_nothing(read)

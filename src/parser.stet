@@ -41,6 +41,13 @@ pub Verdict is Shown {
   }
 }
 
+// What a line turned out to be, as far as the report cares. Its events don't say, since a result is
+// delivered by a later line.
+pub type Role =
+  | result
+  | closing_brace  // A `}` that closed braces.
+  | other
+
 pub type Parser {
   line: Size = 0,
   suites: Nesting = Nesting.new(),
@@ -204,7 +211,7 @@ pub spec fn Parser.follows(self, events: [Event], was: Parser, before: [Event]) 
 }
 
 // Reads one line, which doesn't include its line ending.
-pub fn Parser.read_line(edit self, text: Str, edit events: List<Event>) {
+pub fn Parser.read_line(edit self, text: Str, edit events: List<Event>) -> Role {
   spec was = old self
   spec line = syntax.parse(text)
   spec depth = line.indent / 4
@@ -373,13 +380,20 @@ pub fn Parser.read_line(edit self, text: Str, edit events: List<Event>) {
   } else if @bail_out_reason is not none {
     events.push(:stray(@excerpt(text)))
   } else {
-    @read_outside_block(text, edit events)
+    return @read_outside_block(text, edit events)
   }
+
+  :other
 }
 
 // Reads a last line that has no line ending. Unless the process exited cleanly, the rest of it may
 // have been lost, so that `okay` would read as a result, or `1..12` as a plan for one test.
-pub fn Parser.read_unended_line(edit self, text: Str, exit: Exit, edit events: List<Event>) {
+pub fn Parser.read_unended_line(
+  edit self,
+  text: Str,
+  exit: Exit,
+  edit events: List<Event>,
+) -> Role {
   spec was = old self
 
   // Inside a block or after a bail-out, it's no more TAP than any other line is.
@@ -399,8 +413,9 @@ pub fn Parser.read_unended_line(edit self, text: Str, exit: Exit, edit events: L
   is_counted = @block is none
     and @bail_out_reason is none
     and syntax.parse(text).kind is :test_line(_) | :plan(_)
-  @read_line(text, edit events)
+  role = @read_line(text, edit events)
   if is_counted and exit is not :code(0) { @suites.add_problem(:cut_off(@line)) }
+  role
 }
 
 pub spec fn Parser.is_complete_and_passing(self) -> Bool {
@@ -469,7 +484,7 @@ pub fn Parser.finish(edit self, exit: Exit, edit events: List<Event>) -> Verdict
 }
 
 // Stray text leaves a result pending, since it can come between a result and its diagnostics.
-fn Parser.read_outside_block(edit self, text: Str, edit events: List<Event>) {
+fn Parser.read_outside_block(edit self, text: Str, edit events: List<Event>) -> Role {
   proved require @block is none
   claim @counts_up(events, old self, old events)
   claim @is_in_order_before(@line + 1) or not (old self).is_in_order_before(@line)
@@ -479,6 +494,7 @@ fn Parser.read_outside_block(edit self, text: Str, edit events: List<Event>) {
     :test_line(test_line) => {
       @make_way_at(line.depth(), edit events)
       @read_result(test_line, line.depth())
+      return :result
     }
     :plan(plan) => {
       @make_way_at(line.depth(), edit events)
@@ -497,6 +513,7 @@ fn Parser.read_outside_block(edit self, text: Str, edit events: List<Event>) {
     :closing_brace if @braces.are_open_at(line.depth()) => {
       @deliver_from(line.depth() + 1, edit events)
       @pending = @braces.close(edit @suites)
+      return :closing_brace
     }
     :comment(comment) => @read_comment(comment, line.depth(), edit events)
     :block_start(header) => @read_block_start(text, header, line.indent, edit events)
@@ -507,6 +524,8 @@ fn Parser.read_outside_block(edit self, text: Str, edit events: List<Event>) {
     :stray | :closing_brace => events.push(:stray(@excerpt(text)))
     :version | :blank => {}
   }
+
+  :other
 }
 
 // Prepares for a result, a plan or a heading, which may be the first line in braces.

@@ -39,7 +39,7 @@ pub fn step(from: Parser, line: [u8], earlier: [Event]) -> Step? {
 
 pub fn step_on(from: Parser, text: Str, earlier: [Event]) -> Step? {
   var next = copy from, events = copy earlier
-  next.read_line(text, edit events)
+  _ = next.read_line(text, edit events)
   Step { parser: next, events }
 }
 

@@ -2,6 +2,7 @@
 
 must only panic explicitly
 
+import ./output { Output }
 import ./summary { Unfinished, subtest_label }
 
 // A result's number and description.
@@ -30,6 +31,8 @@ pub data Failure {
   line: Int,
   // The subtests that it's in, outermost first, and then the result itself.
   path: List<PathStep> = [],
+  // The stray lines and loose comments from before its line, and then from before its `}`.
+  output: Output = Output {},
   // Its diagnostics are its comments, and then the lines of its block.
   comments: List<Text> = [],
   block: List<Text> = [],
@@ -39,6 +42,8 @@ pub data Failure {
 pub data Report {
   // In the order that their results were delivered.
   entries: List<Failure> = [],
+  // What came after the last result or closing brace.
+  last_output: Output = Output {},
 }
 
 pub Report is Shown {
@@ -46,9 +51,22 @@ pub Report is Shown {
     var text = ""
     for entry in @entries {
       text.add("failed: {entry.path.map(step => "{step}").join(" > ")} (line {entry.line})\n")
+      write_output(entry.output, edit text)
       for line in entry.comments + entry.block { text.add("  | {line}\n") }
     }
 
+    if not @last_output.lines.is_empty() { text.add("last output:\n") }
+    write_output(@last_output, edit text)
     text
+  }
+}
+
+fn write_output(output: Output, edit text: Text) {
+  if output.left_out > 0 { text.add("  (lines left out: {output.left_out})\n") }
+  for line in output.lines {
+    match line {
+      :stray(stray) => text.add("  ? {stray.text}\n")
+      :comment(comment) => text.add("  # {comment.text}\n")
+    }
   }
 }

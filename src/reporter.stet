@@ -4,6 +4,8 @@ must only panic explicitly
 
 import ./events { Event, TestResult }
 import ./nesting { Orphan }
+import ./output { Output }
+import ./parser { Role }
 import ./report { Failure, PathStep, Report, TestName }
 
 // A step, and the run of entries that have it in their paths. The depth is that of the suite that
@@ -16,6 +18,10 @@ pub type Reporter {
   entries: List<Failure> = [],
   scopes: List<Scope> = [],  // Each comes after those inside it.
   orphans_seen: Size = 0,
+  // The output of each result that has been read but not delivered. The parents whose braces are
+  // open come first, and then the pending result, so the next to be delivered is always last.
+  held: List<Output> = [],
+  unclaimed: Output = Output {},  // What has come since the last result or closing brace.
 }
   claim every scope in @scopes { scope.start <= scope.end <= @entries.size }
   claim every later in 0..@scopes.size {
@@ -27,15 +33,28 @@ pub fn Reporter.new() -> Reporter { Reporter {} }
 // Takes in the events of one line, or of the end of the output. `orphans` has all that the parser
 // has found so far. A line ends results and subtests from the inside out, so their depths give the
 // order between the two lists.
-pub fn Reporter.follow(edit self, events: [Event], orphans: [Orphan]) {
+pub fn Reporter.follow(edit self, role: Role, events: [Event], orphans: [Orphan]) {
   for event in events {
-    if event is :result(result) {
-      @add_orphans_below(result.depth, orphans)
-      @add_result(result)
+    match event {
+      :result(result) => {
+        @add_orphans_below(result.depth, orphans)
+        @add_result(result)
+      }
+      :stray(stray) => @unclaimed.add(:stray(stray))
+      :comment(comment) => @unclaimed.add(:comment(comment))
+      :plan(_) | :heading(_) | :block(_) | :bail_out(_) => {}
     }
   }
 
   @add_orphans_below(0, orphans)
+  match role {
+    :result => @held.push(replace(edit @unclaimed, Output {}))
+    :closing_brace => {
+      edit parent = @held.last() else panic("the parent of a `}` is pending")
+      parent.append(replace(edit @unclaimed, Output {}))
+    }
+    :other => {}
+  }
 }
 
 pub fn Reporter.finish(take self, passed: Bool) -> Report {
@@ -46,15 +65,17 @@ pub fn Reporter.finish(take self, passed: Bool) -> Report {
     for at in scope.start..scope.end { entries[at].path.push(scope.step) }
   }
 
-  Report { entries }
+  Report { entries, last_output: @unclaimed }
 }
 
 fn Reporter.add_result(edit self, result: TestResult) {
+  output = @held.pop() else panic("a result is read before it's delivered")
   start = @first_entry_below(result.depth)
   if result.outcome == :expected_failure { return @drop_from(start) }
   if result.outcome == :failed {
     @entries.push(Failure {
       line: result.line,
+      output,
       comments: result.comments,
       block: lines_of(result.block else ""),
     })

@@ -110,3 +110,150 @@ test "a level that was skipped only has a step if the verdict counts it as a sub
   expect paths("{deep}ok 1 - a\n") == ["#1 a > the subtest on line 1 > #1 x", "#1 a"]
   expect paths("{deep}    1..1\n") == ["the subtest on line 1 > the subtest on line 1 > #1 x"]
 }
+
+test "output goes to the next result at any depth, and is left out if that passes" {
+  output = """
+    1..2
+    debug: start
+    ok 1 - loads
+    # Subtest: parser
+        ok 1 - empty
+        # Subtest: numbers
+    debug: lhs=1
+            not ok 1 - sum
+            # got 2
+            1..1
+            # Looks like you failed 1 test of 1.
+        not ok 2 - numbers
+        1..2
+    not ok 2 - parser
+    # at parser.t line 3.
+
+    """
+
+  expect report(output) == """
+    failed: #2 parser > #2 numbers > #1 sum (line 8)
+      ? debug: lhs=1
+      | got 2
+    failed: #2 parser > #2 numbers (line 12)
+      # Looks like you failed 1 test of 1.
+    failed: #2 parser (line 14)
+      | at parser.t line 3.
+
+    """
+}
+
+test "what a suite printed as it died is its last output" {
+  output = """
+    1..3
+    ok 1 - loads
+    # Subtest: db
+        1..3
+        not ok 1 - connect
+        # refused
+    retrying
+        ok 2 - reconnect
+    query: select 1
+    Segmentation fault
+
+    """
+
+  expect report(output, :signal(11)) == """
+    failed: subtest "db" on line 3 > #1 connect (line 5)
+      | refused
+    last output:
+      ? query: select 1
+      ? Segmentation fault
+
+    """
+
+  expect verdict(output, :signal(11)) == """
+    FAIL: planned 3, ran 1; no result for #2-3; subtest "db" on line 3 never finished; killed by signal 11
+      in subtest "db" on line 3: planned 3, ran 2; #1 failed; no result for #3
+    """
+}
+
+test "a parent has the output from before its line and before its `}`" {
+  output = """
+    1..2
+    setup a
+    ok 1 - a \{
+        not ok 1 - x
+        1..1
+    teardown a
+    }
+    # why
+    not ok 2 - b \{ # TODO soon
+        not ok 1 - y
+    Bail out! no db
+    ok 3 - late
+
+    """
+
+  expect report(output, :code(255)) == """
+    failed: #1 a > #1 x (line 4)
+    failed: #1 a (line 3)
+      ? setup a
+      ? teardown a
+      | why
+    failed: #2 b > #1 y (line 10)
+    failed: #2 b (line 9)
+    last output:
+      ? ok 3 - late
+
+    """
+}
+
+test "output in braces that an outer `}` cuts off goes to the outer parent" {
+  output = "one\nok 1 - a \{\ntwo\n    ok 1 - b \{\n        1..0\nthree\n}{each("", "\n")}"
+  expect report(output)
+    == "failed: #1 a > #1 b (line 4)\n  ? two\nfailed: #1 a (line 2)\n  ? one\n  ? three\n"
+}
+
+test "a suite that passes has an empty report" {
+  output = """
+    1..2
+        not ok 1 - x
+        1..1
+    not ok 1 - a # TODO later
+    ok 2 - b # TODO later
+    closing down
+
+    """
+
+  found = read_all(output).report
+  expect found.entries == [] and found.last_output.lines == [] and report(output) == ""
+  expect report(output, :code(1)) == "last output:\n  ? closing down\n"
+}
+
+test "all stray text is output, but a blank line or a block with no result isn't" {
+  output = "TAP version 14\n\n  ---\n  a: 1\n  ...\n  not ok 1\n}\n#\nBail out!\n\n# end"
+  expect report(output) == "last output:\n  ?   not ok 1\n  ? }\n  # \n  ? \n  ? # end\n"
+}
+
+// A line for each number from first to last.
+fn numbered(prefix: Str, first: Int, last: Int) -> Text {
+  List.filled_by(last - first + 1, at => "{prefix} {first + at}\n").join("")
+}
+
+test "an entry keeps its last 50 lines of output, and all of its diagnostics" {
+  notes = numbered("# note", 1, 60)
+  shown = numbered("  | note", 1, 60)
+  expect report("1..1\n{numbered("step", 1, 60)}not ok 1\n{notes}")
+    == "failed: #1 (line 62)\n  (lines left out: 10)\n{numbered("  ? step", 11, 60)}{shown}"
+  expect report("1..1\n{numbered("step", 1, 50)}not ok 1\n{notes}")
+    == "failed: #1 (line 52)\n{numbered("  ? step", 1, 50)}{shown}"
+}
+
+test "the last output keeps its last 50 lines" {
+  expect report(numbered("# step", 1, 51))
+    == "last output:\n  (lines left out: 1)\n{numbered("  # step", 2, 51)}"
+}
+
+test "a parent keeps 50 lines in all, from before its line and before its `}`" {
+  before = each(0, 1, 49, 50, 51, 119, 120)
+  output =
+    "{numbered("step", 1, before)}not ok \{\n    1..0\n{numbered("step", before + 1, 120)}}\n"
+  expect report(output)
+    == "failed: #1 (line {before + 1})\n  (lines left out: 70)\n{numbered("  ? step", 71, 120)}"
+}
