@@ -42,10 +42,12 @@ pub Verdict is Shown {
 }
 
 // What a line turned out to be, as far as the report cares. Its events don't say, since a result is
-// delivered by a later line.
+// delivered by a later line, a comment has no depth, and a plan that's too large has no event.
 pub type Role =
   | result
   | closing_brace  // A `}` that closed braces.
+  | divider        // A plan, a heading or a bail-out.
+  | comment(Size)  // A comment at this depth.
   | other
 
 pub type Parser {
@@ -499,23 +501,29 @@ fn Parser.read_outside_block(edit self, text: Str, edit events: List<Event>) -> 
     :plan(plan) => {
       @make_way_at(line.depth(), edit events)
       @read_plan(plan, line.depth(), edit events)
+      return :divider
     }
     :heading(name) => {
       @make_way_at(line.depth(), edit events)
       depth = @suites.announce(name, line.depth(), @line)
       events.push(:heading(Heading { line: @line, depth, name }))
+      return :divider
     }
     :bail_out(reason) => {
       @deliver_from(0, edit events)
       @bail_out_reason = reason
       events.push(:bail_out(@excerpt(reason)))
+      return :divider
     }
     :closing_brace if @braces.are_open_at(line.depth()) => {
       @deliver_from(line.depth() + 1, edit events)
       @pending = @braces.close(edit @suites)
       return :closing_brace
     }
-    :comment(comment) => @read_comment(comment, line.depth(), edit events)
+    :comment(comment) => {
+      @read_comment(comment, line.depth(), edit events)
+      return :comment(line.depth())
+    }
     :block_start(header) => @read_block_start(text, header, line.indent, edit events)
     :misindented_failure => {
       if @misindented_failure is none { @misindented_failure = @line }

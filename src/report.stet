@@ -33,9 +33,10 @@ pub data Failure {
   path: List<PathStep> = [],
   // The stray lines and loose comments from before its line, and then from before its `}`.
   output: Output = Output {},
-  // Its diagnostics are its comments, and then the lines of its block.
+  // Its diagnostics are its comments, the lines of its block, and the comments after that block.
   comments: List<Text> = [],
   block: List<Text> = [],
+  late_comments: List<Text> = [],
 }
 
 // It's empty if the suite passed. Every line of its text ends with a newline.
@@ -52,7 +53,7 @@ pub Report is Shown {
     for entry in @entries {
       text.add("failed: {entry.path.map(step => "{step}").join(" > ")} (line {entry.line})\n")
       write_output(entry.output, edit text)
-      for line in entry.comments + entry.block { text.add("  | {line}\n") }
+      for line in entry.comments + entry.block + entry.late_comments { text.add("  | {line}\n") }
     }
 
     if not @last_output.lines.is_empty() { text.add("last output:\n") }

@@ -2,7 +2,7 @@
 
 must only panic explicitly
 
-import ./events { Event, TestResult }
+import ./events { Event, Excerpt, TestResult }
 import ./nesting { Orphan }
 import ./output { Output }
 import ./parser { Role }
@@ -22,7 +22,9 @@ pub type Reporter {
   // open come first, and then the pending result, so the next to be delivered is always last.
   held: List<Output> = [],
   unclaimed: Output = Output {},  // What has come since the last result or closing brace.
+  late_depth: Size? = none,       // The last entry's depth, while it can still get late comments.
 }
+  claim @late_depth is none or not @entries.is_empty()
   claim every scope in @scopes { scope.start <= scope.end <= @entries.size }
   claim every later in 0..@scopes.size {
     every earlier in 0..later { @scopes[earlier].end <= @scopes[later].end }
@@ -41,19 +43,20 @@ pub fn Reporter.follow(edit self, role: Role, events: [Event], orphans: [Orphan]
         @add_result(result)
       }
       :stray(stray) => @unclaimed.add(:stray(stray))
-      :comment(comment) => @unclaimed.add(:comment(comment))
+      :comment(comment) => @add_comment(comment, role)
       :plan(_) | :heading(_) | :block(_) | :bail_out(_) => {}
     }
   }
 
   @add_orphans_below(0, orphans)
+  if role is :result | :closing_brace | :divider { @late_depth = none }
   match role {
     :result => @held.push(replace(edit @unclaimed, Output {}))
     :closing_brace => {
       edit parent = @held.last() else panic("the parent of a `}` is pending")
       parent.append(replace(edit @unclaimed, Output {}))
     }
-    :other => {}
+    :divider | :comment(_) | :other => {}
   }
 }
 
@@ -71,6 +74,7 @@ pub fn Reporter.finish(take self, passed: Bool) -> Report {
 fn Reporter.add_result(edit self, result: TestResult) {
   output = @held.pop() else panic("a result is read before it's delivered")
   start = @first_entry_below(result.depth)
+  @late_depth = if result.outcome == :failed { result.depth } else { none }
   if result.outcome == :expected_failure { return @drop_from(start) }
   if result.outcome == :failed {
     @entries.push(Failure {
@@ -84,6 +88,14 @@ fn Reporter.add_result(edit self, result: TestResult) {
   if start < @entries.size {
     name = TestName { number: result.number, description: result.description }
     @scopes.push(Scope { step: :test(name), depth: result.depth, start, end: @entries.size })
+  }
+}
+
+fn Reporter.add_comment(edit self, comment: Excerpt, role: Role) {
+  if role is :comment(depth) and @late_depth == depth {
+    @entries[@entries.size - 1].late_comments.push(comment.text)
+  } else {
+    @unclaimed.add(:comment(comment))
   }
 }
 

@@ -1,5 +1,6 @@
 // The report of what failed, which comes with the verdict.
 
+import /src/events { Excerpt }
 import ./helpers { read_all, report, verdict }
 
 test "a failure has an entry with its path and diagnostics, and so has each parent" {
@@ -256,4 +257,83 @@ test "a parent keeps 50 lines in all, from before its line and before its `}`" {
     "{numbered("step", 1, before)}not ok \{\n    1..0\n{numbered("step", before + 1, 120)}}\n"
   expect report(output)
     == "failed: #1 (line {before + 1})\n  (lines left out: 70)\n{numbered("  ? step", 71, 120)}"
+}
+
+test "a comment after a failure's block is its late comment, but not after a pass or a plan" {
+  output = """
+    ok 1 - fine
+      ---
+      ms: 1
+      ...
+    # Error: no such module
+    # Subtest: second file
+    not ok 2 - second file
+      ---
+      error: test failed
+      not ok 3
+      ...
+    # seed 42
+    1..2
+    # fail 1
+
+    """
+
+  expect report(output) == """
+    failed: #2 second file (line 7)
+      # Error: no such module
+      | error: test failed
+      | not ok 3
+      | seed 42
+    last output:
+      # fail 1
+
+    """
+
+  expect read_all(output).events.has(:comment(Excerpt { line: 12, text: "seed 42" }))
+}
+
+// Whether a comment is still late for a failure in braces, with these lines between them.
+fn is_late_after(lines: Str) -> Bool {
+  output = "ok \{\n    not ok\n      ---\n      ...\n{lines}\n    # why\n"
+  expect report(output).count("why") == 1
+  read_all(output).report.entries[0].late_comments.has("why")
+}
+
+test is_late_after {
+  ""                                 => true
+  "x = 3"                            => true
+  "  not ok"                         => true
+  "    }"                            => true
+  "# at another level"               => true
+  "      ---\n      ..."             => true
+  "    not ok"                       => false
+  "    not ok\n      ---\n      ..." => false
+  "        ok"                       => false
+  "    1..1"                         => false
+  "    1..99999999999999999999"      => false
+  "    # Subtest: b"                 => false
+  "Bail out!"                        => false
+  "}"                                => false
+}
+
+test "a comment at another level is output, and late comments are never cut" {
+  output = "not ok\n  ---\n  ...\n    # deeper\n{numbered("  # note", 1, 60)}"
+  expect report(output)
+    == "failed: #1 (line 1)\n{numbered("  | note", 1, 60)}last output:\n  # deeper\n"
+}
+
+test "a parent of braces takes late comments after its `}`" {
+  expect report("not ok \{\n# one\n    1..0\n# loose\n}\n  ---\n  two\n  ...\n# three\n")
+    == "failed: #1 (line 1)\n  # loose\n  | one\n  | two\n  | three\n"
+}
+
+test "a failure that a block with no result completes takes late comments" {
+  expect report("    not ok\n  ---\n  lost\n  ...\n    # why\nok\n")
+    == "failed: #1 > #1 (line 1)\n  | why\nfailed: #1 (line 6)\n"
+}
+
+test "an excused failure's late comments are left out, and an expected failure has none" {
+  excused = "    1..1\n    not ok\n      ---\n      ...\n    # one\n"
+  expect report("not ok\n{excused}not ok # TODO\n  ---\n  ...\n# two\nnot ok\n")
+    == "failed: #1 (line 1)\nfailed: #3 (line 11)\n  # two\n"
 }
