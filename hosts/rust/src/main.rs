@@ -1,4 +1,4 @@
-//! Runs one test program, and prints its results as they arrive.
+//! Runs one test program, and prints its results as they arrive, and then what failed.
 use std::error::Error;
 use std::ffi::OsString;
 use std::io::{self, Read, Write};
@@ -50,7 +50,7 @@ fn run(
 
     let ending = reader.finish(&exit_of(child.wait()?))?;
     show(&ending.events)?;
-    writeln!(io::stdout(), "{}", ending.verdict)?;
+    writeln!(io::stdout(), "{}{}", ending.report, ending.verdict)?;
     Ok(ending.verdict)
 }
 

@@ -84,6 +84,20 @@ fn a_result_is_shown_while_its_suite_is_still_running() {
 #[test]
 fn a_failing_subtest_fails_a_parent_that_says_ok() {
     let report = run(r"printf '    not ok 1 - inner\n    # why\n    1..1\nok 1 - outer\n1..1\n'");
-    let lines = "    FAIL 1 inner\n      | why\nFAIL 1 outer\nFAIL: planned 1, ran 1; #1 failed\n";
-    assert_eq!(report, (1, lines.into()));
+    let results = "    FAIL 1 inner\n      | why\nFAIL 1 outer\n";
+    let failures = "failed: #1 outer > #1 inner (line 1)\n  | why\nfailed: #1 outer (line 4)\n";
+    let verdict = "FAIL: planned 1, ran 1; #1 failed\n";
+    assert_eq!(report, (1, format!("{results}{failures}{verdict}")));
+}
+
+#[test]
+fn what_a_suite_printed_as_it_died_comes_just_before_the_verdict() {
+    let verdict = "FAIL: planned 1, ran 0; no result for #1; killed by signal 9";
+    assert_eq!(
+        run("echo 1..1; echo no memory >&2; kill -9 $$"),
+        (
+            1,
+            format!("? no memory\nlast output:\n  ? no memory\n{verdict}\n")
+        )
+    );
 }
