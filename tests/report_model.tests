@@ -1,0 +1,208 @@
+// Works out the report of any sequence of lines slowly, by looking back and ahead from each one as
+// the rules do, and compares it with the reader's.
+
+import /src/events { Event, Excerpt, TestResult }
+import /src/output { Output, OutputLine }
+import /src/parser { Exit }
+import /src/report { Failure, PathStep, TestName }
+import ./helpers { read_all, results }
+
+// Each `@` becomes the line's number, so no two lines that end in a digit are the same. A block is
+// always closed, so no other line is inside one.
+table Kind    | text: Str                    | is_result: Bool | divides: Bool {
+  ok          | "ok - t@"                    | true            | false
+  not_ok      | "not ok - t@"                | true            | false
+  with_block  | "not ok\n  ---\n  b@\n  ..." | true            | false
+  todo        | "not ok - t@ # TODO"         | true            | false
+  parent      | `ok - t@ {`                  | true            | false
+  todo_parent | `not ok - t@ { # TODO`       | true            | false
+  brace       | "}"                          | false           | false
+  plan        | "1..1 # p@"                  | false           | true
+  heading     | "# Subtest: h@"              | false           | true
+  bail_out    | "Bail out!"                  | false           | true
+  comment     | "# c@"                       | false           | false
+  block       | "  ---\n  b@\n  ...\n# c@"   | false           | false
+  stray       | "s@"                         | false           | false
+}
+
+type Depth = Int where 0 <= it <= 3
+
+// These add what lines that are picked one at a time seldom come to.
+type Piece =
+  | line(Depth, Kind)
+  | flood             // 30 stray lines
+  | excusable(Depth)  // A whole subtest with a failure, and then a TODO.
+  // The start of a subtest in braces with a failure, and whether it's a TODO.
+  | braces(Depth, Bool)
+
+type Pieces = List<Piece> where it.size <= 24
+
+data Line { depth: Int, kind: Kind }
+
+fn Piece.lines(self) -> List<Line> {
+  match self {
+    :line(depth, kind) => [Line { depth, kind }]
+    :flood => List.filled(30, Line { depth: 0, kind: :stray })
+    :excusable(depth) => [
+      Line { depth: depth + 1, kind: :plan },
+      Line { depth: depth + 1, kind: :with_block },
+      Line { depth: depth + 1, kind: :comment },
+      Line { depth, kind: :todo },
+    ]
+    :braces(depth, is_todo) => [
+      Line { depth, kind: if is_todo { :todo_parent } else { :parent } },
+      Line { depth: depth + 1, kind: :plan },
+      Line { depth: depth + 1, kind: :not_ok },
+      Line { depth, kind: :stray },
+    ]
+  }
+}
+
+// Some output, and what the reader delivered for it. `lines` is keyed by number, in order, and has
+// only the lines that weren't read as stray text.
+data Run { output: Text, lines: Map<Int, Line>, events: List<Event>, results: List<TestResult> }
+
+fn Run.of(pieces: [Piece]) -> Run {
+  var output = "", lines = Map<Int, Line>()
+  for line in pieces.flat_map(piece => piece.lines()) {
+    for at, text in line.kind.text.lines() {
+      number = lines.size + 1
+      output.add("{"    ".repeat(line.depth)}{text.replace("@", "{number}")}\n")
+      lines[number] = if at == 0 { line } else { Line { ..line, kind: :block } }
+    }
+  }
+
+  events = read_all(output).events
+  strays =
+    Set.of(events.filter_map(event => if event is :stray(stray) { stray.line } else { none }))
+  lines.retain((number, _) => not strays.has(number))
+  Run { output, lines, events, results: results(output) }
+}
+
+// The result that a line stands for, if it's a result or a `}` that closed braces.
+fn Run.result_at(self, number: Int) -> TestResult? {
+  line = try @lines.get(number)
+  if not line.kind.is_result and line.kind != :brace { return none }
+  @results
+    .filter(result => result.depth == line.depth and result.line <= number)
+    .max_by(result => result.line)
+}
+
+// The line of the failed result that a loose comment is late for.
+fn Run.late_for(self, comment: Excerpt) -> Int? {
+  for number in reverse 1..comment.line {
+    if @lines.get(number)?.kind.divides == true { return none }
+    result = @result_at(number) else continue
+    is_level = @lines.get(comment.line)?.depth == result.depth
+    return if is_level and result.outcome == :failed { result.line } else { none }
+  }
+
+  none
+}
+
+// The line of the result that this line is output of, or none for the last output.
+fn Run.owner_of(self, line: Int) -> Int? {
+  for number, _ in @lines {
+    if number > line and @result_at(number) is some(result) { return result.line }
+  }
+
+  none
+}
+
+fn Run.output_of(self, owner: Int?) -> Output {
+  lines = @events.filter_map(event => match event {
+    :stray(stray) if @owner_of(stray.line) == owner => some(OutputLine.stray(stray))
+    :comment(comment) if @late_for(comment) is none and @owner_of(comment.line) == owner =>
+      some(OutputLine.comment(comment))
+    else => none
+  })
+
+  Output { left_out: max(lines.size - 50, 0), lines: copy lines.last_items(50) }
+}
+
+// The parents of the result that this event delivers, outermost first. Each is the next result
+// that's shallower than all that has come since.
+fn Run.parents_of(self, at: Int, depth: Int) -> List<TestResult> {
+  var parents = List<TestResult>(), level = depth
+  for event in @events[at + 1..] {
+    match event {
+      :result(result) if result.depth < level => {
+        parents.insert(0, result)
+        level = result.depth
+      }
+      :plan(plan) => level = min(level, plan.depth)
+      :heading(heading) => level = min(level, @lines[heading.line].depth)
+      else => {}
+    }
+  }
+
+  parents
+}
+
+// The entries, each with the results in its path, but not the subtests that have no parent.
+fn Run.entries(self) -> List<(Failure, List<TestResult>)> {
+  var entries = List<(Failure, List<TestResult>)>()
+  for at, event in @events {
+    :result(result) = event else continue
+    if result.outcome != :failed { continue }
+    tests = @parents_of(at, result.depth) + [result]
+    if tests.any(each => each.outcome == :expected_failure) { continue }
+
+    failure = Failure {
+      line: result.line,
+      path: tests.map(each => {
+        PathStep.test(TestName { number: each.number, description: each.description })
+      }),
+      output: @output_of(result.line),
+      comments: result.comments,
+      block: (result.block else "").lines().map(line => Text(line)),
+      late_comments: @events.filter_map(later => {
+        if later is :comment(comment) and @late_for(comment) == result.line {
+          comment.text
+        } else {
+          none
+        }
+      }),
+    }
+
+    entries.push((failure, tests))
+  }
+
+  entries
+}
+
+test "the report agrees with a slow model" (pieces: Pieces, exit: Exit) {
+  run = Run.of(pieces)
+  ending = read_all(run.output, exit)
+  found = ending.report.entries.map(entry => {
+    Failure { ..entry, path: entry.path.filter(step => step is :test(_)) }
+  })
+
+  expect found == run.entries().map(((failure, _)) => failure)
+  expect ending.report.last_output
+    == if ending.verdict.passed { Output {} } else { run.output_of(none) }
+}
+
+test "each level of a path that has no parent is a subtest that the verdict names" (
+  pieces: Pieces,
+) {
+  run = Run.of(pieces)
+  ending = read_all(run.output)
+  for at, (_, tests) in run.entries() {
+    // These are the steps before each result in the path, and then those after the last.
+    gaps = ending.report.entries[at].path.split_where(step => step is :test(_)).list()
+    expect gaps.size == tests.size + 1 and gaps[tests.size].is_empty()
+    for position, result in tests {
+      levels = result.depth - if position == 0 { 0 } else { tests[position - 1].depth + 1 }
+      expect min(levels, 1) <= gaps[position].size <= levels
+      for step in gaps[position] { expect "{ending.verdict}".contains("{step} never finished") }
+    }
+  }
+}
+
+test "no line is shown in two places" (pieces: Pieces) {
+  text = "{read_all(Run.of(pieces).output).report}"
+  numbered = text.lines().filter(line => line.starts_with("  ") and line[line.size - 1].is_digit())
+  shown = numbered.map(line => line[4..].trim())
+  expect Set.of(shown.map(line => Text(line))).size == shown.size
+}
