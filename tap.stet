@@ -22,7 +22,7 @@ pub type Reader {
 }
   // What counts toward the verdict is what was delivered, and it depends on the bytes alone.
   claim @parser.accounts_for(@delivered)
-  claim replays_to(@output, @parser, @unfinished_line, @delivered)
+  claim replays_to(@output, @parser, @reporter, @unfinished_line, @delivered)
 
 // The last events, the report of what failed, and the verdict on the whole suite.
 pub data Ending { events: List<Event>, report: Report, verdict: Verdict }
@@ -45,22 +45,32 @@ export fn Reader.push(edit self, chunk: [u8]) -> List<Event> {
 
     // Reader's claims hold after each line, counting the events that this call has yet to return.
     invariant @parser.accounts_for(@delivered + events)
-      and replays_to(done, @parser, @unfinished_line, @delivered + events)
+      and replays_to(done, @parser, @reporter, @unfinished_line, @delivered + events)
 
     spec before = Step { parser: @parser, events }
-    proof within_a_line(done, rest[..end], @parser, @unfinished_line, @delivered + events)
+    spec reporter = @reporter
+    proof within_a_line(done, rest[..end], @parser, reporter, @unfinished_line, @delivered + events)
     @unfinished_line.extend(rest[..end])
     first = events.size
     role = @parser.read_line(decode(@unfinished_line), edit events)
     @reporter.follow(role, events[first..], @parser.orphans())
-    spec after = Step { parser: @parser, events }
+    spec after = Step { parser: @parser, events, role }
     proof still_accounts(@parser, events, before.parser, before.events, @delivered)
-    proof ends_a_line(done + rest[..end], @unfinished_line, before, after, @delivered)
+    proof ends_a_line(
+      done + rest[..end],
+      @unfinished_line,
+      before,
+      after,
+      reporter,
+      @reporter,
+      @delivered,
+    )
     spec done += rest[..end] + ['\n']
     @unfinished_line.clear()
     rest = rest[end + 1..]
   }
 
+  proof within_a_line(done, rest, @parser, @reporter, @unfinished_line, @delivered + events)
   @unfinished_line.extend(rest)
   @output = proof_only(@output + chunk)
   @delivered = proof_only(@delivered + events)
@@ -135,7 +145,8 @@ export fn Reader.finish(take self, exit: Exit) -> Ending {
 fn decode(line: [u8]) -> Text { (line.strip_suffix("\r") else line).utf8_lossy() }
 
 // Two readers that were given the same output, however it was cut, have delivered the same events
-// and end the same way. This leaves out output that would panic if it were read a byte at a time.
+// and end the same way, with the same report. This leaves out output that would panic if it were
+// read a byte at a time.
 pub proof fn chunks_change_nothing(one: Reader, other: Reader, exit: Exit) {
   require one.output == other.output, replay(one.output) is not none
   claim one.delivered == other.delivered and one.pending() == other.pending()

@@ -24,6 +24,6 @@ pub fn Output.add(edit self, take line: OutputLine) {
 
 // Lines are only left out of `later` if it's full, and then it pushes out all of these.
 pub fn Output.append(edit self, take later: Output) {
-  @left_out += later.left_out
+  @left_out = @left_out.checked_add(later.left_out) else panic("no output has 2^63 lines")
   for line in take later.lines { @add(line) }
 }

@@ -369,6 +369,15 @@ pub fn Parser.read_line(edit self, text: Str, edit events: List<Event>) -> Role 
     @misindented_failure == was.misindented_failure
   }
 
+  // The report is told of each result, closing brace, plan, heading, bail-out and comment.
+  claim result == match counted {
+    :test_line(_) => Role.result
+    :closing_brace if closes => Role.closing_brace
+    :plan(_) | :heading(_) | :bail_out(_) => Role.divider
+    :comment(_) => Role.comment(depth)
+    else => Role.other
+  }
+
   // These helpers only claim what's hard to prove from here, so the rest is read from their code.
   proof unfold Parser.read_outside_block
   proof unfold Parser.make_way_at

@@ -2,34 +2,59 @@
 // that chunks make no difference.
 
 import ./events { Event }
-import ./parser { Parser, earlier_events_change_nothing }
+import ./parser { Parser, Role, earlier_events_change_nothing }
+import ./reporter { Reporter }
 
 // A reader's state, and every event that it has delivered.
-pub spec data Replay { parser: Parser, unfinished_line: List<u8>, events: List<Event> }
+pub spec data Replay {
+  parser: Parser,
+  reporter: Reporter,
+  unfinished_line: List<u8>,
+  events: List<Event>,
+}
 
 // This is only none if the reading would panic, or a line is longer than any List can be.
 pub spec fn replay(output: [u8]) -> Replay? {
-  byte = output.last() else return Replay { parser: Parser.new(), unfinished_line: [], events: [] }
+  byte = output.last() else return Replay {
+    parser: Parser.new(),
+    reporter: Reporter.new(),
+    unfinished_line: [],
+    events: [],
+  }
+
   before = try replay(output[..output.size - 1])
   if byte != '\n' {
     return Replay { ..before, unfinished_line: before.unfinished_line + [byte] }
   }
 
   if before.unfinished_line.size > 1 << 48 { return none }
-  if step(before.parser, before.unfinished_line, []) returns some(next) {
-    return Replay { parser: next.parser, unfinished_line: [], events: before.events + next.events }
+  if step(before.parser, before.unfinished_line, []) returns some(next)
+      and follow(before.reporter, next.role, next.events, next.parser) returns some(reporter) {
+    return Replay {
+      parser: next.parser,
+      reporter,
+      unfinished_line: [],
+      events: before.events + next.events,
+    }
   }
 
   none
 }
 
 // Whether this is the state that the output replays to, if it replays at all.
-pub spec fn replays_to(output: [u8], parser: Parser, line: [u8], events: [Event]) -> Bool {
+pub spec fn replays_to(
+  output: [u8],
+  parser: Parser,
+  reporter: Reporter,
+  line: [u8],
+  events: [Event],
+) -> Bool {
   opaque
-  replay(output) is not some(state) or state == Replay { parser, unfinished_line: line, events }
+  replay(output) is not some(state)
+    or state == Replay { parser, reporter, unfinished_line: line, events }
 }
 
-pub data Step { parser: Parser, events: List<Event> }
+pub data Step { parser: Parser, events: List<Event>, role: Role = :other }
 
 // Calls the real `Parser.read_line`, which a claim can't do itself. To a proof, the result is none
 // if that call doesn't return.
@@ -39,16 +64,30 @@ pub fn step(from: Parser, line: [u8], earlier: [Event]) -> Step? {
 
 pub fn step_on(from: Parser, text: Str, earlier: [Event]) -> Step? {
   var next = copy from, events = copy earlier
-  _ = next.read_line(text, edit events)
-  Step { parser: next, events }
+  role = next.read_line(text, edit events)
+  Step { parser: next, events, role }
 }
 
-pub proof fn within_a_line(output: [u8], more: [u8], parser: Parser, line: [u8], events: [Event]) {
-  require replays_to(output, parser, line, events), not more.has('\n')
-  claim replays_to(output + more, parser, line + more, events)
+// Calls the real `Reporter.follow` in the same way.
+pub fn follow(from: Reporter, role: Role, events: [Event], parser: Parser) -> Reporter? {
+  var next = copy from
+  next.follow(role, events, parser.orphans())
+  next
+}
+
+pub proof fn within_a_line(
+  output: [u8],
+  more: [u8],
+  parser: Parser,
+  reporter: Reporter,
+  line: [u8],
+  events: [Event],
+) {
+  require replays_to(output, parser, reporter, line, events), not more.has('\n')
+  claim replays_to(output + more, parser, reporter, line + more, events)
 
   if not more.is_empty() {
-    within_a_line(output, more[..more.size - 1], parser, line, events)
+    within_a_line(output, more[..more.size - 1], parser, reporter, line, events)
   }
 }
 
@@ -58,11 +97,15 @@ pub proof fn ends_a_line(
   line: List<u8>,
   before: Step,
   after: Step,
+  reporter: Reporter,
+  followed: Reporter,
   delivered: [Event],
 ) {
-  require replays_to(output, before.parser, line, delivered + before.events)
+  require replays_to(output, before.parser, reporter, line, delivered + before.events)
   require step(before.parser, line, before.events) == after
-  claim replays_to(output + ['\n'], after.parser, [], delivered + after.events)
+  require before.events.size <= after.events.size
+  require follow(reporter, after.role, after.events[before.events.size..], after.parser) == followed
+  claim replays_to(output + ['\n'], after.parser, followed, [], delivered + after.events)
 
   text = (line.strip_suffix("\r") else line).utf8_lossy()
   if text.size <= Size.max_items() {

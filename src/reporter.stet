@@ -74,7 +74,7 @@ pub fn Reporter.finish(take self, passed: Bool) -> Report {
 fn Reporter.add_result(edit self, result: TestResult) {
   output = @held.pop() else panic("a result is read before it's delivered")
   start = @first_entry_below(result.depth)
-  @late_depth = if result.outcome == :failed { result.depth } else { none }
+  @late_depth = none
   if result.outcome == :expected_failure { return @drop_from(start) }
   if result.outcome == :failed {
     @entries.push(Failure {
@@ -83,6 +83,8 @@ fn Reporter.add_result(edit self, result: TestResult) {
       comments: result.comments,
       block: lines_of(result.block else ""),
     })
+
+    @late_depth = result.depth
   }
 
   if start < @entries.size {
@@ -117,6 +119,8 @@ fn Reporter.first_entry_below(self, depth: Int) -> Size {
 }
 
 fn Reporter.drop_from(edit self, start: Size) {
+  proved require @late_depth is none
+
   while @scopes.last() is some(scope) and scope.end > start { _ = @scopes.pop() }
   @entries.truncate(start)
 }

@@ -23,6 +23,11 @@ pub proof fn earlier_events_change_nothing(from: Parser, text: Str, earlier: Lis
     after.parser == alone.parser and after.events == earlier + alone.events
   }
 
+  claim if step_on(from, text, earlier) returns some(after)
+      and step_on(from, text, []) returns some(alone) {
+    after.role == alone.role
+  }
+
   unfold Parser.read_line
   unfold Parser.read_outside_block
   unfold Parser.make_way_at
