@@ -3,6 +3,7 @@
 // A panic would cost the runner its reader, and the output can be anything at all.
 must only panic explicitly
 
+import ./src/ancestry
 import ./src/events { Event, TestResult, entries_in, results_in }
 import ./src/numbering
 import ./src/parser { Exit, Parser, Verdict, still_accounts }
@@ -22,6 +23,7 @@ pub type Reader {
 }
   // What counts toward the verdict is what was delivered, and it depends on the bytes alone.
   claim @parser.accounts_for(@delivered)
+  claim @reporter.history.results == results_in(@delivered)
   claim replays_to(@output, @parser, @reporter, @unfinished_line, @delivered)
 
 // The last events, the report of what failed, and the verdict on the whole suite.
@@ -44,6 +46,7 @@ export fn Reader.push(edit self, chunk: [u8]) -> List<Event> {
     invariant done + rest == @output + chunk
 
     // Reader's claims hold after each line, counting the events that this call has yet to return.
+    invariant @reporter.history.results == results_in(@delivered + events)
     invariant @parser.accounts_for(@delivered + events)
       and replays_to(done, @parser, @reporter, @unfinished_line, @delivered + events)
 
@@ -124,6 +127,14 @@ export fn Reader.finish(take self, exit: Exit) -> Ending {
   claim suite.ran == top.numbers.size and suite.failed == top.failed
   claim suite.planned == top.plans.first() or suite.problems.first() is some(:number_too_large(_))
   claim suite.says_what_is_missing(top.numbers)
+
+  // The report is empty for a pass. Its entries are for results that were delivered as failed, once
+  // each and in order, and it has all of those that aren't under an expected failure.
+  spec results = results_in(old @delivered + result.events)
+
+  claim if result.verdict.passed { result.report == Report {} }
+  claim ancestry.has_only_failures(result.report.entries, results)
+  claim result.verdict.passed or ancestry.loses_no_failure(result.report.entries, results)
 
   var events = List<Event>()
   if not @unfinished_line.is_empty() {

@@ -2,7 +2,10 @@
 
 must only panic explicitly
 
-import ./events { Event, Excerpt, TestResult }
+part proofs/reporter
+
+import ./ancestry { is_entry_for, is_under, is_under_an_expected_failure }
+import ./events { Event, Excerpt, TestResult, results_in }
 import ./nesting { Orphan }
 import ./output { Output }
 import ./parser { Role }
@@ -23,6 +26,7 @@ pub type Reporter {
   held: List<Output> = [],
   unclaimed: Output = Output {},  // What has come since the last result or closing brace.
   late_depth: Size? = none,       // The last entry's depth, while it can still get late comments.
+  pub readonly history: ProofOnly<History> = proof_only(History {}),
 }
   claim @late_depth is none or not @entries.is_empty()
   claim every scope in @scopes { scope.start <= scope.end <= @entries.size }
@@ -30,12 +34,22 @@ pub type Reporter {
     every earlier in 0..later { @scopes[earlier].end <= @scopes[later].end }
   }
 
-pub fn Reporter.new() -> Reporter { Reporter {} }
+  claim @history.accounts_for(@entries) and @history.is_bounded_by(@scopes)
+  claim @orphans_seen > 0 or @history.is_exact(@scopes)
+
+pub fn Reporter.new() -> Reporter {
+  claim result.history.results.is_empty()
+
+  Reporter {}
+}
 
 // Takes in the events of one line, or of the end of the output. `orphans` has all that the parser
 // has found so far. A line ends results and subtests from the inside out, so their depths give the
 // order between the two lists.
 pub fn Reporter.follow(edit self, role: Role, events: [Event], orphans: [Orphan]) {
+  claim @history.results == old @history.results + results_in(events)
+  claim @orphans_seen <= max(old @orphans_seen, orphans.size)
+
   for event in events {
     match event {
       :result(result) => {
@@ -61,11 +75,24 @@ pub fn Reporter.follow(edit self, role: Role, events: [Event], orphans: [Orphan]
 }
 
 pub fn Reporter.finish(take self, passed: Bool) -> Report {
+  spec results = old @history.results
+
+  claim if passed { result == Report {} }
+  claim ancestry.has_only_failures(result.entries, results)
+  claim passed or ancestry.loses_no_failure(result.entries, results)
+  claim old @orphans_seen > 0 or ancestry.has_no_excused_failure(result.entries, results)
+
   if passed { return Report {} }
 
   var entries = take @entries
   for _, scope in reverse @scopes {
-    for at in scope.start..scope.end { entries[at].path.push(scope.step) }
+    invariant are_the_same_but_for_paths(entries, old @entries)
+
+    for at in scope.start..scope.end {
+      invariant are_the_same_but_for_paths(entries, old @entries)
+
+      entries[at].path.push(scope.step)
+    }
   }
 
   Report { entries, last_output: @unclaimed }
@@ -75,8 +102,10 @@ fn Reporter.add_result(edit self, result: TestResult) {
   output = @held.pop() else panic("a result is read before it's delivered")
   start = @first_entry_below(result.depth)
   @late_depth = none
-  if result.outcome == :expected_failure { return @drop_from(start) }
-  if result.outcome == :failed {
+  if result.outcome == :expected_failure {
+    drop_scopes_below(edit @scopes, result.depth)
+    @entries.truncate(start)
+  } else if result.outcome == :failed {
     @entries.push(Failure {
       line: result.line,
       output,
@@ -87,9 +116,15 @@ fn Reporter.add_result(edit self, result: TestResult) {
     @late_depth = result.depth
   }
 
+  @history = proof_only(@history.after(result, start))
   if start < @entries.size {
     name = TestName { number: result.number, description: result.description }
     @scopes.push(Scope { step: :test(name), depth: result.depth, start, end: @entries.size })
+  }
+
+  prove every depth: Size {
+    boundary(@scopes, depth)
+      == if depth >= result.depth { @entries.size } else { boundary(old @scopes, depth) }
   }
 }
 
@@ -115,14 +150,26 @@ fn Reporter.add_orphans_below(edit self, depth: Size, orphans: [Orphan]) {
 // Where the entries begin that are in the open subtests below this depth. A subtest's line wouldn't
 // tell, since a deeper subtest in it may have printed first.
 fn Reporter.first_entry_below(self, depth: Int) -> Size {
+  claim result == boundary(@scopes, depth)
+
   @scopes.last_where(scope => scope.depth <= depth)?.end else 0
 }
 
-fn Reporter.drop_from(edit self, start: Size) {
-  proved require @late_depth is none
+fn drop_scopes_below(edit scopes: List<Scope>, depth: Size) {
+  claim scopes.is_prefix_of(old scopes)
+    and (scopes.last()?.end else 0) == boundary(old scopes, depth)
+  claim every other: Size {
+    boundary(scopes, other) == boundary(old scopes, min(other, depth))
+  }
 
-  while @scopes.last() is some(scope) and scope.end > start { _ = @scopes.pop() }
-  @entries.truncate(start)
+  while scopes.last() is some(scope) and scope.depth > depth {
+    invariant scopes.is_prefix_of(old scopes)
+    invariant every other: Size {
+      other > depth or boundary(scopes, other) == boundary(old scopes, other)
+    }
+
+    _ = scopes.pop()
+  }
 }
 
 // `Str.lines` would cut a carriage return from the end of a line.
