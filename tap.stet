@@ -136,6 +136,9 @@ export fn Reader.finish(take self, exit: Exit) -> Ending {
   claim ancestry.has_only_failures(result.report.entries, results)
   claim result.verdict.passed or ancestry.loses_no_failure(result.report.entries, results)
 
+  // A path names no result but the failure itself and those that it's under.
+  claim ancestry.names_no_test_beside(result.report.entries, results)
+
   var events = List<Event>()
   if not @unfinished_line.is_empty() {
     role = @parser.read_unended_line(decode(@unfinished_line), exit, edit events)

@@ -2,7 +2,7 @@
 // Only claims use this, so that they can judge the report without the code that builds it.
 
 import ./events { TestResult }
-import ./report { Failure }
+import ./report { Failure, PathStep }
 
 // Whether the result, and all that came between it and this later one, are deeper than that. It's
 // then in that one's subtest, at some depth, unless it's in a subtest that never got a parent.
@@ -48,6 +48,41 @@ pub spec fn has_no_excused_failure(entries: [Failure], results: [TestResult]) ->
   every entry in entries {
     any at in 0..results.size {
       is_entry_for(entry, results[at]) and not is_under_an_expected_failure(results, at)
+    }
+  }
+}
+
+// Whether the test is this result itself, or one that it's under.
+pub spec fn ran_in(results: [TestResult], at: Int, test: Int) -> Bool {
+  test == at or is_under(results, at, test)
+}
+
+pub spec fn is_step_for(step: PathStep, result: TestResult) -> Bool {
+  step is :test(name) and name.number == result.number and name.description == result.description
+}
+
+// Whether the step is for a test that the result ran in, or for a subtest that has no parent.
+pub spec fn may_lead_to(step: PathStep, results: [TestResult], at: Int) -> Bool {
+  step is :unfinished(_) or any test in 0..results.size {
+    ran_in(results, at, test) and is_step_for(step, results[test])
+  }
+}
+
+pub spec fn names_no_test_beside(entries: [Failure], results: [TestResult]) -> Bool {
+  every entry in entries {
+    any at in 0..results.size {
+      is_entry_for(entry, results[at])
+        and every step in entry.path { may_lead_to(step, results, at) }
+    }
+  }
+}
+
+pub spec fn names_every_test(entries: [Failure], results: [TestResult]) -> Bool {
+  every entry in entries {
+    any at in 0..results.size {
+      is_entry_for(entry, results[at]) and every test in 0..results.size {
+        not ran_in(results, at, test) or any step in entry.path { is_step_for(step, results[test]) }
+      }
     }
   }
 }

@@ -28,14 +28,14 @@ pub type Reporter {
   late_depth: Size? = none,       // The last entry's depth, while it can still get late comments.
   pub readonly history: ProofOnly<History> = proof_only(History {}),
 }
+  claim every entry in @entries { entry.path.is_empty() }
   claim @late_depth is none or not @entries.is_empty()
   claim every scope in @scopes { scope.start <= scope.end <= @entries.size }
-  claim every later in 0..@scopes.size {
-    every earlier in 0..later { @scopes[earlier].end <= @scopes[later].end }
-  }
-
+  claim end_in_order(@scopes)
   claim @history.accounts_for(@entries) and @history.is_bounded_by(@scopes)
+  claim @history.justifies(@scopes)
   claim @orphans_seen > 0 or @history.is_exact(@scopes)
+  claim @orphans_seen > 0 or (are_nested(@scopes) and @history.is_covered_by(@scopes))
 
 pub fn Reporter.new() -> Reporter {
   claim result.history.results.is_empty()
@@ -81,21 +81,37 @@ pub fn Reporter.finish(take self, passed: Bool) -> Report {
   claim ancestry.has_only_failures(result.entries, results)
   claim passed or ancestry.loses_no_failure(result.entries, results)
   claim old @orphans_seen > 0 or ancestry.has_no_excused_failure(result.entries, results)
+  claim ancestry.names_no_test_beside(result.entries, results)
+  claim old @orphans_seen > 0 or ancestry.names_every_test(result.entries, results)
 
   if passed { return Report {} }
 
-  var entries = take @entries
-  for _, scope in reverse @scopes {
-    invariant are_the_same_but_for_paths(entries, old @entries)
+  Report { entries: with_paths(take @entries, @scopes), last_output: @unclaimed }
+}
+
+fn with_paths(take entries: List<Failure>, scopes: [Scope]) -> List<Failure> {
+  spec bare = old entries
+
+  proved require every entry in entries { entry.path.is_empty() }
+  proved require every scope in scopes { scope.end <= entries.size }
+  claim result.size == bare.size
+  claim every at, entry in result { has_path(entry, bare[at], scopes, at) }
+
+  for done, scope in reverse scopes {
+    invariant entries.size == bare.size
+    invariant every at, entry in entries { has_path(entry, bare[at], scopes[done..], at) }
 
     for at in scope.start..scope.end {
-      invariant are_the_same_but_for_paths(entries, old @entries)
+      invariant entries.size == bare.size
+      invariant every other, entry in entries {
+        has_path(entry, bare[other], scopes[if other < at { done } else { done + 1 }..], other)
+      }
 
       entries[at].path.push(scope.step)
     }
   }
 
-  Report { entries, last_output: @unclaimed }
+  entries
 }
 
 fn Reporter.add_result(edit self, result: TestResult) {
@@ -116,6 +132,7 @@ fn Reporter.add_result(edit self, result: TestResult) {
     @late_depth = result.depth
   }
 
+  proof steps_last(@history, result, start, old @entries, old @scopes)
   @history = proof_only(@history.after(result, start))
   if start < @entries.size {
     name = TestName { number: result.number, description: result.description }
@@ -162,8 +179,15 @@ fn drop_scopes_below(edit scopes: List<Scope>, depth: Size) {
     boundary(scopes, other) == boundary(old scopes, min(other, depth))
   }
 
+  claim if are_nested(old scopes) {
+    every at, scope in old scopes {
+      at < scopes.size or scope.start >= boundary(old scopes, depth)
+    }
+  }
+
   while scopes.last() is some(scope) and scope.depth > depth {
     invariant scopes.is_prefix_of(old scopes)
+    invariant every at, dropped in old scopes { at < scopes.size or dropped.depth > depth }
     invariant every other: Size {
       other > depth or boundary(scopes, other) == boundary(old scopes, other)
     }

@@ -56,7 +56,81 @@ spec fn History.is_exact(self, scopes: [Scope]) -> Bool {
     }
 }
 
-spec fn are_the_same_but_for_paths(entries: [Failure], others: [Failure]) -> Bool {
-  entries.size == others.size
-    and every at, entry in entries { entry == Failure { ..others[at], path: entry.path } }
+spec fn Scope.covers(self, at: Int) -> Bool { @start <= at < @end }
+
+spec fn end_in_order(scopes: [Scope]) -> Bool {
+  every later in 0..scopes.size {
+    every earlier in 0..later { scopes[earlier].end <= scopes[later].end }
+  }
+}
+
+// Whether a scope only overlaps earlier ones that are deeper.
+spec fn are_nested(scopes: [Scope]) -> Bool {
+  every later in 0..scopes.size {
+    every earlier in 0..later {
+      scopes[earlier].end <= scopes[later].start or scopes[earlier].depth > scopes[later].depth
+    }
+  }
+}
+
+// Whether each scope covers only entries that ran in its test.
+spec fn History.justifies(self, scopes: [Scope]) -> Bool {
+  every scope in scopes {
+    every at, source in @sources {
+      not scope.covers(at) or ancestry.may_lead_to(scope.step, @results, source)
+    }
+  }
+}
+
+// Whether each test that an entry ran in has a scope that covers it.
+spec fn History.is_covered_by(self, scopes: [Scope]) -> Bool {
+  every at, source in @sources {
+    every test, result in @results {
+      not ancestry.ran_in(@results, source, test) or any scope in scopes {
+        scope.covers(at) and ancestry.is_step_for(scope.step, result)
+      }
+    }
+  }
+}
+
+// The steps that these scopes give an entry, outermost first.
+spec fn path_at(scopes: [Scope], at: Int) -> [PathStep] {
+  claim every step in result {
+    any scope in scopes { scope.covers(at) and scope.step == step }
+  }
+
+  claim every scope in scopes { not scope.covers(at) or result.has(scope.step) }
+
+  first = scopes.first() else return []
+  path_at(scopes[1..], at) + if first.covers(at) { [first.step] } else { [] }
+}
+
+// Whether the entry is the bare one, with the path that these scopes give it.
+spec fn has_path(entry: Failure, bare: Failure, scopes: [Scope], at: Int) -> Bool {
+  entry == Failure { ..bare, path: entry.path } and entry.path == path_at(scopes, at)
+}
+
+// A new result leaves each step right for the entries that had it, and its own is right for those
+// from `start` on.
+proof fn steps_last(
+  was: History,
+  own: TestResult,
+  start: Int,
+  entries: [Failure],
+  scopes: [Scope],
+) {
+  spec results = was.results + [own]
+
+  require was.accounts_for(entries), was.is_bounded_by(scopes), was.justifies(scopes)
+  require end_in_order(scopes), start == boundary(scopes, own.depth)
+
+  claim every scope in scopes {
+    every at, source in was.sources {
+      not scope.covers(at) or ancestry.may_lead_to(scope.step, results, source)
+    }
+  }
+
+  claim every at, source in was.sources {
+    at < start or is_under(results, source, was.results.size)
+  }
 }
