@@ -4,7 +4,7 @@
 must only panic explicitly
 
 import ./src/ancestry
-import ./src/events { Event, TestResult, entries_in, results_in }
+import ./src/events { Event, TestResult, entries_in, results_in, times_loose }
 import ./src/numbering
 import ./src/parser { Exit, Parser, Verdict, still_accounts }
 import ./src/replay { Step, ends_a_line, replay, replays_to, step, within_a_line }
@@ -24,6 +24,7 @@ pub type Reader {
   // What counts toward the verdict is what was delivered, and it depends on the bytes alone.
   claim @parser.accounts_for(@delivered)
   claim @reporter.history.results == results_in(@delivered)
+  claim every text: Text { @reporter.times(text) <= times_loose(@delivered, text) }
   claim replays_to(@output, @parser, @reporter, @unfinished_line, @delivered)
 
 // The last events, the report of what failed, and the verdict on the whole suite.
@@ -47,6 +48,10 @@ export fn Reader.push(edit self, chunk: [u8]) -> List<Event> {
 
     // Reader's claims hold after each line, counting the events that this call has yet to return.
     invariant @reporter.history.results == results_in(@delivered + events)
+    invariant every text: Text {
+      @reporter.times(text) <= times_loose(@delivered + events, text)
+    }
+
     invariant @parser.accounts_for(@delivered + events)
       and replays_to(done, @parser, @reporter, @unfinished_line, @delivered + events)
 
@@ -138,6 +143,11 @@ export fn Reader.finish(take self, exit: Exit) -> Ending {
 
   // A path names no result but the failure itself and those that it's under.
   claim ancestry.names_no_test_beside(result.report.entries, results)
+
+  // No stray line or loose comment is in two places, whether as output or as a late comment.
+  claim every text: Text {
+    result.report.times(text) <= times_loose(old @delivered + result.events, text)
+  }
 
   var events = List<Event>()
   if not @unfinished_line.is_empty() {

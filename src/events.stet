@@ -57,6 +57,11 @@ pub spec fn plans_in(events: [Event]) -> [Plan] {
   events.filter_map(event => if event is :plan(plan) { plan } else { none })
 }
 
+// How many of these events are stray lines or loose comments that say this.
+pub spec fn times_loose(events: [Event], text: Text) -> Int {
+  events.count(event => event is :stray(excerpt) | :comment(excerpt) and excerpt.text == text)
+}
+
 // Whether this is the parent that opened braces, as its subtest left it. Only a subtest that didn't
 // pass changes its outcome.
 pub spec fn TestResult.is_closing_of(self, parent: TestResult) -> Bool {

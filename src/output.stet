@@ -13,7 +13,28 @@ pub type OutputLine =
 // The last lines of some output, in the order that they came, and the count of those before them.
 pub data Output { left_out: Int = 0, lines: List<OutputLine> = [] }
 
+pub spec fn OutputLine.says(self, text: Text) -> Bool {
+  match self {
+    :stray(excerpt) | :comment(excerpt) => excerpt.text == text
+  }
+}
+
+// How many of its lines say this.
+pub spec fn Output.times(self, text: Text) -> Int { @lines.count(line => line.says(text)) }
+
+// Whether it has the last 50 of the earlier output's lines and these, and counts the rest.
+spec fn Output.goes_on_from(self, earlier: Output, lines: [OutputLine], left_out: Int) -> Bool {
+  all = earlier.lines + lines
+  dropped = max(all.size - 50, 0)
+  @lines == all[dropped..] and @left_out == earlier.left_out + left_out + dropped
+}
+
 pub fn Output.add(edit self, take line: OutputLine) {
+  claim if (old @lines).size <= 50 { @goes_on_from(old self, [old line], 0) }
+  claim every text: Text {
+    @times(text) <= (old self).times(text) + if (old line).says(text) { 1 } else { 0 }
+  }
+
   if @lines.size >= max_lines {
     _ = @lines.remove(0)
     @left_out += 1
@@ -24,6 +45,25 @@ pub fn Output.add(edit self, take line: OutputLine) {
 
 // Lines are only left out of `later` if it's full, and then it pushes out all of these.
 pub fn Output.append(edit self, take later: Output) {
+  claim if (old @lines).size <= 50 {
+    @goes_on_from(old self, (old later).lines, (old later).left_out)
+  }
+
+  claim every text: Text {
+    @times(text) <= (old self).times(text) + (old later).times(text)
+  }
+
   @left_out = @left_out.checked_add(later.left_out) else panic("no output has 2^63 lines")
-  for line in take later.lines { @add(line) }
+  spec first = later
+  for at, line in take later.lines {
+    invariant if (old @lines).size <= 50 {
+      @goes_on_from(old self, first.lines[..at], first.left_out)
+    }
+
+    invariant every text: Text {
+      @times(text) <= (old self).times(text) + first.lines[..at].count(each => each.says(text))
+    }
+
+    @add(line)
+  }
 }

@@ -47,6 +47,15 @@ pub data Report {
   last_output: Output = Output {},
 }
 
+// How many times it has this text as output or as a late comment.
+pub spec fn Failure.times(self, text: Text) -> Int {
+  @output.times(text) + @late_comments.count(comment => comment == text)
+}
+
+pub spec fn Report.times(self, text: Text) -> Int {
+  @entries.sum(entry => entry.times(text)) + @last_output.times(text)
+}
+
 pub Report is Shown {
   fn text(self) -> Text {
     var text = ""

@@ -5,7 +5,7 @@ must only panic explicitly
 part proofs/reporter
 
 import ./ancestry { is_entry_for, is_under, is_under_an_expected_failure }
-import ./events { Event, Excerpt, TestResult, results_in }
+import ./events { Event, Excerpt, TestResult, results_in, times_loose }
 import ./nesting { Orphan }
 import ./output { Output }
 import ./parser { Role }
@@ -33,11 +33,21 @@ pub type Reporter {
   claim every scope in @scopes { scope.start <= scope.end <= @entries.size }
   claim end_in_order(@scopes)
   claim @history.accounts_for(@entries) and @history.is_bounded_by(@scopes)
+  claim every entry in @entries { entry.output.lines.size <= 50 }
+  claim @unclaimed.lines.size <= 50 and every output in @held { output.lines.size <= 50 }
   claim @history.justifies(@scopes)
   claim @orphans_seen > 0 or @history.is_exact(@scopes)
   claim @orphans_seen > 0 or (are_nested(@scopes) and @history.is_covered_by(@scopes))
 
+// How many times it has kept this text as output or as a late comment.
+pub spec fn Reporter.times(self, text: Text) -> Int {
+  @entries.sum(entry => entry.times(text))
+    + @held.sum(output => output.times(text))
+    + @unclaimed.times(text)
+}
+
 pub fn Reporter.new() -> Reporter {
+  claim every text: Text { result.times(text) == 0 }
   claim result.history.results.is_empty()
 
   Reporter {}
@@ -49,8 +59,15 @@ pub fn Reporter.new() -> Reporter {
 pub fn Reporter.follow(edit self, role: Role, events: [Event], orphans: [Orphan]) {
   claim @history.results == old @history.results + results_in(events)
   claim @orphans_seen <= max(old @orphans_seen, orphans.size)
+  claim every text: Text {
+    @times(text) <= (old self).times(text) + times_loose(events, text)
+  }
 
-  for event in events {
+  for at, event in events {
+    invariant every text: Text {
+      @times(text) <= (old self).times(text) + times_loose(events[..at], text)
+    }
+
     match event {
       :result(result) => {
         @add_orphans_below(result.depth, orphans)
@@ -77,12 +94,15 @@ pub fn Reporter.follow(edit self, role: Role, events: [Event], orphans: [Orphan]
 pub fn Reporter.finish(take self, passed: Bool) -> Report {
   spec results = old @history.results
 
+  claim result.last_output.lines.size <= 50
+    and every entry in result.entries { entry.output.lines.size <= 50 }
   claim if passed { result == Report {} }
   claim ancestry.has_only_failures(result.entries, results)
   claim passed or ancestry.loses_no_failure(result.entries, results)
   claim old @orphans_seen > 0 or ancestry.has_no_excused_failure(result.entries, results)
   claim ancestry.names_no_test_beside(result.entries, results)
   claim old @orphans_seen > 0 or ancestry.names_every_test(result.entries, results)
+  claim every text: Text { result.times(text) <= (old self).times(text) }
 
   if passed { return Report {} }
 
@@ -115,6 +135,8 @@ fn with_paths(take entries: List<Failure>, scopes: [Scope]) -> List<Failure> {
 }
 
 fn Reporter.add_result(edit self, result: TestResult) {
+  claim every text: Text { @times(text) <= (old self).times(text) }
+
   output = @held.pop() else panic("a result is read before it's delivered")
   start = @first_entry_below(result.depth)
   @late_depth = none
@@ -146,6 +168,10 @@ fn Reporter.add_result(edit self, result: TestResult) {
 }
 
 fn Reporter.add_comment(edit self, comment: Excerpt, role: Role) {
+  claim every text: Text {
+    @times(text) <= (old self).times(text) + if comment.text == text { 1 } else { 0 }
+  }
+
   if role is :comment(depth) and @late_depth == depth {
     @entries[@entries.size - 1].late_comments.push(comment.text)
   } else {

@@ -1,0 +1,24 @@
+import ./parser { Parser }
+
+fn reporter_after(output: Str) -> Reporter {
+  var parser = Parser.new(), reporter = Reporter.new()
+  for line in output.lines() {
+    var events = List<Event>()
+    role = parser.read_line(line, edit events)
+    reporter.follow(role, events, parser.orphans())
+  }
+
+  reporter
+}
+
+test "nothing is kept of a test that has passed, or of a failure that it excused" {
+  tests = each(
+    "noise\n# loose\nok\n# why\n  ---\n  ms: 1\n  ...\n",
+    "noise\nok \{\n    ok\n    1..1\nmore\n}\n",
+    "noise\n    not ok\n    # why\n    1..1\nmore\nnot ok # TODO\n",
+  )
+
+  reporter = reporter_after("{tests.repeat(3)}1..3\n")
+  expect reporter.entries.is_empty() and reporter.scopes.is_empty() and reporter.held.is_empty()
+  expect reporter.unclaimed == Output {}
+}
