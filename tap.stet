@@ -44,16 +44,16 @@ export fn Reader.push(edit self, chunk: [u8]) -> List<Event> {
   var events = List<Event>(), rest = chunk
   spec var done = @output
   while rest.find('\n') is some(end) {
+    // `done` is the output up to the end of the last whole line.
     invariant done + rest == @output + chunk
 
     // Reader's claims hold after each line, counting the events that this call has yet to return.
+    invariant @parser.accounts_for(@delivered + events)
+      and replays_to(done, @parser, @reporter, @unfinished_line, @delivered + events)
     invariant @reporter.history.results == results_in(@delivered + events)
     invariant every text: Text {
       @reporter.times(text) <= times_loose(@delivered + events, text)
     }
-
-    invariant @parser.accounts_for(@delivered + events)
-      and replays_to(done, @parser, @reporter, @unfinished_line, @delivered + events)
 
     spec before = Step { parser: @parser, events }
     spec reporter = @reporter

@@ -56,10 +56,6 @@ pub fn Output.append(edit self, take later: Output) {
   @left_out = @left_out.checked_add(later.left_out) else panic("no output has 2^63 lines")
   spec first = later
   for at, line in take later.lines {
-    invariant if (old @lines).size <= 50 {
-      @goes_on_from(old self, first.lines[..at], first.left_out)
-    }
-
     invariant every text: Text {
       @times(text) <= (old self).times(text) + first.lines[..at].count(each => each.says(text))
     }

@@ -32,10 +32,13 @@ pub type Reporter {
   claim @late_depth is none or not @entries.is_empty()
   claim every scope in @scopes { scope.start <= scope.end <= @entries.size }
   claim end_in_order(@scopes)
-  claim @history.accounts_for(@entries) and @history.is_bounded_by(@scopes)
+  // No output is kept beyond its last 50 lines.
   claim every entry in @entries { entry.output.lines.size <= 50 }
   claim @unclaimed.lines.size <= 50 and every output in @held { output.lines.size <= 50 }
+  // No failure is lost, and no scope covers one that's beside its test.
+  claim @history.accounts_for(@entries) and @history.is_bounded_by(@scopes)
   claim @history.justifies(@scopes)
+  // While every subtest has had a parent, the results' depths say exactly what each one is under.
   claim @orphans_seen > 0 or @history.is_exact(@scopes)
   claim @orphans_seen > 0 or (are_nested(@scopes) and @history.is_covered_by(@scopes))
 
@@ -63,11 +66,7 @@ pub fn Reporter.follow(edit self, role: Role, events: [Event], orphans: [Orphan]
     @times(text) <= (old self).times(text) + times_loose(events, text)
   }
 
-  for at, event in events {
-    invariant every text: Text {
-      @times(text) <= (old self).times(text) + times_loose(events[..at], text)
-    }
-
+  for event in events {
     match event {
       :result(result) => {
         @add_orphans_below(result.depth, orphans)
@@ -94,15 +93,18 @@ pub fn Reporter.follow(edit self, role: Role, events: [Event], orphans: [Orphan]
 pub fn Reporter.finish(take self, passed: Bool) -> Report {
   spec results = old @history.results
 
-  claim result.last_output.lines.size <= 50
-    and every entry in result.entries { entry.output.lines.size <= 50 }
   claim if passed { result == Report {} }
   claim ancestry.has_only_failures(result.entries, results)
   claim passed or ancestry.loses_no_failure(result.entries, results)
-  claim old @orphans_seen > 0 or ancestry.has_no_excused_failure(result.entries, results)
   claim ancestry.names_no_test_beside(result.entries, results)
+
+  // A failure in a subtest with no parent can seem to be under the result beside that subtest.
+  claim old @orphans_seen > 0 or ancestry.has_no_excused_failure(result.entries, results)
   claim old @orphans_seen > 0 or ancestry.names_every_test(result.entries, results)
+
   claim every text: Text { result.times(text) <= (old self).times(text) }
+  claim result.last_output.lines.size <= 50
+    and every entry in result.entries { entry.output.lines.size <= 50 }
 
   if passed { return Report {} }
 
@@ -118,11 +120,10 @@ fn with_paths(take entries: List<Failure>, scopes: [Scope]) -> List<Failure> {
   claim every at, entry in result { has_path(entry, bare[at], scopes, at) }
 
   for done, scope in reverse scopes {
-    invariant entries.size == bare.size
+    // An outer scope comes after those inside it, so going backward puts its step first.
     invariant every at, entry in entries { has_path(entry, bare[at], scopes[done..], at) }
 
     for at in scope.start..scope.end {
-      invariant entries.size == bare.size
       invariant every other, entry in entries {
         has_path(entry, bare[other], scopes[if other < at { done } else { done + 1 }..], other)
       }
@@ -212,7 +213,6 @@ fn drop_scopes_below(edit scopes: List<Scope>, depth: Size) {
   }
 
   while scopes.last() is some(scope) and scope.depth > depth {
-    invariant scopes.is_prefix_of(old scopes)
     invariant every at, dropped in old scopes { at < scopes.size or dropped.depth > depth }
     invariant every other: Size {
       other > depth or boundary(scopes, other) == boundary(old scopes, other)
