@@ -8,8 +8,9 @@ import ./summary { Outcome, Problem, Unfinished }
 import ./syntax { PlanLine, TestLine }
 import ./tally { Entry, Tally, subtests_fit, tally_of }
 
-// A subtest that never got a parent. The suite that it was left in may be several levels up.
-pub data Orphan { subtest: Unfinished, depth: Size, outer_depth: Size }
+// A subtest that never got a parent, and the depth of the suite that it was left in, which may be
+// several levels up.
+pub data Orphan { subtest: Unfinished, outer_depth: Size }
 
 pub type Nesting {
   pub readonly top: Suite = Suite.new("", 0, 1),
@@ -374,7 +375,7 @@ fn Nesting.open_down_to(edit self, depth: Size, line: Int) {
 
 fn Nesting.orphan(edit self, take subtest: Suite) {
   unfinished = Unfinished { name: subtest.name, line: subtest.line }
-  @orphans.push(Orphan { subtest: unfinished, depth: subtest.depth, outer_depth: @depth() })
+  @orphans.push(Orphan { subtest: unfinished, outer_depth: @depth() })
   @abandon(subtest)
 }
 

@@ -181,9 +181,9 @@ fn Reporter.add_comment(edit self, comment: Excerpt, role: Role) {
 }
 
 fn Reporter.add_orphans_below(edit self, depth: Size, orphans: [Orphan]) {
-  while orphans.get(@orphans_seen) is some(orphan) and orphan.depth > depth {
+  while orphans.get(@orphans_seen) is some(orphan) and orphan.outer_depth >= depth {
     @orphans_seen += 1
-    start = @first_entry_below(orphan.depth - 1)
+    start = @first_entry_below(orphan.outer_depth)
     if start < @entries.size {
       step = PathStep.unfinished(orphan.subtest)
       @scopes.push(Scope { step, depth: orphan.outer_depth, start, end: @entries.size })
