@@ -17,6 +17,8 @@ None.
 11. No line of output or diagnostics is shown in two places in the report.
 12. The way that the output is cut into chunks doesn't change the report.
 13. Memory doesn't grow with the output or diagnostics of tests that have passed.
+14. No more than 4,000 bytes of a line, after its indentation, are shown, and each cut says exactly how many bytes were left out.
+15. A line that isn't over that limit is read whole, and has no mark.
 
 ## Other rules
 - A result, plan, heading or bail-out has to be indented by a multiple of four spaces. Otherwise it's stray text, or a comment if it begins with `#`.
@@ -28,7 +30,7 @@ None.
 - `not ok … # SKIP` is a failure, though Node prints it for a test that skips and then throws, and passes that test.
 - `ok … # TODO` is an unexpected pass, which doesn't fail the suite.
 - Only the first `#` that begins a word can begin a directive, which is TODO, SKIP, SKIPPED or SKIPPING in any case, followed by a blank, a colon or the end of the line. So `# TODO(ann)` and `# SKIP, no db` are part of the description.
-- A comment belongs to the result before it if it's at that result's level, and the result isn't complete yet. Its text is kept whole, apart from the `#` and one space after it.
+- A comment belongs to the result before it if it's at that result's level, and the result isn't complete yet. Its text is all of it that's kept, apart from the `#` and one space after it.
 - Stray text is delivered at once, and so can overtake a result that's waiting for diagnostics. Every event has its line number.
 - `---` opens a block if it's indented deeper than a result that's waiting, or by 2, 6, 10 and so on. It may be followed by a YAML header (a tag, an anchor, `|` or `>`, and a comment), which begins the block's text. With anything else after it, as in `--- FAIL: x` or `--- {}`, it's stray text. The block ends at a `...` with the same margin. Its text is passed on, and isn't parsed as YAML.
 - A block with no `...` runs to the next `...` with its margin, which may be a later result's. Only if there's none does it run to the end of the output, and then the suite fails with the line that it began on.
@@ -43,10 +45,19 @@ None.
 - A byte order mark or a color code at the start of a line makes it stray text.
 - Blank lines and `TAP version` lines are dropped. Pragmas are stray text, and have no effect.
 
+### Long lines
+- A line keeps its first 4,000 bytes, not counting the spaces and tabs that begin it or its line ending. A character that the cut would split is left out whole. Bytes count as they came, before escapes are read and before any that aren't UTF-8 become U+FFFD.
+- The cut only changes what's shown. What a line is, its number, its count, its directive and its `{` go by the whole line, as rules 1 to 8 need. So a `# TODO` past the cut still counts, and a `...` with text past the cut closes no block.
+- The text that the cut falls in keeps all that comes before the cut, even blanks, and ends with a space and `(bytes left out: N)`. N counts all of the line's bytes that weren't kept.
+- A cut in a result falls in its reason if the directive's `#` was kept, and otherwise in its description, which leaves any reason empty. In a plan it falls in the comment. A `}`, a `...` and a line that's dropped show no text, and so no mark.
+- A description that's cut stays as it is when it opens braces.
+- A cut line is still one line, and one of an entry's 50.
+- A stray line, a comment or a line of a block takes about as much memory as a short one, apart from its indentation. So if carriage returns or form feeds take a margin over 4,000 bytes, only those 4,000 and its size modulo 4 count.
+
 ### The report
 - Each result that's delivered as failed has an entry, parents too, in the order of delivery. A failure anywhere under a parent that's delivered as an expected failure has none. A suite that passes has an empty report.
 - A path has a step for each subtest that the result is in, outermost first, and then one for the result. A subtest's step is its parent's number and description, whatever its heading says. One that never got a parent goes by the verdict's words for it. A level that the indentation skipped only has a step if the verdict counts it as a subtest.
-- An entry's diagnostics are its comments, its block's lines and its late comments, all uncut.
+- An entry's diagnostics are its comments, its block's lines and its late comments, however many lines that is.
 - A loose comment at a failed result's level is its late comment, if it comes before the next result, plan, heading, bail-out or `}` that closes braces. A parent of braces takes them after its `}`. An expected failure has none, and those of a failure that's excused are left out with it.
 - Each stray line, and each other loose comment, is output of the next result's line, at any depth. If a `}` closes braces first, it's added to their parent's output. If neither follows, it's part of the last output.
 - Each entry, and the last output, keeps its last 50 lines of output, and counts the rest. The output of a result with no entry is left out, and so is a block that has no result.
