@@ -25,9 +25,10 @@ pub data TestResult {
   block: Text? = none,
 }
 
-// Whether a subtest that came next would be its own. Until that's known, its outcome may change.
-pub fn TestResult.may_open_braces(self) -> Bool {
-  @subtest is none and syntax.before_brace(@description) is not none
+// Whether a subtest that came after its line would be its own. Until that's known, its outcome may
+// change.
+pub fn TestResult.may_open_braces(self, line: TestLine) -> Bool {
+  @subtest is none and line.ends_in_brace
 }
 
 // A line such as `1..5`.

@@ -164,13 +164,17 @@ pub fn Nesting.record(edit self, test_line: TestLine, depth: Size, line: Int) ->
 
   // The result is counted in the suite at its depth, so a failure carries on upward.
   claim @depth() == depth
-  claim if not result.may_open_braces() {
+  claim if not result.may_open_braces(test_line) {
     @innermost().numbers.last() == result.number
       and (result.outcome != :failed or not @innermost().failed.is_empty())
   }
 
   claim if (old self).has_bad_numbers_below(depth) { not @innermost().broken.is_empty() }
-  claim if result.may_open_braces() { @keeps(old self) } else { @adds(old self, result.entry()) }
+  claim if result.may_open_braces(test_line) {
+    @keeps(old self)
+  } else {
+    @adds(old self, result.entry())
+  }
 
   // It only has a subtest if one was open.
   claim if (old self).depth() <= depth { result.subtest is none }
@@ -178,7 +182,8 @@ pub fn Nesting.record(edit self, test_line: TestLine, depth: Size, line: Int) ->
   // It's recorded as it was read, and goes by its position if it has no number.
   claim result.says(test_line) and result.depth == depth and result.line == line
   claim test_line.number is :given(_)
-    or result.number == @tally_at(depth).numbers.size + if result.may_open_braces() { 1 } else { 0 }
+    or result.number
+      == @tally_at(depth).numbers.size + if result.may_open_braces(test_line) { 1 } else { 0 }
   claim result.comments.is_empty() and result.block is none
   claim if test_line.number is :too_large { @is_broken() }
 
@@ -195,7 +200,7 @@ pub fn Nesting.record(edit self, test_line: TestLine, depth: Size, line: Int) ->
   }
 
   if take ended is some(subtest) { return @count_parent(own, subtest) }
-  if not own.may_open_braces() { @count(own) }
+  if not own.may_open_braces(test_line) { @count(own) }
   own
 }
 

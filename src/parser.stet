@@ -56,12 +56,13 @@ pub type Parser {
   braces: Braces = Braces.new(),
   // A result that may get more diagnostics. It has been counted, unless it may open braces.
   pub readonly pending: TestResult? = none,
-  block: Block? = none,  // It belongs to the pending result, if there is one.
+  may_open_braces: Bool = false,  // Whether a subtest that came next would be the pending result's.
+  block: Block? = none,           // It belongs to the pending result, if there is one.
   bail_out_reason: Text? = none,
   misindented_failure: Int? = none,  // The line of the first one.
 }
   claim if @pending is some(result) { @braces.enclose(result.depth) }
-  claim if @pending is some(result) and result.may_open_braces() { @suites.depth() == result.depth }
+  claim if @may_open_braces { @pending is some(result) and @suites.depth() == result.depth }
 
 pub fn Parser.new() -> Parser {
   claim result.line == 0 and result.is_reading_tap() and result.pending is none
@@ -102,7 +103,7 @@ spec fn Parser.opens_braces(self, line: Line) -> Bool {
 }
 
 spec fn Parser.opens_braces_at(self, depth: Int) -> Bool {
-  @pending is some(result) and result.may_open_braces() and result.depth < depth
+  @pending is some(result) and @may_open_braces and result.depth < depth
 }
 
 spec fn Parser.closes_braces(self, line: Line) -> Bool {
@@ -155,7 +156,7 @@ pub spec fn Parser.delivers(self, after: [TestResult], before: [TestResult], dep
 
 // The pending result, if it hasn't been counted.
 spec fn Parser.uncounted(self) -> TestResult? {
-  if @pending is some(result) and result.may_open_braces() { result } else { none }
+  if @may_open_braces { @pending } else { none }
 }
 
 // The numbers of an open suite's results, with the pending one's even if it hasn't been counted.
@@ -288,6 +289,14 @@ pub fn Parser.read_line(edit self, text: Str, edit events: List<Event>) -> Role 
       and now.block == before.block
       and now.comments == before.comments + was.comments_on(line)
   }
+
+  // Only its own line lets a result open braces.
+  claim @may_open_braces
+    == if counted is :test_line(test_line) {
+      @pending is some(own) and own.may_open_braces(test_line)
+    } else {
+      was.may_open_braces and @pending is not none and not closes
+    }
 
   // A result that opens braces is held without its `{`, until a line closes or abandons them.
   claim if opens {
@@ -562,10 +571,11 @@ fn Parser.make_way_at(edit self, depth: Size, edit events: List<Event>) {
     (old self).delivers(results_in(events), results_in(old events), depth)
   }
 
-  if @pending is some(parent) and parent.depth < depth and parent.may_open_braces() {
+  if @pending is some(parent) and parent.depth < depth and @may_open_braces {
     description = syntax.before_brace(parent.description) else panic("it may open braces")
     @braces.open(TestResult { ..parent, description }, edit @suites)
     @pending = none
+    @may_open_braces = false
   } else {
     @deliver_from(depth, edit events)
   }
@@ -648,7 +658,7 @@ fn Parser.deliver_pending(edit self, edit events: List<Event>) {
   claim was.uncounted() is not none or identical(@suites, was.suites)
 
   own = @pending.take() else return
-  if own.may_open_braces() { @suites.count(own) }
+  if replace(edit @may_open_braces, false) { @suites.count(own) }
   events.push(:result(own))
 }
 
@@ -709,6 +719,7 @@ fn Parser.read_result(edit self, test_line: TestLine, depth: Size) {
 
   own = @suites.record(test_line, depth, @line)
   proof braces.order_extends(@braces, (old @suites).entries, own.entry())
+  @may_open_braces = own.may_open_braces(test_line)
   @pending = own
 }
 

@@ -21,6 +21,7 @@ pub data TestLine {
   is_ok: Bool,
   number: Number = :absent,
   description: Text = "",
+  ends_in_brace: Bool = false,  // Whether the description's last word is `{`.
   directive: Directive? = none,
 }
 
@@ -73,6 +74,10 @@ pub fn parse(text: Str) -> Line {
     == (is_level and begins_with_word(words, "ok"))
   claim (result.kind is :test_line(TestLine { is_ok: false, .. }))
     == (is_level and begins_with_word(words, "not ok"))
+
+  claim if result.kind is :test_line(line) {
+    line.ends_in_brace == (before_brace(line.description) is not none)
+  }
 
   // Off a level, `not ok` is a failure too, unless it has a directive.
   claim if result.kind is :misindented_failure { says_not_ok(text) and not is_level }
@@ -169,6 +174,7 @@ fn parse_plan(body: Str) -> PlanLine? {
 // Parses what follows `ok` or `not ok`.
 fn parse_test(is_ok: Bool, text: Str) -> TestLine {
   claim text.has('#') or result.directive is none
+  claim result.ends_in_brace == (before_brace(result.description) is not none)
 
   (numeral, rest) = split_digits(text)
   number: Number = match numeral.to_int() {
@@ -178,7 +184,8 @@ fn parse_test(is_ok: Bool, text: Str) -> TestLine {
 
   (words, directive) = split_directive(rest.trim())
   description = unescape(after_word(words, "-") else words)
-  TestLine { is_ok, number, description, directive }
+  ends_in_brace = before_brace(description) is not none
+  TestLine { is_ok, number, description, ends_in_brace, directive }
 }
 
 // Only the first `#` that begins a word can begin a directive, so neither `\#` nor the `#` in
