@@ -10,6 +10,7 @@ import ./src/parser { Exit, Parser, Verdict, still_accounts }
 import ./src/replay { Step, ends_a_line, replay, replays_to, step, within_a_line }
 import ./src/report { Report }
 import ./src/reporter { Reporter }
+import ./src/source { Source }
 import ./src/tally { is_in_order, is_sound, tally_of }
 
 // Reads the output of one suite. Push the output as it arrives, and finish when the process ends.
@@ -60,7 +61,7 @@ export fn Reader.push(edit self, chunk: [u8]) -> List<Event> {
     proof within_a_line(done, rest[..end], @parser, reporter, @unfinished_line, @delivered + events)
     @unfinished_line.extend(rest[..end])
     first = events.size
-    role = @parser.read_line(decode(@unfinished_line), edit events)
+    role = @parser.read_line(Source.of(@unfinished_line), edit events)
     @reporter.follow(role, events[first..], @parser.orphans())
     spec after = Step { parser: @parser, events, role }
     proof still_accounts(@parser, events, before.parser, before.events, @delivered)
@@ -105,7 +106,7 @@ export fn Reader.finish(take self, exit: Exit) -> Ending {
 
   claim if not old @unfinished_line.is_empty()
       and step(old @parser, old @unfinished_line, []) returns some(last) {
-    is_cut_off = exit is not :code(0) and (old @parser).counts(decode(old @unfinished_line))
+    is_cut_off = exit is not :code(0) and (old @parser).counts(Source.of(old @unfinished_line).text)
     last.parser.delivers(results_in(result.events), results_in(last.events), 0)
       and result.verdict.passed
         == (last.parser.is_complete_and_passing() and exit.may_pass() and not is_cut_off)
@@ -151,7 +152,7 @@ export fn Reader.finish(take self, exit: Exit) -> Ending {
 
   var events = List<Event>()
   if not @unfinished_line.is_empty() {
-    role = @parser.read_unended_line(decode(@unfinished_line), exit, edit events)
+    role = @parser.read_unended_line(Source.of(@unfinished_line), exit, edit events)
     @reporter.follow(role, events, @parser.orphans())
     proof still_accounts(@parser, events, old @parser, [], @delivered)
   }
@@ -165,8 +166,6 @@ export fn Reader.finish(take self, exit: Exit) -> Ending {
   proof tally.soundness_hides_nothing(read)
   Ending { events, report: @reporter.finish(verdict.passed), verdict }
 }
-
-fn decode(line: [u8]) -> Text { (line.strip_suffix("\r") else line).utf8_lossy() }
 
 // Two readers that were given the same output, however it was cut, have delivered the same events
 // and end the same way, with the same report. This leaves out output that would panic if it were

@@ -9,6 +9,7 @@ import ./braces { Braces }
 import ./events { Event, Excerpt, Heading, Plan, TestResult, entries_in, plans_in, results_in }
 import ./nesting { Nesting, Orphan }
 import ./replay { step_on }
+import ./source { Source }
 import ./suite { Suite }
 import ./summary { Summary, subtest_label }
 import ./syntax { Kind, Line, PlanLine, TestLine, block_indent, indent_per_level }
@@ -214,8 +215,9 @@ pub spec fn Parser.follows(self, events: [Event], was: Parser, before: [Event]) 
 }
 
 // Reads one line, which doesn't include its line ending.
-pub fn Parser.read_line(edit self, text: Str, edit events: List<Event>) -> Role {
+pub fn Parser.read_line(edit self, source: Source, edit events: List<Event>) -> Role {
   spec was = old self
+  spec text = source.text
   spec line = syntax.parse(text)
   spec depth = line.indent / 4
   spec counted = if was.is_reading_tap() { line.kind } else { Kind.stray }
@@ -249,7 +251,7 @@ pub fn Parser.read_line(edit self, text: Str, edit events: List<Event>) -> Role 
     @block is some(longer)
       and longer.margin == block.margin
       and longer.line == block.line
-      and longer.text == block.text + text.trim_prefix(block.margin) + "\n"
+      and longer.text == block.text + source.shown().trim_prefix(block.margin) + "\n"
       and identical(events, old events)
   }
 
@@ -367,13 +369,13 @@ pub fn Parser.read_line(edit self, text: Str, edit events: List<Event>) -> Role 
   // Stray text is passed on, and changes nothing but the line number.
   claim if was.is_stray(text) {
     self == Parser { ..was, line: @line }
-      and events == old events + [:stray(Excerpt { line: @line, text })]
+      and events == old events + [:stray(Excerpt { line: @line, text: source.shown() })]
   }
 
   // So is a failure that isn't on a level, except that the first one's line is kept.
   claim if counted is :misindented_failure {
     self == Parser { ..was, line: @line, misindented_failure: was.misindented_failure else @line }
-      and events == old events + [:stray(Excerpt { line: @line, text })]
+      and events == old events + [:stray(Excerpt { line: @line, text: source.shown() })]
   } else {
     @misindented_failure == was.misindented_failure
   }
@@ -396,11 +398,15 @@ pub fn Parser.read_line(edit self, text: Str, edit events: List<Event>) -> Role 
   @line += 1
   prove @is_in_order_before(@line + 1) or not was.is_in_order_before(@line)
   if edit @block is some(block) {
-    if block.is_closed_by(text) { @end_block(edit events) } else { block.add_line(text) }
+    if block.is_closed_by(source.text) {
+      @end_block(edit events)
+    } else {
+      block.add_line(source.shown())
+    }
   } else if @bail_out_reason is not none {
-    events.push(:stray(@excerpt(text)))
+    events.push(:stray(@excerpt(source.shown())))
   } else {
-    return @read_outside_block(text, edit events)
+    return @read_outside_block(source, edit events)
   }
 
   :other
@@ -410,11 +416,12 @@ pub fn Parser.read_line(edit self, text: Str, edit events: List<Event>) -> Role 
 // have been lost, so that `okay` would read as a result, or `1..12` as a plan for one test.
 pub fn Parser.read_unended_line(
   edit self,
-  text: Str,
+  source: Source,
   exit: Exit,
   edit events: List<Event>,
 ) -> Role {
   spec was = old self
+  spec text = source.text
 
   // Inside a block or after a bail-out, it's no more TAP than any other line is.
   claim if not was.is_reading_tap() {
@@ -432,8 +439,8 @@ pub fn Parser.read_unended_line(
 
   is_counted = @block is none
     and @bail_out_reason is none
-    and syntax.parse(text).kind is :test_line(_) | :plan(_)
-  role = @read_line(text, edit events)
+    and syntax.parse(source.text).kind is :test_line(_) | :plan(_)
+  role = @read_line(source, edit events)
   if is_counted and exit is not :code(0) { @suites.add_problem(:cut_off(@line)) }
   role
 }
@@ -504,12 +511,12 @@ pub fn Parser.finish(edit self, exit: Exit, edit events: List<Event>) -> Verdict
 }
 
 // Stray text leaves a result pending, since it can come between a result and its diagnostics.
-fn Parser.read_outside_block(edit self, text: Str, edit events: List<Event>) -> Role {
+fn Parser.read_outside_block(edit self, source: Source, edit events: List<Event>) -> Role {
   proved require @block is none
   claim @counts_up(events, old self, old events)
   claim @is_in_order_before(@line + 1) or not (old self).is_in_order_before(@line)
 
-  line = syntax.parse(text)
+  line = syntax.parse(source.text)
   match line.kind {
     :test_line(test_line) => {
       @make_way_at(line.depth(), edit events)
@@ -542,12 +549,12 @@ fn Parser.read_outside_block(edit self, text: Str, edit events: List<Event>) -> 
       @read_comment(comment, line.depth(), edit events)
       return :comment(line.depth())
     }
-    :block_start(header) => @read_block_start(text, header, line.indent, edit events)
+    :block_start(header) => @read_block_start(source, header, line.indent, edit events)
     :misindented_failure => {
       if @misindented_failure is none { @misindented_failure = @line }
-      events.push(:stray(@excerpt(text)))
+      events.push(:stray(@excerpt(source.shown())))
     }
-    :stray | :closing_brace => events.push(:stray(@excerpt(text)))
+    :stray | :closing_brace => events.push(:stray(@excerpt(source.shown())))
     :version | :blank => {}
   }
 
@@ -593,18 +600,18 @@ fn Parser.read_comment(edit self, comment: Str, depth: Size, edit events: List<E
 // `---` is someone's separator.
 fn Parser.read_block_start(
   edit self,
-  text: Str,
+  source: Source,
   header: Str,
   indent: Size,
   edit events: List<Event>,
 ) {
   if @pending is some(result) and indent > result.depth * indent_per_level {
-    @block = Block.new(@line, text, header)
+    @block = Block.new(@line, source.text, header)
   } else if indent % indent_per_level == block_indent {
     @deliver_pending(edit events)
-    @block = Block.new(@line, text, header)
+    @block = Block.new(@line, source.text, header)
   } else {
-    events.push(:stray(@excerpt(text)))
+    events.push(:stray(@excerpt(source.shown())))
   }
 }
 
@@ -745,4 +752,4 @@ fn Parser.read_plan(edit self, plan: PlanLine, depth: Size, edit events: List<Ev
   }
 }
 
-fn Parser.excerpt(self, text: Str) -> Excerpt { Excerpt { line: @line, text } }
+fn Parser.excerpt(self, take text: Text) -> Excerpt { Excerpt { line: @line, text } }

@@ -4,6 +4,7 @@
 import ./events { Event }
 import ./parser { Parser, Role, earlier_events_change_nothing }
 import ./reporter { Reporter }
+import ./source { Source }
 
 // A reader's state, and every event that it has delivered.
 pub spec data Replay {
@@ -59,12 +60,12 @@ pub data Step { parser: Parser, events: List<Event>, role: Role = :other }
 // Calls the real `Parser.read_line`, which a claim can't do itself. To a proof, the result is none
 // if that call doesn't return.
 pub fn step(from: Parser, line: [u8], earlier: [Event]) -> Step? {
-  step_on(from, (line.strip_suffix("\r") else line).utf8_lossy(), earlier)
+  step_on(from, Source.of(line), earlier)
 }
 
-pub fn step_on(from: Parser, text: Str, earlier: [Event]) -> Step? {
+pub fn step_on(from: Parser, source: Source, earlier: [Event]) -> Step? {
   var next = copy from, events = copy earlier
-  role = next.read_line(text, edit events)
+  role = next.read_line(source, edit events)
   Step { parser: next, events, role }
 }
 
@@ -107,8 +108,5 @@ pub proof fn ends_a_line(
   require follow(reporter, after.role, after.events[before.events.size..], after.parser) == followed
   claim replays_to(output + ['\n'], after.parser, followed, [], delivered + after.events)
 
-  text = (line.strip_suffix("\r") else line).utf8_lossy()
-  if text.size <= Size.max_items() {
-    earlier_events_change_nothing(before.parser, text, before.events)
-  }
+  earlier_events_change_nothing(before.parser, Source.of(line), before.events)
 }

@@ -1,10 +1,11 @@
 import ./parser { Parser }
+import ./source { Source }
 
 fn reporter_after(output: Str) -> Reporter {
   var parser = Parser.new(), reporter = Reporter.new()
   for line in output.lines() {
     var events = List<Event>()
-    role = parser.read_line(line, edit events)
+    role = parser.read_line(Source { text: line }, edit events)
     reporter.follow(role, events, parser.orphans())
   }
 

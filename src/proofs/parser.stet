@@ -17,14 +17,14 @@ pub proof fn still_accounts(
   prove now.entries(earlier + events) == entries_in(earlier) + now.entries(events)
 }
 
-pub proof fn earlier_events_change_nothing(from: Parser, text: Str, earlier: List<Event>) {
-  claim if step_on(from, text, earlier) returns some(after)
-      and step_on(from, text, []) returns some(alone) {
+pub proof fn earlier_events_change_nothing(from: Parser, source: Source, earlier: List<Event>) {
+  claim if step_on(from, source, earlier) returns some(after)
+      and step_on(from, source, []) returns some(alone) {
     after.parser == alone.parser and after.events == earlier + alone.events
   }
 
-  claim if step_on(from, text, earlier) returns some(after)
-      and step_on(from, text, []) returns some(alone) {
+  claim if step_on(from, source, earlier) returns some(after)
+      and step_on(from, source, []) returns some(alone) {
     after.role == alone.role
   }
 
@@ -37,10 +37,10 @@ pub proof fn earlier_events_change_nothing(from: Parser, text: Str, earlier: Lis
   unfold Parser.deliver_pending
 
   // All the kinds of line together are too much for one search.
-  if step_on(from, text, earlier) returns some(after)
-      and step_on(from, text, []) returns some(alone) {
+  if step_on(from, source, earlier) returns some(after)
+      and step_on(from, source, []) returns some(alone) {
     is_same = after.parser == alone.parser and after.events == earlier + alone.events
-    kind = syntax.parse(text).kind
+    kind = syntax.parse(source.text).kind
     if not from.is_reading_tap() {
       prove is_same
     } else if kind is :test_line(_) {
