@@ -31,6 +31,11 @@ pub fn TestResult.may_open_braces(self, line: TestLine) -> Bool {
   @subtest is none and line.ends_in_brace
 }
 
+// The result once it has opened braces. A description that was cut ends with its mark, and stays.
+pub fn TestResult.without_brace(self) -> TestResult {
+  TestResult { ..self, description: syntax.before_brace(@description) else @description }
+}
+
 // A line such as `1..5`.
 pub data Plan { line: Int, depth: Size, count: Int, comment: Text }
 

@@ -218,7 +218,7 @@ pub spec fn Parser.follows(self, events: [Event], was: Parser, before: [Event]) 
 pub fn Parser.read_line(edit self, source: Source, edit events: List<Event>) -> Role {
   spec was = old self
   spec text = source.text
-  spec line = syntax.parse(text)
+  spec line = syntax.read(source)
   spec depth = line.indent / 4
   spec counted = if was.is_reading_tap() { line.kind } else { Kind.stray }
   spec opens = was.is_reading_tap() and was.opens_braces(line)
@@ -302,9 +302,7 @@ pub fn Parser.read_line(edit self, source: Source, edit events: List<Event>) -> 
 
   // A result that opens braces is held without its `{`, until a line closes or abandons them.
   claim if opens {
-    was.pending is some(parent)
-      and syntax.before_brace(parent.description) is some(description)
-      and @braces.parents == was.braces.parents + [TestResult { ..parent, description }]
+    was.pending is some(parent) and @braces.parents == was.braces.parents + [parent.without_brace()]
   } else if was.abandons_from(line) is some(from) {
     @braces.parents.is_prefix_of(was.braces.parents) and every at, parent in was.braces.parents {
       (at < @braces.parents.size) == (parent.depth < if closes { depth } else { from })
@@ -516,7 +514,7 @@ fn Parser.read_outside_block(edit self, source: Source, edit events: List<Event>
   claim @counts_up(events, old self, old events)
   claim @is_in_order_before(@line + 1) or not (old self).is_in_order_before(@line)
 
-  line = syntax.parse(source.text)
+  line = syntax.read(source)
   match line.kind {
     :test_line(test_line) => {
       @make_way_at(line.depth(), edit events)
@@ -579,8 +577,7 @@ fn Parser.make_way_at(edit self, depth: Size, edit events: List<Event>) {
   }
 
   if @pending is some(parent) and parent.depth < depth and @may_open_braces {
-    description = syntax.before_brace(parent.description) else panic("it may open braces")
-    @braces.open(TestResult { ..parent, description }, edit @suites)
+    @braces.open(parent.without_brace(), edit @suites)
     @pending = none
     @may_open_braces = false
   } else {

@@ -2,6 +2,8 @@
 
 must only panic explicitly
 
+import ./source { Cut, Source }
+
 // Each level of subtests is indented by this many spaces.
 pub const indent_per_level = 4
 
@@ -104,6 +106,13 @@ pub fn parse(text: Str) -> Line {
   Line { indent, kind: kind_of(body, is_on_a_level) }
 }
 
+// What the whole line means, with only the text that's shown.
+pub fn read(source: Source) -> Line {
+  line = parse(source.text)
+  cut = source.cut else return line
+  Line { indent: line.indent, kind: with_cut(line.kind, cut) }
+}
+
 // Returns the rest of a description whose last word is `{`.
 pub fn before_brace(description: Str) -> Str? {
   claim (result is not none)
@@ -139,6 +148,39 @@ fn kind_of(unindented: Str, is_on_a_level: Bool) -> Kind {
   }
 
   :stray
+}
+
+// Takes the line's text again from what was kept, which may stop before that text begins.
+fn with_cut(kind: Kind, cut: Cut) -> Kind {
+  kept = cut.kept.trim_start()
+  match kind {
+    :test_line(line) => :test_line(test_with_cut(line, cut))
+    :plan(plan) => :plan(PlanLine { ..plan, comment: cut.marked(unescape(after(kept, "#"))) })
+    :heading(_) => :heading(cut.marked(unescape(after(kept, ":"))))
+    :comment(_) => :comment(cut.marked(kept.trim_prefix("#").trim_prefix(" ")))
+    :bail_out(_) => :bail_out(cut.marked(unescape(after(kept, "!"))))
+    :block_start(_) => :block_start(cut.marked(after(kept, "---")))
+    :closing_brace | :misindented_failure | :version | :blank | :stray => kind
+  }
+}
+
+fn test_with_cut(line: TestLine, cut: Cut) -> TestLine {
+  words = split_digits(after(cut.kept, "ok")).1.trim_start()
+  if line.directive is some(directive) and find_hash(words) is some(at) {
+    reason = cut.marked(unescape(split_word(words[at + 1..].trim_start()).1))
+    description = description_of(words[..at].trim())
+    return TestLine { ..line, description, directive: directive.with_reason(reason) }
+  }
+
+  directive = line.directive.map(directive => directive.with_reason(""))
+  TestLine { ..line, description: cut.marked(description_of(words)), directive }
+}
+
+fn Directive.with_reason(self, take reason: Text) -> Directive {
+  match self {
+    :skip(_) => :skip(reason)
+    :todo(_) => :todo(reason)
+  }
 }
 
 fn is_failure(body: Str) -> Bool {
@@ -183,34 +225,48 @@ fn parse_test(is_ok: Bool, text: Str) -> TestLine {
   }
 
   (words, directive) = split_directive(rest.trim())
-  description = unescape(after_word(words, "-") else words)
+  description = description_of(words)
   ends_in_brace = before_brace(description) is not none
   TestLine { is_ok, number, description, ends_in_brace, directive }
 }
 
-// Only the first `#` that begins a word can begin a directive, so neither `\#` nor the `#` in
-// `page.html#todo` can excuse a failure.
+fn description_of(words: Str) -> Text { unescape(after_word(words, "-") else words) }
+
 fn split_directive(text: Str) -> (Str, Directive?) {
   claim text.has('#') or result.1 is none
 
-  for at, byte in text.bytes {
-    if byte != '#' or (at > 0 and not blanks.has(text[at - 1])) { continue }
-    directive = parse_directive(text[at + 1..].trim()) else break
+  if find_hash(text) is some(at) and parse_directive(text[at + 1..].trim()) is some(directive) {
     return (text[..at].trim(), directive)
   }
 
   (text, none)
 }
 
+// Only the first `#` that begins a word can begin a directive, so neither `\#` nor the `#` in
+// `page.html#todo` can excuse a failure.
+fn find_hash(text: Str) -> Size? {
+  claim if result is some(at) { text.get(at) == '#' }
+
+  for at, byte in text.bytes {
+    if byte == '#' and (at == 0 or blanks.has(text[at - 1])) { return at }
+  }
+
+  none
+}
+
 fn parse_directive(text: Str) -> Directive? {
-  word_end = text.find_in(directive_ends) else text.size
-  word = text[..word_end].lower_ascii()
-  reason = unescape(text[word_end..].trim_prefix(":").trim())
-  match word {
-    "todo" => :todo(reason)
-    "skip" | "skipped" | "skipping" => :skip(reason)
+  (word, reason) = split_word(text)
+  match word.lower_ascii() {
+    "todo" => :todo(unescape(reason))
+    "skip" | "skipped" | "skipping" => :skip(unescape(reason))
     else => none
   }
+}
+
+// Splits a directive's word from its reason.
+fn split_word(text: Str) -> (Str, Str) {
+  end = text.find_in(directive_ends) else text.size
+  (text[..end], text[end..].trim_prefix(":").trim_start())
 }
 
 // Turns `\#` into `#` and `\\` into `\`, and keeps any other backslash.
@@ -229,6 +285,9 @@ fn after_word(text: Str, word: Str) -> Str? {
   rest = try text.strip_prefix(word)
   if rest == "" or blanks.has(rest[0]) { rest.trim_start() } else { none }
 }
+
+// Returns the words after the first place that the text has this sign, if it has it at all.
+fn after(text: Str, sign: Str) -> Str { (text.cut_text(sign).1 else "").trim_start() }
 
 fn after_any_case(text: Str, prefix: Str) -> Str? {
   start = text.first_bytes(prefix.size)

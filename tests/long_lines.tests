@@ -1,6 +1,7 @@
 // Only the first 4,000 bytes of a line are shown, but what it means goes by all of it.
 
-import /src/events { Event, Excerpt }
+import /src/events { Event, Excerpt, Heading, Plan }
+import /tap { Reader }
 import ./helpers { read_all, report, results, verdict }
 
 fn marked(text: Str, left_out: Int) -> Text { "{text} (bytes left out: {left_out})" }
@@ -83,4 +84,90 @@ test "a failure that's indented wrongly is cut, and goes by its whole directive"
   expect stray_text(line) == marked(line[..4002], line.size - 4002)
   expect not read_all("1..0\n{line}\n").verdict.passed
   expect read_all("1..0\n{line} # TODO\n").verdict.passed
+}
+
+test "a long comment is cut" {
+  comment = "# {"y".repeat(5000)}"
+  text = marked("y".repeat(3998), 1002)
+  output = "    not ok 1\n    {comment}\n    1..1\nnot ok 1\n1..1\n"
+  expect results(output).map(each => each.comments) == [[text], []]
+  expect read_all(comment).events == [Event.comment(Excerpt { line: 1, text })]
+}
+
+test "a long description is cut, and is the same wherever it's shown" {
+  output = "1..1\nnot ok 1 - {"a".repeat(5000)}\n"
+  description = marked("a".repeat(3989), 1011)
+  expect results(output).map(each => each.description) == [description]
+  expect report(output) == "failed: #1 {description} (line 2)\n"
+  expect verdict("    ok\n{output[5..]}").contains("in subtest \"{description}\" on line 1")
+
+  var reader = Reader.new()
+  _ = reader.push(output)
+  expect reader.pending()?.description == description
+}
+
+test "a heading, a plan's comment, a bail-out and a block's header are cut" {
+  long = "a".repeat(5000)
+  expect read_all("# Subtest: {long}\n").events
+    == [Event.heading(Heading { line: 1, depth: 1, name: marked(long[..3989], 1011) })]
+  expect read_all("1..0 # {long}\n").events
+    == [Event.plan(Plan { line: 1, depth: 0, count: 0, comment: marked(long[..3993], 1007) })]
+  expect verdict("1..0\nBail out! {long}\n")
+    == "FAIL: planned 0, ran 0; bailed out: {marked(long[..3990], 1010)}"
+  expect results("ok\n  --- # {long}\n  ...\n")[0].block == marked("# {long[..3994]}", 1006) + "\n"
+  expect read_all("Bail out!\nok {long}\n").events[1]
+    == Event.stray(Excerpt { line: 2, text: marked("ok {long[..3997]}", 1003) })
+}
+
+test "the mark ends the description or the reason, whichever the cut falls in" {
+  tail = ` b\# # TODO: c d`
+  kept = each(0..tail.size)
+  start = "a".repeat(3991 - kept)
+  [result] = results("not ok - {start}{tail}\n") else panic("not one result")
+  left_out = tail.size - kept
+  expect result.outcome == :expected_failure
+  if kept <= 5 {
+    expect result.description == marked(start + tail[..kept].replace(`\#`, "#"), left_out)
+    expect result.reason == ""
+  } else {
+    expect result.description == "{start} b#"
+    expect result.reason == marked(tail[min(kept, 13)..kept], left_out)
+  }
+}
+
+test "a directive goes by the whole line, so no cut excuses a failure" {
+  long = "a".repeat(each(3984, 5000, 50_000))
+  expect results("not ok - {long} # TODOS\n")[0].outcome == :failed
+  expect results("not ok - {long} # a # TODO\n")[0].outcome == :failed
+  expect results("not ok - {long} # TODO {long}\n")[0].outcome == :expected_failure
+  expect results("ok - {long} # SKIP {long}\n")[0].outcome == :skipped
+}
+
+test "a number goes by the whole line, so no cut hides a gap or a duplicate" {
+  filler = each(" ", "0").repeat(each(3996, 5000, 50_000))
+  expect verdict("1..2\nok 1\nok {filler}1\n")
+    == "FAIL: planned 2, ran 2; no result for #2; more than one result for #1"
+  expect verdict("ok\n1..{"0".repeat(filler.size)}12\n")
+    == "FAIL: planned 12, ran 1; no result for #2-12"
+  expect verdict("ok\n1..1{" ".repeat(filler.size)} of 9\n") == "FAIL: ran 1; no plan was printed"
+}
+
+test "a `\{` past the cut opens braces, so a failure in them doesn't go to the next test" {
+  long = "a".repeat(each(5000, 50_000))
+  opening = "1..2\nok 1 - {long} \{\n    not ok 1\n    1..1\n"
+  description = marked(long[..3993], long.size + 2 - 3993)
+  expect results("{opening}}\nok 2\n").map(each => (each.description, each.outcome))
+    == [("", :failed), (description, :failed), ("", :passed)]
+  expect not read_all("1..1\nok 1 - {long} \{\n    1..0\n").verdict.passed
+}
+
+test "a `\{` that only the cut puts last opens no braces" {
+  output = "1..2\nok 1 - {"a".repeat(3991)} \{ b\n    not ok 1\n    1..1\nok 2\n"
+  expect verdict(output) == "FAIL: planned 2, ran 2; #2 failed"
+}
+
+test "a description that's whole loses its `\{`, though the reason is cut" {
+  output = "ok - a \{ # TODO {"b".repeat(5000)}\n    1..0\n}\n"
+  expect results(output).map(each => (each.description, each.reason))
+    == [("a", marked("b".repeat(3984), 1016))]
 }

@@ -40,7 +40,7 @@ pub proof fn earlier_events_change_nothing(from: Parser, source: Source, earlier
   if step_on(from, source, earlier) returns some(after)
       and step_on(from, source, []) returns some(alone) {
     is_same = after.parser == alone.parser and after.events == earlier + alone.events
-    kind = syntax.parse(source.text).kind
+    kind = syntax.read(source).kind
     if not from.is_reading_tap() {
       prove is_same
     } else if kind is :test_line(_) {
