@@ -2,6 +2,8 @@
 
 must only panic explicitly
 
+part gist
+
 import ./source { Cut, Source }
 
 // Each level of subtests is indented by this many spaces.
