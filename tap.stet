@@ -5,19 +5,19 @@ must only panic explicitly
 
 import ./src/ancestry
 import ./src/events { Event, TestResult, entries_in, results_in, times_loose }
+import ./src/line_buffer { LineBuffer }
 import ./src/numbering
 import ./src/parser { Exit, Parser, Verdict, still_accounts }
 import ./src/replay { Step, ends_a_line, replay, replays_to, step, within_a_line }
 import ./src/report { Report }
 import ./src/reporter { Reporter }
-import ./src/source { Source }
 import ./src/tally { is_in_order, is_sound, tally_of }
 
 // Reads the output of one suite. Push the output as it arrives, and finish when the process ends.
 pub type Reader {
   parser: Parser,
   reporter: Reporter,
-  unfinished_line: List<u8>,
+  unfinished_line: LineBuffer,
   // All the chunks that `push` has been given, joined, and every event that it has returned.
   pub readonly output: ProofOnly<List<u8>> = proof_only([]),
   pub readonly delivered: ProofOnly<List<Event>> = proof_only([]),
@@ -34,7 +34,7 @@ pub data Ending { events: List<Event>, report: Report, verdict: Verdict }
 export fn Reader.new() -> Reader {
   claim result.output.is_empty() and result.delivered.is_empty()
 
-  Reader { parser: Parser.new(), reporter: Reporter.new(), unfinished_line: [] }
+  Reader { parser: Parser.new(), reporter: Reporter.new(), unfinished_line: LineBuffer.new() }
 }
 
 // Reads more output, and returns the events that it completes. A chunk may end anywhere, even
@@ -58,10 +58,19 @@ export fn Reader.push(edit self, chunk: [u8]) -> List<Event> {
 
     spec before = Step { parser: @parser, events }
     spec reporter = @reporter
-    proof within_a_line(done, rest[..end], @parser, reporter, @unfinished_line, @delivered + events)
-    @unfinished_line.extend(rest[..end])
+    spec line = @unfinished_line
+    @unfinished_line.add(rest[..end])
+    proof within_a_line(
+      done,
+      rest[..end],
+      @parser,
+      reporter,
+      line,
+      @unfinished_line,
+      @delivered + events,
+    )
     first = events.size
-    role = @parser.read_line(Source.of(@unfinished_line), edit events)
+    role = @parser.read_line(@unfinished_line.source(), edit events)
     @reporter.follow(role, events[first..], @parser.orphans())
     spec after = Step { parser: @parser, events, role }
     proof still_accounts(@parser, events, before.parser, before.events, @delivered)
@@ -79,8 +88,9 @@ export fn Reader.push(edit self, chunk: [u8]) -> List<Event> {
     rest = rest[end + 1..]
   }
 
-  proof within_a_line(done, rest, @parser, @reporter, @unfinished_line, @delivered + events)
-  @unfinished_line.extend(rest)
+  spec line = @unfinished_line
+  @unfinished_line.add(rest)
+  proof within_a_line(done, rest, @parser, @reporter, line, @unfinished_line, @delivered + events)
   @output = proof_only(@output + chunk)
   @delivered = proof_only(@delivered + events)
   events
@@ -106,7 +116,7 @@ export fn Reader.finish(take self, exit: Exit) -> Ending {
 
   claim if not old @unfinished_line.is_empty()
       and step(old @parser, old @unfinished_line, []) returns some(last) {
-    is_cut_off = exit is not :code(0) and (old @parser).counts(Source.of(old @unfinished_line).text)
+    is_cut_off = exit is not :code(0) and (old @parser).counts((old @unfinished_line).source().text)
     last.parser.delivers(results_in(result.events), results_in(last.events), 0)
       and result.verdict.passed
         == (last.parser.is_complete_and_passing() and exit.may_pass() and not is_cut_off)
@@ -152,7 +162,7 @@ export fn Reader.finish(take self, exit: Exit) -> Ending {
 
   var events = List<Event>()
   if not @unfinished_line.is_empty() {
-    role = @parser.read_unended_line(Source.of(@unfinished_line), exit, edit events)
+    role = @parser.read_unended_line(@unfinished_line.source(), exit, edit events)
     @reporter.follow(role, events, @parser.orphans())
     proof still_accounts(@parser, events, old @parser, [], @delivered)
   }

@@ -2,6 +2,7 @@
 // that chunks make no difference.
 
 import ./events { Event }
+import ./line_buffer { LineBuffer }
 import ./parser { Parser, Role, earlier_events_change_nothing }
 import ./reporter { Reporter }
 import ./source { Source }
@@ -10,31 +11,34 @@ import ./source { Source }
 pub spec data Replay {
   parser: Parser,
   reporter: Reporter,
-  unfinished_line: List<u8>,
+  unfinished_line: LineBuffer,
   events: List<Event>,
 }
 
-// This is only none if the reading would panic, or a line is longer than any List can be.
+// This is only none if the reading would panic.
 pub spec fn replay(output: [u8]) -> Replay? {
   byte = output.last() else return Replay {
     parser: Parser.new(),
     reporter: Reporter.new(),
-    unfinished_line: [],
+    unfinished_line: LineBuffer.new(),
     events: [],
   }
 
   before = try replay(output[..output.size - 1])
   if byte != '\n' {
-    return Replay { ..before, unfinished_line: before.unfinished_line + [byte] }
+    if added(before.unfinished_line, [byte]) returns some(unfinished_line) {
+      return Replay { ..before, unfinished_line }
+    }
+
+    return none
   }
 
-  if before.unfinished_line.size > 1 << 48 { return none }
   if step(before.parser, before.unfinished_line, []) returns some(next)
       and follow(before.reporter, next.role, next.events, next.parser) returns some(reporter) {
     return Replay {
       parser: next.parser,
       reporter,
-      unfinished_line: [],
+      unfinished_line: LineBuffer.new(),
       events: before.events + next.events,
     }
   }
@@ -47,7 +51,7 @@ pub spec fn replays_to(
   output: [u8],
   parser: Parser,
   reporter: Reporter,
-  line: [u8],
+  line: LineBuffer,
   events: [Event],
 ) -> Bool {
   opaque
@@ -59,8 +63,8 @@ pub data Step { parser: Parser, events: List<Event>, role: Role = :other }
 
 // Calls the real `Parser.read_line`, which a claim can't do itself. To a proof, the result is none
 // if that call doesn't return.
-pub fn step(from: Parser, line: [u8], earlier: [Event]) -> Step? {
-  step_on(from, Source.of(line), earlier)
+pub fn step(from: Parser, line: LineBuffer, earlier: [Event]) -> Step? {
+  step_on(from, line.source(), earlier)
 }
 
 pub fn step_on(from: Parser, source: Source, earlier: [Event]) -> Step? {
@@ -69,7 +73,13 @@ pub fn step_on(from: Parser, source: Source, earlier: [Event]) -> Step? {
   Step { parser: next, events, role }
 }
 
-// Calls the real `Reporter.follow` in the same way.
+// These call the real `LineBuffer.add` and `Reporter.follow` in the same way.
+pub fn added(to: LineBuffer, more: [u8]) -> LineBuffer? {
+  var next = copy to
+  next.add(more)
+  next
+}
+
 pub fn follow(from: Reporter, role: Role, events: [Event], parser: Parser) -> Reporter? {
   var next = copy from
   next.follow(role, events, parser.orphans())
@@ -81,21 +91,19 @@ pub proof fn within_a_line(
   more: [u8],
   parser: Parser,
   reporter: Reporter,
-  line: [u8],
+  line: LineBuffer,
+  longer: LineBuffer,
   events: [Event],
 ) {
   require replays_to(output, parser, reporter, line, events), not more.has('\n')
-  claim replays_to(output + more, parser, reporter, line + more, events)
-
-  if not more.is_empty() {
-    within_a_line(output, more[..more.size - 1], parser, reporter, line, events)
-  }
+  require added(line, more) == longer
+  claim replays_to(output + more, parser, reporter, longer, events)
 }
 
 // `before` and `after` are one push's, and `delivered` has the events of the pushes before it.
 pub proof fn ends_a_line(
   output: [u8],
-  line: List<u8>,
+  line: LineBuffer,
   before: Step,
   after: Step,
   reporter: Reporter,
@@ -106,7 +114,13 @@ pub proof fn ends_a_line(
   require step(before.parser, line, before.events) == after
   require before.events.size <= after.events.size
   require follow(reporter, after.role, after.events[before.events.size..], after.parser) == followed
-  claim replays_to(output + ['\n'], after.parser, followed, [], delivered + after.events)
+  claim replays_to(
+    output + ['\n'],
+    after.parser,
+    followed,
+    LineBuffer.new(),
+    delivered + after.events,
+  )
 
-  earlier_events_change_nothing(before.parser, Source.of(line), before.events)
+  earlier_events_change_nothing(before.parser, line.source(), before.events)
 }

@@ -1,7 +1,7 @@
 // Only the first 4,000 bytes of a line are shown, but what it means goes by all of it.
 
 import /src/events { Event, Excerpt, Heading, Plan }
-import /tap { Reader }
+import /tap { Ending, Reader }
 import ./helpers { read_all, report, results, verdict }
 
 fn marked(text: Str, left_out: Int) -> Text { "{text} (bytes left out: {left_out})" }
@@ -170,4 +170,17 @@ test "a description that's whole loses its `\{`, though the reason is cut" {
   output = "ok - a \{ # TODO {"b".repeat(5000)}\n    1..0\n}\n"
   expect results(output).map(each => (each.description, each.reason))
     == [("a", marked("b".repeat(3984), 1016))]
+}
+
+test "long lines are read the same in chunks of any size" {
+  output = "{" ".repeat(9000)}{"é".repeat(9000)}\r\nok {"a ".repeat(9000)}# SKIP\r\n1..1".bytes
+  var reader = Reader.new(), events = List<Event>()
+  for chunk in output.chunks(each(1, 7, 4000, 8192)) { events.append(reader.push(chunk)) }
+  ending = reader.finish(:code(0))
+  expect Ending { ..ending, events: events + ending.events } == read_all(output)
+}
+
+test "a cut counts exactly, wherever the line ends as the buffer fills" {
+  size = each(8190..=8194) + each(0, 8192 - 73)
+  expect stray_text("x".repeat(size) + each("\n", "\r\n")) == marked("x".repeat(4000), size - 4000)
 }
