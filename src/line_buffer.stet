@@ -41,18 +41,11 @@ pub fn LineBuffer.add(edit self, more: [u8]) {
 }
 
 // The line so far, without a carriage return at its end.
-pub fn LineBuffer.source(self) -> Source {
+pub inline fn LineBuffer.source(self) -> Source {
   line = @bytes.strip_suffix("\r") else @bytes
   size = @size - (@bytes.size - line.size)
-  limit = @indent + max_bytes
-  if size <= limit { return Source { text: line.utf8_lossy() } }
-
-  start = if @start.is_empty() { @bytes[..] } else { @start[..] }
-  end = start_of_char(start, limit)
-  Source {
-    text: @bytes[..@indent].utf8_lossy() + gist_of_bytes(@bytes[@indent..]),
-    cut: Cut { kept: start[..end].utf8_lossy(), left_out: size - end },
-  }
+  if size > @indent + max_bytes { return Source { text: @gist(), cut: @cut(size) } }
+  Source { text: line.utf8_lossy() }
 }
 
 pub fn LineBuffer.clear(edit self) {
@@ -60,6 +53,16 @@ pub fn LineBuffer.clear(edit self) {
   @indent = 0
   @bytes.clear()
   @start.clear()
+}
+
+fn LineBuffer.gist(self) -> Text {
+  @bytes[..@indent].utf8_lossy() + gist_of_bytes(@bytes[@indent..])
+}
+
+fn LineBuffer.cut(self, size: Int) -> Cut {
+  start = if @start.is_empty() { @bytes[..] } else { @start[..] }
+  end = start_of_char(start, @indent + max_bytes)
+  Cut { kept: start[..end].utf8_lossy(), left_out: size - end }
 }
 
 // This may split a character, but only ASCII has a part in what a line means.

@@ -398,6 +398,8 @@ pub fn Parser.read_line(edit self, source: Source, edit events: List<Event>) -> 
   if edit @block is some(block) {
     if block.is_closed_by(source.text) {
       @end_block(edit events)
+    } else if source.cut is none {
+      block.add_line(source.text)  // `shown` would copy it.
     } else {
       block.add_line(source.shown())
     }
