@@ -4,7 +4,7 @@
 must only panic explicitly
 
 import ./src/ancestry
-import ./src/events { Event, TestResult, entries_in, results_in, times_loose }
+import ./src/events { Event, TestResult, entries_in, go_on_from, results_in, times_loose }
 import ./src/line_buffer { LineBuffer }
 import ./src/numbering
 import ./src/parser { Exit, Parser, Verdict, still_accounts }
@@ -74,6 +74,7 @@ export fn Reader.push(edit self, chunk: [u8]) -> List<Event> {
     @reporter.follow(role, events[first..], @parser.orphans())
     spec after = Step { parser: @parser, events, role }
     proof still_accounts(@parser, events, before.parser, before.events, @delivered)
+    proof go_on_from(events, before.events, @delivered)
     proof ends_a_line(
       done + rest[..end],
       @unfinished_line,
@@ -167,11 +168,22 @@ export fn Reader.finish(take self, exit: Exit) -> Ending {
     proof still_accounts(@parser, events, old @parser, [], @delivered)
   }
 
+  prove @reporter.history.results == results_in(@delivered + events)
+  prove every text: Text {
+    @reporter.times(text) <= times_loose(@delivered + events, text)
+  }
+
   spec before = Step { parser: @parser, events }
   first = events.size
   verdict = @parser.finish(exit, edit events)
   @reporter.follow(:other, events[first..], @parser.orphans())
   proof still_accounts(@parser, events, before.parser, before.events, @delivered)
+  proof go_on_from(events, before.events, @delivered)
+  prove @reporter.history.results == results_in(@delivered + events)
+  prove every text: Text {
+    @reporter.times(text) <= times_loose(@delivered + events, text)
+  }
+
   spec read = entries_in(@delivered + events)
   proof tally.soundness_hides_nothing(read)
   Ending { events, report: @reporter.finish(verdict.passed), verdict }

@@ -68,6 +68,21 @@ pub spec fn times_loose(events: [Event], text: Text) -> Int {
   events.count(event => event is :stray(excerpt) | :comment(excerpt) and excerpt.text == text)
 }
 
+// `before` and `events` are one push's, and `earlier` has the events of the pushes before it.
+pub proof fn go_on_from(events: [Event], before: [Event], earlier: [Event]) {
+  spec added = events[before.size..]
+
+  require before.is_prefix_of(events)
+
+  claim results_in(earlier + events) == results_in(earlier + before) + results_in(added)
+  claim every text: Text {
+    times_loose(earlier + events, text)
+      == times_loose(earlier + before, text) + times_loose(added, text)
+  }
+
+  prove earlier + events == earlier + before + added
+}
+
 // Whether this is the parent that opened braces, as its subtest left it. Only a subtest that didn't
 // pass changes its outcome.
 pub spec fn TestResult.is_closing_of(self, parent: TestResult) -> Bool {

@@ -15,6 +15,8 @@ const last_kept = 8
 
 // Returns a short text that means what this start of a line does, whatever comes after it.
 pub fn gist_of(text: Str) -> Text {
+  claim result.size <= 4200
+
   body = text.trim_start()
   indent = text.size - body.size
   margin = text.first_bytes(min(indent, source.max_bytes + indent % indent_per_level))

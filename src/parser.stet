@@ -218,9 +218,10 @@ pub spec fn Parser.follows(self, events: [Event], was: Parser, before: [Event]) 
 pub fn Parser.read_line(edit self, source: Source, edit events: List<Event>) -> Role {
   spec was = old self
   spec text = source.text
-  spec line = syntax.read(source)
+  spec line = syntax.parse(text)
+  spec shown = syntax.read(source)
   spec depth = line.indent / 4
-  spec counted = if was.is_reading_tap() { line.kind } else { Kind.stray }
+  spec counted = if was.is_reading_tap() { shown.kind } else { Kind.stray }
   spec opens = was.is_reading_tap() and was.opens_braces(line)
   spec closes = was.is_reading_tap() and was.closes_braces(line)
   spec ends_subtest = closes or (counted is :test_line(_) and not was.braces.are_open_at(depth))
@@ -234,7 +235,7 @@ pub fn Parser.read_line(edit self, source: Source, edit events: List<Event>) -> 
   claim if was.block is none and @block is some(block) {
     block.line == @line
       and block.margin == text.cut('-').0
-      and line.kind is :block_start(header)
+      and shown.kind is :block_start(header)
       and block.text == if header == "" { "" } else { header + "\n" }
   }
 
@@ -289,7 +290,7 @@ pub fn Parser.read_line(edit self, source: Source, edit events: List<Event>) -> 
       and was.pending is some(before)
       and now.is_same_result(before)
       and now.block == before.block
-      and now.comments == before.comments + was.comments_on(line)
+      and now.comments == before.comments + was.comments_on(shown)
   }
 
   // Only its own line lets a result open braces.

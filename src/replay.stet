@@ -2,7 +2,7 @@
 // that chunks make no difference.
 
 import ./events { Event }
-import ./line_buffer { LineBuffer }
+import ./line_buffer { LineBuffer, chunks_leave_no_trace }
 import ./parser { Parser, Role, earlier_events_change_nothing }
 import ./reporter { Reporter }
 import ./source { Source }
@@ -96,8 +96,22 @@ pub proof fn within_a_line(
   events: [Event],
 ) {
   require replays_to(output, parser, reporter, line, events), not more.has('\n')
-  require added(line, more) == longer
+  require longer.whole == line.whole + more
   claim replays_to(output + more, parser, reporter, longer, events)
+
+  only_the_line_grows(output, more)
+  if replay(output + more) is some(state) { chunks_leave_no_trace(state.unfinished_line, longer) }
+}
+
+proof fn only_the_line_grows(output: [u8], more: [u8]) {
+  require not more.has('\n')
+  claim if replay(output + more) is some(after) {
+    replay(output) is some(before)
+      and after == Replay { ..before, unfinished_line: after.unfinished_line }
+      and after.unfinished_line.whole == before.unfinished_line.whole + more
+  }
+
+  if not more.is_empty() { only_the_line_grows(output, more[..more.size - 1]) }
 }
 
 // `before` and `after` are one push's, and `delivered` has the events of the pushes before it.

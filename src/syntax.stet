@@ -108,8 +108,28 @@ pub fn parse(text: Str) -> Line {
   Line { indent, kind: kind_of(body, is_on_a_level) }
 }
 
+// Whether the two are the same, apart from their text.
+spec fn Kind.means(self, other: Kind) -> Bool {
+  match self {
+    :test_line(one) => other is :test_line(line)
+      and (one.is_ok, one.number, one.ends_in_brace)
+        == (line.is_ok, line.number, line.ends_in_brace)
+      and (one.directive is none) == (line.directive is none)
+      and (one.directive is some(:todo(_))) == (line.directive is some(:todo(_)))
+    :plan(one) => other is :plan(plan) and one.count == plan.count
+    :heading(_) => other is :heading(_)
+    :comment(_) => other is :comment(_)
+    :bail_out(_) => other is :bail_out(_)
+    :block_start(_) => other is :block_start(_)
+    else => self == other
+  }
+}
+
 // What the whole line means, with only the text that's shown.
 pub fn read(source: Source) -> Line {
+  claim result.indent == parse(source.text).indent and result.kind.means(parse(source.text).kind)
+  claim if source.cut is none { result == parse(source.text) }
+
   line = parse(source.text)
   cut = source.cut else return line
   Line { indent: line.indent, kind: with_cut(line.kind, cut) }
