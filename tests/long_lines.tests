@@ -184,3 +184,25 @@ test "a cut counts exactly, wherever the line ends as the buffer fills" {
   size = each(8190..=8194) + each(0, 8192 - 73)
   expect stray_text("x".repeat(size) + each("\n", "\r\n")) == marked("x".repeat(4000), size - 4000)
 }
+
+// Takes a character at a time, as the rule is worded.
+fn slow_cut(line: Str) -> Text {
+  var kept = "", counted = 0
+  for char in line.chars {
+    if counted > 0 or char is not ' ' | '\t' { counted += char.utf8_size() }
+    if counted > 4000 { return marked(kept, line.size - kept.size) }
+    kept.push_char(char)
+  }
+
+  kept
+}
+
+test "any text near the limit is cut as a slow model does it" (text: Text, room: u8) {
+  body = "{"x".repeat(3990 - room % 16)}{text.replace("\n", "")}."
+  expect stray_text("\t {body}\n") == slow_cut("\t {body}")
+  expect results("ok\n# {body}\r\n")[0].comments == [slow_cut("# {body}")[2..]]
+  expect results("ok\n  ---\n   {body}")[0].block == slow_cut("   {body}")[2..] + "\n"
+
+  words = body.replace("#", "").replace(`\`, "")
+  expect results("ok 1 {words}\n")[0].description == slow_cut("ok 1 {words}")[5..]
+}
