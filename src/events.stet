@@ -79,8 +79,6 @@ pub proof fn go_on_from(events: [Event], before: [Event], earlier: [Event]) {
     times_loose(earlier + events, text)
       == times_loose(earlier + before, text) + times_loose(added, text)
   }
-
-  prove earlier + events == earlier + before + added
 }
 
 // Whether this is the parent that opened braces, as its subtest left it. Only a subtest that didn't

@@ -42,11 +42,6 @@ proof fn holds_what_fits(body: [u8], more: [u8]) {
   if not more.is_empty() { holds_what_fits(body, more[..more.size - 1]) }
 }
 
-pub proof fn chunks_leave_no_trace(one: LineBuffer, other: LineBuffer) {
-  require one.whole == other.whole
-  claim one == other
-}
-
 pub fn LineBuffer.new() -> LineBuffer {
   claim result.whole.is_empty()
 
@@ -59,11 +54,7 @@ pub fn LineBuffer.add(edit self, more: [u8]) {
   claim @whole == old @whole + more
 
   var rest = more
-  while not rest.is_empty() {
-    invariant @whole + rest == old @whole + more
-
-    rest = rest[@add_some(rest)..]
-  }
+  while not rest.is_empty() { rest = rest[@add_some(rest)..] }
 }
 
 // Makes room if it's full, adds as much as fits, and returns how much that was.
@@ -75,23 +66,21 @@ fn LineBuffer.add_some(edit self, more: [u8]) -> Size {
   if @indent == @bytes.size { @indent += more.skip(0, blanks) }
   if @bytes.size == @indent + capacity {
     if @start.is_empty() { @start = @bytes }
-    prove @bytes[@indent..] == held(body)
     gist = gist_of_bytes(@bytes[@indent..])
     @bytes.truncate(@indent)
     @bytes.extend(gist)
-    prove held(body + [more[0]]) == gist.bytes + [more[0]]
   }
 
   part = more.first_items(@indent + capacity - @bytes.size)
   @bytes.extend(part)
   @size = Size.of(@size + part.size) else panic("no line has 2^56 bytes")
   @whole = proof_only(@whole + part)
-  proof if old @indent == old @size {} else if (old @bytes).size == @indent + capacity {
+
+  // If it was full, the first byte is the one that made it take a gist.
+  proof if (old @bytes).size == @indent + capacity {
     holds_what_fits(body + [more[0]], part[1..])
-    prove @whole[@indent..] == body + [more[0]] + part[1..]
-  } else {
+  } else if old @indent < old @size {
     holds_what_fits(body, part)
-    prove @whole[@indent..] == body + part
   }
 
   part.size

@@ -2,7 +2,7 @@
 // that chunks make no difference.
 
 import ./events { Event }
-import ./line_buffer { LineBuffer, chunks_leave_no_trace }
+import ./line_buffer { LineBuffer }
 import ./parser { Parser, Role, earlier_events_change_nothing }
 import ./reporter { Reporter }
 import ./source { Source }
@@ -100,7 +100,6 @@ pub proof fn within_a_line(
   claim replays_to(output + more, parser, reporter, longer, events)
 
   only_the_line_grows(output, more)
-  if replay(output + more) is some(state) { chunks_leave_no_trace(state.unfinished_line, longer) }
 }
 
 proof fn only_the_line_grows(output: [u8], more: [u8]) {
