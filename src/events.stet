@@ -33,6 +33,9 @@ pub fn TestResult.may_open_braces(self, line: TestLine) -> Bool {
 
 // The result once it has opened braces. A description that was cut ends with its mark, and stays.
 pub fn TestResult.without_brace(self) -> TestResult {
+  claim result == TestResult { ..self, description: result.description }
+  claim if syntax.before_brace(@description) is some(name) { result.description == name }
+
   TestResult { ..self, description: syntax.before_brace(@description) else @description }
 }
 
