@@ -36,3 +36,26 @@ README.md doesn't warn of the first three.
 6. **A failure can lose its explanation.** With `1..2`, `not ok 1`, `why: x`, `ok 2`, the report leaves out `why: x`.
 7. **Some output still takes a lot of memory.** A stray line that begins with 200 MB of spaces takes 766 MB through the runner. Two million comments after one `ok` take 245 MB.
 8. **The sample runner outwaits a suite that has ended,** for as long as a process that the suite left behind holds its output open.
+
+## 2027-01-07, second review, at 5bc875f
+**No bug found.** This one looked at what the first left out: known answers, output that stops early, the Rust calls and the runner.
+
+### What I tried
+- 200,000 trees of tests built from known answers, with both kinds of subtest, escapes, shuffled or absent numbers, stray text, blocks and CR LF. The results, their diagnostics, the subtests' counts, `pending()`, the verdict and the report's entries were all right.
+- 2.7 million runs of those trees cut short at a byte, and 194,000 with a result, plan or `}` dropped or repeated. The only ones that passed did so as NOTES.md says: an unended `ok` with exit code 0, a `{` or heading with no subtest after it, or a spare `}`.
+- The crate with 100,000 readers at once, 32 threads, a reader moved between threads, a 64 KB stack, 300,000 readers finished or dropped, empty and one-byte chunks, and one chunk of 4.4 GB. No answer changed, and nothing leaked.
+- Live Perl suites with Test.pm, forks, threads and a nested bail-out, and Node suites with timeouts, failing hooks, filters, late subtests and an early exit.
+- The runner on its own output, on one suite printed twice, on a suite that closes its output or hangs, and on buffered C and Python. README.md's Rust example prints what it says.
+
+### For the owner to decide
+README.md doesn't warn of any of these.
+
+1. **The sample runner never shows a failure that comes just before a hang.** Run `timeout 2 tap-run sh -c 'printf "1..2\nnot ok 1 - db\n# refused\n"; exec sleep 4'`. It prints nothing at all, since the result is waiting for more diagnostics. SIGINT loses it too, with the report and the verdict. Should the runner show `pending()` while a suite is quiet, or finish when it's interrupted?
+2. **A comment printed before a failure goes to the test before it.** With `1..2`, `ok 1`, `# checking sum: got 2, want 3`, `not ok 2 - sum`, the comment is #1's, and #2's entry is empty. This is the first review's third gap, but it hits any suite that explains a test before giving its result.
+3. **Calling `pending()` after every line can take minutes.** With `ok 1` and then 20,000 comments, pushed a line at a time, it takes 13 s, and with 50,000 it takes 112 s. Without those calls, that's 16 ms. Only its doc comment says that it's meant for a quiet suite. It also leaves out the lines of a block that's still open.
+4. **A suite that buffers its output loses its results when it crashes.** A C program that `puts` `1..3`, `ok 1` and `not ok 2` and then aborts gets `FAIL: ran 0; no plan was printed; killed by signal 6`. With `--merge`, a buffered Python suite's diagnostics on standard error come before all of its results. No reader of a pipe can help that, but README.md could tell suites to flush each line.
+5. **A suite that's skipped whole passes without saying so.** For `1..0 # SKIP no database`, the runner prints only `PASS: planned 0, ran 0`. The reason is in the data, but not in the verdict's text.
+6. **More places where `prove` disagrees.**
+   - `1..1`, `ok 1`, `not ok: cleanup` passes here, with the last line as stray text, and fails in `prove`.
+   - Test.pm prints its expected failures in the plan, as in `1..3 todo 2;`, `ok 1`, `not ok 2`, `ok 3`. `prove` passes that. Here it's `FAIL: ran 3; #2 failed; no plan was printed`.
+   - Test::More subtests that run at once in forked processes, under Test2::IPC, mix their lines. `prove` passes them, and here they fail with duplicate numbers.
