@@ -1,6 +1,6 @@
 import /src/events { Heading }
 import /src/summary { Outcome, Unfinished }
-import ./helpers { read_all, results, verdict }
+import ./helpers { read_all, report, results, verdict }
 
 // The outcome of a parent's line, after a subtest of one result.
 fn parent_outcome(child: Str, parent: Str) -> Outcome {
@@ -17,6 +17,32 @@ test parent_outcome {
   "not ok", "not ok # TODO" => :expected_failure
   "ok 2", "ok"              => :failed
   "ok 2", "not ok # TODO"   => :failed
+}
+
+// The same subtest in braces and before its parent's line, which says `ok … # TODO`.
+fn under_a_todo(child: Str, plan: Str) -> Text {
+  subtest = "    {child}\n    {plan}\n"
+  each("ok 1 - t \{ # TODO later\n{subtest}}\n1..1\n", "{subtest}ok 1 - t # TODO later\n1..1\n")
+}
+
+test "a TODO parent that says ok is an expected failure if its subtest has a failure" {
+  output = under_a_todo("not ok 1 - x # ", "1..1")
+  expect results(output).map(each => (each.description, each.outcome, each.reason))
+    == [("x #", :failed, none), ("t", :expected_failure, "later")]
+  expect report(output) == ""
+  expect verdict(output) == "PASS: planned 1, ran 1"
+}
+
+test "a TODO parent that says ok excuses no bad plan" {
+  output = under_a_todo("not ok 1 - x # ", "1..2")
+  expect results(output)[1].outcome == :failed
+  expect not read_all(output).verdict.passed
+}
+
+test "a TODO parent that says ok is an unexpected pass if its subtest has no failure" {
+  output = under_a_todo(each("ok 1 - x", "not ok 1 - x # TODO"), "1..1")
+  expect results(output)[1].outcome == :unexpected_pass
+  expect verdict(output) == "PASS: planned 1, ran 1"
 }
 
 test "a failure fails every level above it, and none of the tests beside it" {
