@@ -100,6 +100,14 @@ pub spec fn Nesting.has_bad_numbers_below(self, depth: Int) -> Bool {
   }
 }
 
+// Whether this parent's subtest, which is still open, ends with a problem in it or further down.
+spec fn Nesting.has_problems_under(self, parent: TestResult) -> Bool {
+  summary = parent.subtest else return false
+  not summary.problems.is_empty() or any subtest in @subtests {
+    subtest.depth > parent.depth and not subtest.broken.is_empty()
+  }
+}
+
 // Whether the innermost suite is at this depth, and has a failure and a problem.
 pub spec fn Nesting.has_just_abandoned_at(self, depth: Int) -> Bool {
   @depth() == depth and not @innermost().failed.is_empty() and not @innermost().problems.is_empty()
@@ -143,24 +151,21 @@ pub fn Nesting.set_plan(edit self, plan: PlanLine, depth: Size, line: Int) {
 // Counts a result, which is the parent of the subtest before it, if there is one. A result that may
 // open braces is left for `count`, `close_braces` or `abandon_braces`.
 pub fn Nesting.record(edit self, test_line: TestLine, depth: Size, line: Int) -> TestResult {
-  spec expects_to_fail = not test_line.is_ok and test_line.directive is some(:todo(_))
+  spec is_todo = test_line.directive is some(:todo(_))
 
-  claim if (old self).has_failure_below(depth) { result.outcome == :failed or expects_to_fail }
+  claim if (old self).has_failure_below(depth) or not test_line.is_ok {
+    result.outcome == :failed or (is_todo and result.outcome == :expected_failure)
+  }
+
   claim if (old self).has_bad_numbers_below(depth) { result.outcome == :failed }
-  claim if not test_line.is_ok { result.outcome == :failed or expects_to_fail }
 
   // A line that says ok is only failed for a subtest that didn't pass.
   claim if test_line.is_ok and result.outcome == :failed {
     result.subtest is some(summary) and not summary.passed()
   }
 
-  // One that says `not ok … # TODO` is only failed for problems in its subtest or further down, and
-  // not for failures.
-  claim if expects_to_fail and result.outcome == :failed {
-    result.subtest is some(summary)
-      and (not summary.problems.is_empty()
-        or any subtest in old @subtests { subtest.depth > depth and not subtest.broken.is_empty() })
-  }
+  // A TODO is never failed for a failure, whether it says ok or not ok.
+  claim if is_todo and result.outcome == :failed { (old self).has_problems_under(result) }
 
   // The result is counted in the suite at its depth, so a failure carries on upward.
   claim @depth() == depth
@@ -228,6 +233,9 @@ pub fn Nesting.close_braces(edit self, take parent: TestResult) -> TestResult {
   }
 
   claim if (old self).has_bad_numbers_below(parent.depth) { result.outcome == :failed }
+  claim if parent.outcome.is_todo() and result.outcome == :failed {
+    (old self).has_problems_under(result)
+  }
 
   // Nothing is left of the subtest for the next result to take.
   claim @depth() == parent.depth

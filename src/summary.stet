@@ -11,6 +11,8 @@ pub type Outcome =
   | expected_failure  // `not ok … # TODO`
   | unexpected_pass   // `ok … # TODO`, which doesn't fail the suite
 
+pub spec fn Outcome.is_todo(self) -> Bool { self is :expected_failure | :unexpected_pass }
+
 // How many of a suite's own results had each outcome.
 pub data Counts {
   passed: Int = 0,

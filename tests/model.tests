@@ -75,7 +75,8 @@ fn Case.is_well_formed(self) -> Bool {
 fn Case.outcome(self) -> Outcome {
   subtest = @subtest else return @status.outcome
   if not @is_well_formed() { return :failed }
-  if subtest.has_failure() and @status != :todo { :failed } else { @status.outcome }
+  if not subtest.has_failure() { return @status.outcome }
+  if @status is :todo | :bonus { :expected_failure } else { :failed }
 }
 
 fn Tree.has_failure(self) -> Bool { @cases.any(case => case.outcome() == :failed) }
@@ -230,7 +231,8 @@ test "output that stops inside braces fails their parent, even a TODO" (generate
 
   lines = subtest.lines()
   printed = lines[..Int(cut) % lines.size + 1].join("\n")
-  output = "1..1\n{each(`ok 1 - a {`, `not ok 1 - a { # TODO`)}\n{printed}\n"
+  opening = each(`ok 1 - a {`, `not ok 1 - a { # TODO`, `ok 1 - a { # TODO`)
+  output = "1..1\n{opening}\n{printed}\n"
   expect results(output).last() is some(parent) and parent.line == 2 and parent.outcome == :failed
   expect not read_all(output).verdict.passed
 }

@@ -13,10 +13,11 @@ test parent_outcome {
   "not ok # TODO", "ok"     => :passed
   "not ok", "ok"            => :failed
   "not ok", "ok # SKIP"     => :failed
-  "not ok", "ok # TODO"     => :failed
+  "not ok", "ok # TODO"     => :expected_failure
   "not ok", "not ok # TODO" => :expected_failure
   "ok 2", "ok"              => :failed
   "ok 2", "not ok # TODO"   => :failed
+  "not ok 2", "ok # TODO"   => :failed
 }
 
 // The same subtest in braces and before its parent's line, which says `ok … # TODO`.
