@@ -5,7 +5,7 @@ None.
 
 ## Rules that must always hold
 1. A suite with missing or duplicate test numbers never passes, even if every line says ok.
-2. An unexpected failure in a subtest fails its parent.
+2. An unexpected failure in a subtest fails its parent, and the suite, unless it's under a parent that's marked TODO. No TODO excuses missing or duplicate numbers.
 3. Text inside a diagnostic block is never a result, a closing brace or a wrongly indented failure.
 4. A suite that dies early never passes, and the verdict says which tests are missing.
 5. Each result is delivered once, in order, with its own diagnostics, as soon as they're complete. A parent comes after its subtest's results, even if its line came first.
@@ -26,9 +26,9 @@ None.
 - Numbers may come in any order. A result with no number goes by its position in its suite. Any digits right after `ok` are its number, even in `ok 64-bit sums`.
 - Every subtest needs a plan and a parent's result. `1..0` with no results passes.
 - A result isn't a subtest's parent if a plan or a heading at its own level comes between them. The subtest then has no parent, which fails the suite, and that result keeps its own outcome.
-- A parent that says `not ok … # TODO` is an expected failure even if its subtest has plain failures, as Perl prints them. No other parent excuses a failure, and no parent excuses a bad plan or bad numbers at any depth below it.
+- A parent that says `not ok … # TODO` is an expected failure even if its subtest has plain failures, as Perl prints them. One that says `ok … # TODO`, and whose subtest has a failed result, is treated exactly as if it said `not ok … # TODO`. No other parent excuses a failure, and no parent excuses a bad plan, bad numbers or unclosed braces at any depth below it.
 - `not ok … # SKIP` is a failure, though Node prints it for a test that skips and then throws, and passes that test.
-- `ok … # TODO` is an unexpected pass, which doesn't fail the suite.
+- `ok … # TODO` is an unexpected pass, unless its subtest didn't pass. An unexpected pass doesn't fail the suite.
 - Only the first `#` that begins a word can begin a directive, which is TODO, SKIP, SKIPPED or SKIPPING in any case, followed by a blank, a colon or the end of the line. So `# TODO(ann)` and `# SKIP, no db` are part of the description.
 - A comment belongs to the result before it if it's at that result's level, and the result isn't complete yet. Its text is all of it that's kept, apart from the `#` and one space after it.
 - Stray text is delivered at once, and so can overtake a result that's waiting for diagnostics. Every event has its line number.

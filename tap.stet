@@ -133,7 +133,7 @@ export fn Reader.finish(take self, exit: Exit) -> Ending {
   claim if result.verdict.passed { is_sound(entries) }
 
   // So it never passes with a number missing or repeated, or with a failure at any depth that isn't
-  // followed by a shallower `not ok … # TODO`.
+  // followed by a shallower expected failure.
   claim if result.verdict.passed {
     suite.planned is some(planned) and numbering.fulfill(tally.top_numbers(entries), planned)
   }

@@ -12,7 +12,8 @@ pub data TestResult {
   number: Int,
   // This leaves out a `{` that opened its subtest.
   description: Text,
-  // This is `failed` if its subtest failed or never finished, even where the line says `ok`.
+  // This is `failed` if its subtest failed or never finished, even where the line says `ok`. A TODO
+  // whose subtest only has failures against it is an `expected_failure`.
   outcome: Outcome,
   // What follows SKIP or TODO, if the line has either.
   reason: Text?,
@@ -84,12 +85,20 @@ pub proof fn go_on_from(events: [Event], before: [Event], earlier: [Event]) {
   }
 }
 
-// Whether this is the parent that opened braces, as its subtest left it. Only a subtest that didn't
-// pass changes its outcome.
+// Whether a line with its `own` outcome may have come to this one. Only a subtest that didn't pass
+// changes it, and only a TODO becomes an expected failure.
+spec fn TestResult.may_come_from(self, own: Outcome) -> Bool {
+  if @outcome == own { return true }
+  summary = @subtest else return false
+  (@outcome == :failed and not summary.passed())
+    or (@outcome == :expected_failure and own.is_todo() and not summary.failed.is_empty())
+}
+
+// Whether this is the parent that opened braces, as its subtest left it.
 pub spec fn TestResult.is_closing_of(self, parent: TestResult) -> Bool {
   self == TestResult { ..parent, outcome: @outcome, subtest: @subtest }
-    and @subtest is some(summary)
-    and (@outcome == parent.outcome or (@outcome == :failed and not summary.passed()))
+    and @subtest is not none
+    and @may_come_from(parent.outcome)
 }
 
 // Whether this is the parent that opened braces, failed because they were never closed.
@@ -102,7 +111,7 @@ pub spec fn TestResult.is_same_result(self, other: TestResult) -> Bool {
   self == TestResult { ..other, comments: @comments, block: @block }
 }
 
-// Whether this result says what its line said. Only a subtest that didn't pass changes its outcome.
+// Whether this result says what its line said, as its subtest left it.
 pub spec fn TestResult.says(self, line: TestLine) -> Bool {
   own: Outcome = match line.directive {
     none => if line.is_ok { :passed } else { :failed }
@@ -110,7 +119,7 @@ pub spec fn TestResult.says(self, line: TestLine) -> Bool {
     some(:todo(_)) => if line.is_ok { :unexpected_pass } else { :expected_failure }
   }
 
-  (@outcome == own or (@outcome == :failed and @subtest is some(summary) and not summary.passed()))
+  @may_come_from(own)
     and (line.number is not :given(number) or @number == number)
     and @description == line.description
     and if line.directive is some(:skip(why) | :todo(why)) {

@@ -295,11 +295,12 @@ fn Nesting.count_parent(edit self, take parent: TestResult, take subtest: Ended)
   parent
 }
 
-// A failure in a subtest is only expected if the parent's line says `not ok … # TODO`. Nothing
-// excuses a broken subtest, however far down it is.
+// A failure in a subtest is only expected if the parent is a TODO, which some tools still print as
+// `ok`. Nothing excuses a broken subtest, however far down it is.
 fn outcome_with(own: Outcome, ended: Ended) -> Outcome {
   if not ended.broken.is_empty() { return :failed }
-  if ended.summary.passed() or own == :expected_failure { own } else { :failed }
+  if ended.summary.passed() { return own }
+  if own is :expected_failure | :unexpected_pass { :expected_failure } else { :failed }
 }
 
 fn Nesting.end_subtest_of(edit self, parent: TestLine, depth: Size, line: Int) -> Ended? {

@@ -336,7 +336,7 @@ pub fn Parser.read_line(edit self, source: Source, edit events: List<Event>) -> 
     @suites.is_broken()
   }
 
-  // An unexpected failure in a subtest fails its parent, unless that says `not ok … # TODO`.
+  // An unexpected failure in a subtest fails its parent, unless that's a TODO.
   claim if ends_subtest and was.has_failure_below(depth) {
     @pending?.outcome is some(:failed | :expected_failure)
   }

@@ -8,8 +8,8 @@ pub type Outcome =
   | passed
   | failed
   | skipped
-  | expected_failure  // `not ok … # TODO`
-  | unexpected_pass   // `ok … # TODO`, which doesn't fail the suite
+  | expected_failure  // `not ok … # TODO`, or `ok … # TODO` if its subtest has a failure
+  | unexpected_pass   // Any other `ok … # TODO`, which doesn't fail the suite
 
 pub spec fn Outcome.is_todo(self) -> Bool { self is :expected_failure | :unexpected_pass }
 
