@@ -1,7 +1,7 @@
 // The report of what failed, which comes with the verdict.
 
 import /src/events { Excerpt }
-import ./helpers { read_all, report, verdict }
+import ./helpers { read_all, report, results, verdict }
 
 test "a failure has an entry with its path and diagnostics, and so has each parent" {
   output = """
@@ -336,4 +336,57 @@ test "an excused failure's late comments are left out, and an expected failure h
   excused = "    1..1\n    not ok\n      ---\n      ...\n    # one\n"
   expect report("not ok\n{excused}not ok # TODO\n  ---\n  ...\n# two\nnot ok\n")
     == "failed: #1 (line 1)\nfailed: #3 (line 11)\n  # two\n"
+}
+
+test "a comment after a pass is the last output of a suite that dies" {
+  output = "1..2\n{each("ok 1", "ok 1 # SKIP", "ok 1 # TODO", `ok 1 {`)}\n# cannot reach db\n"
+  expect results(output)[0].comments == ["cannot reach db"]
+  expect verdict(output, :code(1)) == "FAIL: planned 2, ran 1; no result for #2; exited with code 1"
+  expect report(output, :code(1)) == "last output:\n  # cannot reach db\n"
+}
+
+test "a pass's comments are the next result's output, unlike a failure's or an expected one's" {
+  output = """
+    1..4
+    ok 1
+    # checking sum
+    debug: lhs=1
+    # want 3
+    not ok 2 - sum
+    # got 2
+    not ok 3 # TODO
+    # known
+    not ok 4 - last
+
+    """
+
+  expect report(output) == """
+    failed: #2 sum (line 6)
+      # checking sum
+      ? debug: lhs=1
+      # want 3
+      | got 2
+    failed: #4 last (line 10)
+
+    """
+}
+
+test "a passing parent's comments are only output if they come after its `}`" {
+  output = "ok \{\n# before\nx\n    1..0\n}\n# after\nnot ok\n"
+  expect results(output)[0].comments == ["before", "after"]
+  expect report(output) == "failed: #2 (line 7)\n  # after\n"
+
+  // Nor do they push out any of the output that the subtest's first result gets.
+  expect report("ok \{\nx\n{numbered("# note", 1, 60)}    not ok\n")
+    .starts_with("failed: #1 > #1 (line 63)\n  ? x\nfailed: #1 (line 1)\n  | note 1\n")
+}
+
+test "a pass's comments count toward the 50 lines, in their order among stray lines" {
+  notes = each(0, 1, 49, 50, 51, 120)
+  steps = each(1, 49, 50, 51, 120)
+  output = "ok\n{numbered("# a", 1, notes)}{numbered("b", 1, steps)}{numbered("# c", 1, 30)}"
+  all = (numbered("  # a", 1, notes) + numbered("  ? b", 1, steps) + numbered("  # c", 1, 30))
+  lines = all.lines()
+  count = if lines.size > 50 { "  (lines left out: {lines.size - 50})\n" } else { "" }
+  expect report(output) == "last output:\n{count}{lines.last_items(50).join("\n")}\n"
 }
