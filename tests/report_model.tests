@@ -14,6 +14,8 @@ table Kind    | text: Str                    | is_result: Bool | divides: Bool {
   not_ok      | "not ok - t@"                | true            | false
   with_block  | "not ok\n  ---\n  b@\n  ..." | true            | false
   todo        | "not ok - t@ # TODO"         | true            | false
+  skip        | "ok - t@ # SKIP"             | true            | false
+  bonus       | "ok - t@ # TODO"             | true            | false
   parent      | `ok - t@ {`                  | true            | false
   todo_parent | `not ok - t@ { # TODO`       | true            | false
   brace       | "}"                          | false           | false
@@ -30,10 +32,13 @@ type Depth = Int where 0 <= it <= 3
 // These add what lines that are picked one at a time seldom come to.
 type Piece =
   | line(Depth, Kind)
-  | flood             // 30 stray lines
-  | excusable(Depth)  // A whole subtest with a failure, and then a TODO.
+  | flood               // 30 stray lines
+  | notes(Depth, Kind)  // A line, and then 30 comments with a stray line among them.
+  | excusable(Depth)    // A whole subtest with a failure, and then a TODO.
   // The start of a subtest in braces with a failure, and whether it's a TODO.
   | braces(Depth, Bool)
+  // A whole subtest in braces, with comments before it and after its `}`, and whether it passes.
+  | noted_braces(Depth, Bool)
 
 type Pieces = List<Piece> where it.size <= 24
 
@@ -43,6 +48,10 @@ fn Piece.lines(self) -> List<Line> {
   match self {
     :line(depth, kind) => [Line { depth, kind }]
     :flood => List.filled(30, Line { depth: 0, kind: :stray })
+    :notes(depth, kind) => {
+      comments = List.filled(15, Line { depth, kind: :comment })
+      [Line { depth, kind }] + comments + [Line { depth, kind: :stray }] + comments
+    }
     :excusable(depth) => [
       Line { depth: depth + 1, kind: :plan },
       Line { depth: depth + 1, kind: :with_block },
@@ -54,6 +63,15 @@ fn Piece.lines(self) -> List<Line> {
       Line { depth: depth + 1, kind: :plan },
       Line { depth: depth + 1, kind: :not_ok },
       Line { depth, kind: :stray },
+    ]
+    :noted_braces(depth, passes) => [
+      Line { depth, kind: :parent },
+      Line { depth, kind: :comment },
+      Line { depth: depth + 1, kind: :plan },
+      Line { depth: depth + 1, kind: if passes { :ok } else { :not_ok } },
+      Line { depth: depth + 1, kind: :comment },
+      Line { depth, kind: :brace },
+      Line { depth, kind: :comment },
     ]
   }
 }
@@ -109,14 +127,31 @@ fn Run.owner_of(self, line: Int) -> Int? {
   none
 }
 
-fn Run.output_of(self, owner: Int?) -> Output {
-  lines = @events.filter_map(event => match event {
-    :stray(stray) if @owner_of(stray.line) == owner => some(OutputLine.stray(stray))
-    :comment(comment) if @late_for(comment) is none and @owner_of(comment.line) == owner =>
-      some(OutputLine.comment(comment))
-    else => none
+// The comments of a result that count as if they were loose.
+fn Run.loosened(self, result: TestResult) -> List<Excerpt> {
+  if result.outcome is not :passed | :skipped | :unexpected_pass { return [] }
+  opened_braces = result.subtest?.line == result.line
+  result.comments.filter_map(text => {
+    line = text.trim_prefix("c").to_int() else panic("a comment has its line's number")
+    is_after_brace = @lines.any((at, each) => result.line < at < line and each.kind == :brace)
+    if is_after_brace or not opened_braces { Excerpt { line, text } } else { none }
   })
+}
 
+// Every line of output, in order, with the line of the result that it goes to.
+fn Run.output_lines(self) -> List<(Int?, OutputLine)> {
+  strays = @events.filter_map(event => if event is :stray(stray) { stray } else { none })
+  loose = @events.filter_map(event => if event is :comment(comment) { comment } else { none })
+  comments = (loose + @results.flat_map(result => @loosened(result))).filter(
+    comment => @late_for(comment) is none
+  )
+  lines = strays.map(stray => (stray.line, OutputLine.stray(stray)))
+    + comments.map(comment => (comment.line, OutputLine.comment(comment)))
+  lines.sorted_by(((number, _)) => number).map(((number, line)) => (@owner_of(number), line))
+}
+
+fn output_of(owner: Int?, all: [(Int?, OutputLine)]) -> Output {
+  lines = all.filter_map(((its_owner, line)) => if its_owner == owner { line } else { none })
   Output { left_out: max(lines.size - 50, 0), lines: copy lines.last_items(50) }
 }
 
@@ -141,6 +176,7 @@ fn Run.parents_of(self, at: Int, depth: Int) -> List<TestResult> {
 
 // The entries, each with the results in its path, but not the subtests that have no parent.
 fn Run.entries(self) -> List<(Failure, List<TestResult>)> {
+  output_lines = @output_lines()
   var entries = List<(Failure, List<TestResult>)>()
   for at, event in @events {
     :result(result) = event else continue
@@ -153,7 +189,7 @@ fn Run.entries(self) -> List<(Failure, List<TestResult>)> {
       path: tests.map(each => {
         PathStep.test(TestName { number: each.number, description: each.description })
       }),
-      output: @output_of(result.line),
+      output: output_of(result.line, output_lines),
       comments: result.comments,
       block: (result.block else "").lines().map(line => Text(line)),
       late_comments: @events.filter_map(later => {
@@ -180,7 +216,7 @@ test "the report agrees with a slow model" (pieces: Pieces, exit: Exit) {
 
   expect found == run.entries().map(((failure, _)) => failure)
   expect ending.report.last_output
-    == if ending.verdict.passed { Output {} } else { run.output_of(none) }
+    == if ending.verdict.passed { Output {} } else { output_of(none, run.output_lines()) }
 }
 
 test "each level of a path that has no parent is a subtest that the verdict names" (
