@@ -60,5 +60,6 @@ None.
 - An entry's diagnostics are its comments, its block's lines and its late comments, however many lines that is.
 - A loose comment at a failed result's level is its late comment, if it comes before the next result, plan, heading, bail-out or `}` that closes braces. A parent of braces takes them after its `}`. An expected failure has none, and those of a failure that's excused are left out with it.
 - Each stray line, and each other loose comment, is output of the next result's line, at any depth. If a `}` closes braces first, it's added to their parent's output. If neither follows, it's part of the last output.
+- The comments of a result that's delivered as passed, skipped or an unexpected pass are output too, just as loose comments on their lines would be, and its event still has them. Those of a failure or an expected failure never are, and nor are those that a parent of braces has from before its subtest's first line.
 - Each entry, and the last output, keeps its last 50 lines of output, and counts the rest. The output of a result with no entry is left out, and so is a block that has no result.
 - In the text, an entry begins `failed: PATH (line N)`, and the last output, if there's any, begins `last output:`. Under either come `(lines left out: N)` if any were, the output after `? ` or `# `, and the diagnostics after `| `, each indented by two spaces. An empty line keeps the space after its mark.

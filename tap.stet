@@ -156,7 +156,8 @@ export fn Reader.finish(take self, exit: Exit) -> Ending {
   // A path names no result but the failure itself and those that it's under.
   claim ancestry.names_no_test_beside(result.report.entries, results)
 
-  // No stray line or loose comment is in two places, whether as output or as a late comment.
+  // No stray line or comment is in two places, whether as output or as a late comment, and the
+  // comments of a failure or an expected failure are neither.
   claim every text: Text {
     result.report.times(text) <= times_loose(old @delivered + result.events, text)
   }

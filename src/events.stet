@@ -67,9 +67,17 @@ pub spec fn plans_in(events: [Event]) -> [Plan] {
   events.filter_map(event => if event is :plan(plan) { plan } else { none })
 }
 
-// How many of these events are stray lines or loose comments that say this.
+// How many stray lines, loose comments and comments of results that didn't fail say this.
 pub spec fn times_loose(events: [Event], text: Text) -> Int {
-  events.count(event => event is :stray(excerpt) | :comment(excerpt) and excerpt.text == text)
+  events.sum(event => match event {
+    :stray(excerpt) | :comment(excerpt) if excerpt.text == text => 1
+    :result(result) => result.times_loose(text)
+    else => 0
+  })
+}
+
+pub spec fn TestResult.times_loose(self, text: Text) -> Int {
+  if @outcome is :failed | :expected_failure { 0 } else { @comments.count(each => each == text) }
 }
 
 // `before` and `events` are one push's, and `earlier` has the events of the pushes before it.

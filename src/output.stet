@@ -13,6 +13,12 @@ pub type OutputLine =
 // The last lines of some output, in the order that they came, and the count of those before them.
 pub data Output { left_out: Int = 0, lines: List<OutputLine> = [] }
 
+fn OutputLine.number(self) -> Int {
+  match self {
+    :stray(excerpt) | :comment(excerpt) => excerpt.line
+  }
+}
+
 pub spec fn OutputLine.says(self, text: Text) -> Bool {
   match self {
     :stray(excerpt) | :comment(excerpt) => excerpt.text == text
@@ -41,6 +47,34 @@ pub fn Output.add(edit self, take line: OutputLine) {
   }
 
   @lines.push(line)
+}
+
+// Adds a line that later ones may have overtaken, in its place among them.
+pub fn Output.insert(edit self, take line: OutputLine) {
+  spec lines = old @lines
+
+  claim if lines.size <= 50 {
+    any at in 0..=lines.size {
+      (at == 0 or lines[at - 1].number() < (old line).number())
+        and (at == lines.size or (old line).number() <= lines[at].number())
+        and @goes_on_from(
+          Output { ..old self, lines: [] },
+          lines[..at] + [old line] + lines[at..],
+          0,
+        )
+    }
+  }
+
+  claim every text: Text {
+    @times(text) <= (old self).times(text) + if (old line).says(text) { 1 } else { 0 }
+  }
+
+  at = @lines.partition_point(each => each.number() < line.number())
+  @lines.insert(at, line)
+  if @lines.size > max_lines {
+    _ = @lines.remove(0)
+    @left_out += 1
+  }
 }
 
 // Lines are only left out of `later` if it's full, and then it pushes out all of these.

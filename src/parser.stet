@@ -43,12 +43,14 @@ pub Verdict is Shown {
 }
 
 // What a line turned out to be, as far as the report cares. Its events don't say, since a result is
-// delivered by a later line, a comment has no depth, and a plan that's too large has no event.
+// delivered by a later line, a loose comment has no depth, a result's comments have no lines, and a
+// plan that's too large has no event.
 pub type Role =
   | result
-  | closing_brace  // A `}` that closed braces.
-  | divider        // A plan, a heading or a bail-out.
-  | comment(Size)  // A comment at this depth.
+  | closing_brace     // A `}` that closed braces.
+  | divider           // A plan, a heading or a bail-out.
+  | comment(Size)     // A loose comment at this depth.
+  | own_comment(Int)  // A comment that the pending result took, on this line.
   | other
 
 pub type Parser {
@@ -384,6 +386,7 @@ pub fn Parser.read_line(edit self, source: Source, edit events: List<Event>) -> 
     :test_line(_) => Role.result
     :closing_brace if closes => Role.closing_brace
     :plan(_) | :heading(_) | :bail_out(_) => Role.divider
+    :comment(_) if was.pending?.depth == depth => Role.own_comment(@line)
     :comment(_) => Role.comment(depth)
     else => Role.other
   }
@@ -546,10 +549,7 @@ fn Parser.read_outside_block(edit self, source: Source, edit events: List<Event>
       @pending = @braces.close(edit @suites)
       return :closing_brace
     }
-    :comment(comment) => {
-      @read_comment(comment, line.depth(), edit events)
-      return :comment(line.depth())
-    }
+    :comment(comment) => return @read_comment(comment, line.depth(), edit events)
     :block_start(header) => @read_block_start(source, header, line.indent, edit events)
     :misindented_failure => {
       if @misindented_failure is none { @misindented_failure = @line }
@@ -588,11 +588,13 @@ fn Parser.make_way_at(edit self, depth: Size, edit events: List<Event>) {
   }
 }
 
-fn Parser.read_comment(edit self, comment: Str, depth: Size, edit events: List<Event>) {
+fn Parser.read_comment(edit self, comment: Str, depth: Size, edit events: List<Event>) -> Role {
   if edit @pending is some(result) and result.depth == depth {
     result.comments.push(comment)
+    :own_comment(@line)
   } else {
     events.push(:comment(@excerpt(comment)))
+    :comment(depth)
   }
 }
 

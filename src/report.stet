@@ -31,7 +31,8 @@ pub data Failure {
   line: Int,
   // The subtests that it's in, outermost first, and then the result itself.
   path: List<PathStep> = [],
-  // The stray lines and loose comments from before its line, and then from before its `}`.
+  // The stray lines, loose comments and comments of passes from before its line, and then from
+  // before its `}`.
   output: Output = Output {},
   // Its diagnostics are its comments, the lines of its block, and the comments after that block.
   comments: List<Text> = [],

@@ -25,7 +25,9 @@ pub type Reporter {
   // open come first, and then the pending result, so the next to be delivered is always last.
   held: List<Output> = [],
   unclaimed: Output = Output {},  // What has come since the last result or closing brace.
-  late_depth: Size? = none,       // The last entry's depth, while it can still get late comments.
+  // The lines of the comments that the pending result has taken since its own line or its `}`.
+  comment_lines: List<Int> = [],
+  late_depth: Size? = none,  // The last entry's depth, while it can still get late comments.
   pub readonly history: ProofOnly<History> = proof_only(History {}),
 }
   claim every entry in @entries { entry.path.is_empty() }
@@ -66,11 +68,16 @@ pub fn Reporter.follow(edit self, role: Role, events: [Event], orphans: [Orphan]
     @times(text) <= (old self).times(text) + times_loose(events, text)
   }
 
-  for event in events {
+  for at, event in events {
+    invariant every text: Text {
+      @times(text) <= (old self).times(text) + times_loose(events[..at], text)
+    }
+
     match event {
       :result(result) => {
         @add_orphans_below(result.depth, orphans)
         @add_result(result)
+        @loosen_comments(result)
       }
       :stray(stray) => @unclaimed.add(:stray(stray))
       :comment(comment) => @add_comment(comment, role)
@@ -79,13 +86,20 @@ pub fn Reporter.follow(edit self, role: Role, events: [Event], orphans: [Orphan]
   }
 
   @add_orphans_below(0, orphans)
-  if role is :result | :closing_brace | :divider { @late_depth = none }
+  if role is :result | :closing_brace | :divider {
+    @late_depth = none
+
+    // Any that are left are those of a parent whose braces have just opened.
+    @comment_lines.clear()
+  }
+
   match role {
     :result => @held.push(replace(edit @unclaimed, Output {}))
     :closing_brace => {
       edit parent = @held.last() else panic("the parent of a `}` is pending")
       parent.append(replace(edit @unclaimed, Output {}))
     }
+    :own_comment(line) => @comment_lines.push(line)
     :divider | :comment(_) | :other => {}
   }
 }
@@ -166,6 +180,23 @@ fn Reporter.add_result(edit self, result: TestResult) {
     boundary(@scopes, depth)
       == if depth >= result.depth { @entries.size } else { boundary(old @scopes, depth) }
   }
+}
+
+// A comment after a pass may be about what comes next, so it's output too. That has to wait until
+// the result is delivered, since it could still open braces.
+fn Reporter.loosen_comments(edit self, own: TestResult) {
+  claim every text: Text {
+    @times(text) <= (old self).times(text) + own.times_loose(text)
+  }
+
+  if own.outcome is :passed | :skipped | :unexpected_pass {
+    first = Size.of(own.comments.size - @comment_lines.size) else panic("each line has a comment")
+    for at, text in own.comments[first..] {
+      @unclaimed.insert(:comment(Excerpt { line: @comment_lines[at], text }))
+    }
+  }
+
+  @comment_lines.clear()
 }
 
 fn Reporter.add_comment(edit self, comment: Excerpt, role: Role) {

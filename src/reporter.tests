@@ -1,3 +1,4 @@
+import ./output { OutputLine }
 import ./parser { Parser }
 import ./source { Source }
 
@@ -21,5 +22,10 @@ test "nothing is kept of a test that has passed, or of a failure that it excused
 
   reporter = reporter_after("{tests.repeat(3)}1..3\n")
   expect reporter.entries.is_empty() and reporter.scopes.is_empty() and reporter.held.is_empty()
-  expect reporter.unclaimed == Output {}
+  expect reporter.comment_lines.is_empty()
+
+  // The last test's comment may yet explain what comes next.
+  why = OutputLine.comment(Excerpt { line: 18, text: "why" })
+  expect reporter.unclaimed
+    == Output { lines: if tests.contains("ok\n# why") { [why] } else { [] } }
 }

@@ -22,7 +22,7 @@ test "a failure has an entry with its path and diagnostics, and so has each pare
     """
 
   expect report(output)
-    == "failed: #2 parser > #1 sum (line 4)\n  | got 2\n  | wanted: 3\n  | \n"
+    == "failed: #2 parser > #1 sum (line 4)\n  # fine\n  | got 2\n  | wanted: 3\n  | \n"
       + "failed: #2 parser (line 12)\n  | at parser.t line 3.\n"
 }
 
