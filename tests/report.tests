@@ -322,6 +322,21 @@ test "a comment at another level is output, and late comments are never cut" {
     == "failed: #1 (line 1)\n{numbered("  | note", 1, 60)}last output:\n  # deeper\n"
 }
 
+// A failure with a block, and then the log of the next test.
+fn log_before(result: Str, size: Int) -> Text {
+  "1..2\nnot ok 1 - a\n  ---\n  ms: 1\n  ...\n{numbered("# log", 1, size)}{result}\n"
+}
+
+test "a failure keeps its first 50 late comments, and the rest are output" {
+  first = "failed: #1 a (line 2)\n  | ms: 1\n{numbered("  | log", 1, 50)}"
+  expect report(log_before("ok 2 - b", 50)) == first
+  expect report(log_before("ok 2 - b", 51)) == "{first}  (more comments: 1)\n"
+  expect report(log_before("ok 2 - b", 120)) == "{first}  (more comments: 70)\n"
+  expect report(log_before("not ok 2 - b", 120))
+    == "{first}  (more comments: 70)\n"
+      + "failed: #2 b (line 126)\n  (lines left out: 20)\n{numbered("  # log", 71, 120)}"
+}
+
 test "a parent of braces takes late comments after its `}`" {
   expect report("not ok \{\n# one\n    1..0\n# loose\n}\n  ---\n  two\n  ...\n# three\n")
     == "failed: #1 (line 1)\n  # loose\n  | one\n  | two\n  | three\n"
