@@ -34,8 +34,8 @@ pub type Reporter {
   claim @late_depth is none or not @entries.is_empty()
   claim every scope in @scopes { scope.start <= scope.end <= @entries.size }
   claim end_in_order(@scopes)
-  // No output is kept beyond its last 50 lines.
-  claim every entry in @entries { entry.output.lines.size <= 50 }
+  // Of the lines that any test may have printed, no place keeps more than 50.
+  claim every entry in @entries { entry.output.lines.size <= 50 and entry.late_comments.size <= 50 }
   claim @unclaimed.lines.size <= 50 and every output in @held { output.lines.size <= 50 }
   // No failure is lost, and no scope covers one that's beside its test.
   claim @history.accounts_for(@entries) and @history.is_bounded_by(@scopes)
@@ -118,7 +118,9 @@ pub fn Reporter.finish(take self, passed: Bool) -> Report {
 
   claim every text: Text { result.times(text) <= (old self).times(text) }
   claim result.last_output.lines.size <= 50
-    and every entry in result.entries { entry.output.lines.size <= 50 }
+    and every entry in result.entries {
+      entry.output.lines.size <= 50 and entry.late_comments.size <= 50
+    }
 
   if passed { return Report {} }
 

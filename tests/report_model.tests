@@ -34,6 +34,7 @@ type Piece =
   | line(Depth, Kind)
   | flood               // 30 stray lines
   | notes(Depth, Kind)  // A line, and then 30 comments with a stray line among them.
+  | log(Depth)          // A failure with a block, and then 49 comments.
   | excusable(Depth)    // A whole subtest with a failure, and then a TODO.
   // The start of a subtest in braces with a failure, and whether it's a TODO.
   | braces(Depth, Bool)
@@ -52,6 +53,8 @@ fn Piece.lines(self) -> List<Line> {
       comments = List.filled(15, Line { depth, kind: :comment })
       [Line { depth, kind }] + comments + [Line { depth, kind: :stray }] + comments
     }
+    :log(depth) =>
+      [Line { depth, kind: :with_block }] + List.filled(49, Line { depth, kind: :comment })
     :excusable(depth) => [
       Line { depth: depth + 1, kind: :plan },
       Line { depth: depth + 1, kind: :with_block },
@@ -118,6 +121,12 @@ fn Run.late_for(self, comment: Excerpt) -> Int? {
   none
 }
 
+// The comments that may be output, by the line of the failure that they're late for, if any.
+fn Run.comments(self) -> Map<Int?, List<Excerpt>> {
+  loose = @events.filter_map(event => if event is :comment(comment) { comment } else { none })
+  (loose + @results.flat_map(result => @loosened(result))).group_by(comment => @late_for(comment))
+}
+
 // The line of the result that this line is output of, or none for the last output.
 fn Run.owner_of(self, line: Int) -> Int? {
   for number, _ in @lines {
@@ -141,12 +150,13 @@ fn Run.loosened(self, result: TestResult) -> List<Excerpt> {
 // Every line of output, in order, with the line of the result that it goes to.
 fn Run.output_lines(self) -> List<(Int?, OutputLine)> {
   strays = @events.filter_map(event => if event is :stray(stray) { stray } else { none })
-  loose = @events.filter_map(event => if event is :comment(comment) { comment } else { none })
-  comments = (loose + @results.flat_map(result => @loosened(result))).filter(
-    comment => @late_for(comment) is none
-  )
-  lines = strays.map(stray => (stray.line, OutputLine.stray(stray)))
-    + comments.map(comment => (comment.line, OutputLine.comment(comment)))
+  var lines = strays.map(stray => (stray.line, OutputLine.stray(stray)))
+  for failure, comments in @comments() {
+    for at, comment in comments {
+      if failure is none or at >= 50 { lines.push((comment.line, OutputLine.comment(comment))) }
+    }
+  }
+
   lines.sorted_by(((number, _)) => number).map(((number, line)) => (@owner_of(number), line))
 }
 
@@ -177,6 +187,7 @@ fn Run.parents_of(self, at: Int, depth: Int) -> List<TestResult> {
 // The entries, each with the results in its path, but not the subtests that have no parent.
 fn Run.entries(self) -> List<(Failure, List<TestResult>)> {
   output_lines = @output_lines()
+  comments = @comments()
   var entries = List<(Failure, List<TestResult>)>()
   for at, event in @events {
     :result(result) = event else continue
@@ -184,6 +195,7 @@ fn Run.entries(self) -> List<(Failure, List<TestResult>)> {
     tests = @parents_of(at, result.depth) + [result]
     if tests.any(each => each.outcome == :expected_failure) { continue }
 
+    late = comments.get(result.line) else []
     failure = Failure {
       line: result.line,
       path: tests.map(each => {
@@ -192,13 +204,7 @@ fn Run.entries(self) -> List<(Failure, List<TestResult>)> {
       output: output_of(result.line, output_lines),
       comments: result.comments,
       block: (result.block else "").lines().map(line => Text(line)),
-      late_comments: @events.filter_map(later => {
-        if later is :comment(comment) and @late_for(comment) == result.line {
-          comment.text
-        } else {
-          none
-        }
-      }),
+      late_comments: late.first_items(50).map(comment => comment.text),
     }
 
     entries.push((failure, tests))
