@@ -16,7 +16,7 @@ None.
 10. A failure's path names the tests that it ran in, and never a test beside them.
 11. No line of output or diagnostics is shown in two places in the report.
 12. The way that the output is cut into chunks doesn't change the report.
-13. Memory doesn't grow with the output or diagnostics of tests that have passed.
+13. Memory doesn't grow with the output or diagnostics of tests that have passed, even right after a failure.
 14. No more than 4,000 bytes of a line, after its indentation, are shown, and each cut says exactly how many bytes were left out.
 15. A line that isn't over that limit is read whole, and has no mark.
 
@@ -57,9 +57,9 @@ None.
 ### The report
 - Each result that's delivered as failed has an entry, parents too, in the order of delivery. A failure anywhere under a parent that's delivered as an expected failure has none. A suite that passes has an empty report.
 - A path has a step for each subtest that the result is in, outermost first, and then one for the result. A subtest's step is its parent's number and description, whatever its heading says. One that never got a parent goes by the verdict's words for it. A level that the indentation skipped only has a step if the verdict counts it as a subtest.
-- An entry's diagnostics are its comments, its block's lines and its late comments, however many lines that is.
-- A loose comment at a failed result's level is its late comment, if it comes before the next result, plan, heading, bail-out or `}` that closes braces. A parent of braces takes them after its `}`. An expected failure has none, and those of a failure that's excused are left out with it.
+- An entry's diagnostics are its comments and its block's lines, however many that is, and its first 50 late comments. Any after those are ordinary loose comments, which the entry only counts.
+- A loose comment at a failed result's level is its late comment, if it comes before the next result, plan, heading, bail-out or `}` that closes braces. A parent of braces takes them after its `}`. An expected failure has none, and the first 50 of a failure that's excused are left out with it.
 - Each stray line, and each other loose comment, is output of the next result's line, at any depth. If a `}` closes braces first, it's added to their parent's output. If neither follows, it's part of the last output.
 - The comments of a result that's delivered as passed, skipped or an unexpected pass are output too, just as loose comments on their lines would be, and its event still has them. Those of a failure or an expected failure never are, and nor are those that a parent of braces has from before its subtest's first line.
 - Each entry, and the last output, keeps its last 50 lines of output, and counts the rest. The output of a result with no entry is left out, and so is a block that has no result.
-- In the text, an entry begins `failed: PATH (line N)`, and the last output, if there's any, begins `last output:`. Under either come `(lines left out: N)` if any were, the output after `? ` or `# `, and the diagnostics after `| `, each indented by two spaces. An empty line keeps the space after its mark.
+- In the text, an entry begins `failed: PATH (line N)`, and the last output, if there's any, begins `last output:`. Under either come `(lines left out: N)` if any were, the output after `? ` or `# `, the diagnostics after `| `, and `(more comments: N)` if there were over 50 late ones, each indented by two spaces. An empty line keeps the space after its mark.

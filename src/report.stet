@@ -34,10 +34,12 @@ pub data Failure {
   // The stray lines, loose comments and comments of passes from before its line, and then from
   // before its `}`.
   output: Output = Output {},
-  // Its diagnostics are its comments, the lines of its block, and the comments after that block.
+  // Its diagnostics are its comments, the lines of its block, and the first 50 comments after that.
   comments: List<Text> = [],
   block: List<Text> = [],
   late_comments: List<Text> = [],
+  // How many more there were. They're output, as other loose comments are.
+  more_comments: Int = 0,
 }
 
 // It's empty if the suite passed. Every line of its text ends with a newline.
@@ -64,6 +66,7 @@ pub Report is Shown {
       text.add("failed: {entry.path.map(step => "{step}").join(" > ")} (line {entry.line})\n")
       write_output(entry.output, edit text)
       for line in entry.comments + entry.block + entry.late_comments { text.add("  | {line}\n") }
+      if entry.more_comments > 0 { text.add("  (more comments: {entry.more_comments})\n") }
     }
 
     if not @last_output.lines.is_empty() { text.add("last output:\n") }

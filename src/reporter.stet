@@ -11,6 +11,9 @@ import ./output { Output }
 import ./parser { Role }
 import ./report { Failure, PathStep, Report, TestName }
 
+// Some tools print a test's whole log before its heading, where it seems late for the test before.
+const max_late_comments = 50
+
 // A step, and the run of entries that have it in their paths. The depth is that of the suite that
 // the step is in.
 data Scope { step: PathStep, depth: Size, start: Size, end: Size }
@@ -35,7 +38,9 @@ pub type Reporter {
   claim every scope in @scopes { scope.start <= scope.end <= @entries.size }
   claim end_in_order(@scopes)
   // Of the lines that any test may have printed, no place keeps more than 50.
-  claim every entry in @entries { entry.output.lines.size <= 50 and entry.late_comments.size <= 50 }
+  claim every entry in @entries {
+    entry.output.lines.size <= 50 and entry.late_comments.size <= 50
+  }
   claim @unclaimed.lines.size <= 50 and every output in @held { output.lines.size <= 50 }
   // No failure is lost, and no scope covers one that's beside its test.
   claim @history.accounts_for(@entries) and @history.is_bounded_by(@scopes)
@@ -117,10 +122,9 @@ pub fn Reporter.finish(take self, passed: Bool) -> Report {
   claim old @orphans_seen > 0 or ancestry.names_every_test(result.entries, results)
 
   claim every text: Text { result.times(text) <= (old self).times(text) }
-  claim result.last_output.lines.size <= 50
-    and every entry in result.entries {
-      entry.output.lines.size <= 50 and entry.late_comments.size <= 50
-    }
+  claim result.last_output.lines.size <= 50 and every entry in result.entries {
+    entry.output.lines.size <= 50 and entry.late_comments.size <= 50
+  }
 
   if passed { return Report {} }
 
@@ -207,10 +211,16 @@ fn Reporter.add_comment(edit self, comment: Excerpt, role: Role) {
   }
 
   if role is :comment(depth) and @late_depth == depth {
-    @entries[@entries.size - 1].late_comments.push(comment.text)
-  } else {
-    @unclaimed.add(:comment(comment))
+    edit entry = @entries[@entries.size - 1]
+    if entry.late_comments.size < max_late_comments {
+      entry.late_comments.push(comment.text)
+      return
+    }
+
+    entry.more_comments += 1
   }
+
+  @unclaimed.add(:comment(comment))
 }
 
 fn Reporter.add_orphans_below(edit self, depth: Size, orphans: [Orphan]) {

@@ -316,10 +316,11 @@ test is_late_after {
   "}"                                => false
 }
 
-test "a comment at another level is output, and late comments are never cut" {
+test "a comment at another level is output, and isn't one of the 50 late comments" {
   output = "not ok\n  ---\n  ...\n    # deeper\n{numbered("  # note", 1, 60)}"
   expect report(output)
-    == "failed: #1 (line 1)\n{numbered("  | note", 1, 60)}last output:\n  # deeper\n"
+    == "failed: #1 (line 1)\n{numbered("  | note", 1, 50)}  (more comments: 10)\n"
+      + "last output:\n  # deeper\n{numbered("  # note", 51, 60)}"
 }
 
 // A failure with a block, and then the log of the next test.
@@ -335,6 +336,15 @@ test "a failure keeps its first 50 late comments, and the rest are output" {
   expect report(log_before("not ok 2 - b", 120))
     == "{first}  (more comments: 70)\n"
       + "failed: #2 b (line 126)\n  (lines left out: 20)\n{numbered("  # log", 71, 120)}"
+}
+
+test "a failure's block and the comments that it waited for have no limit" {
+  block = "  ---\n{numbered("  line", 1, 60)}  ...\n"
+  [entry] = read_all(
+    "not ok\n{numbered("# a", 1, 60)}{block}{numbered("# b", 1, 60)}"
+  ).report.entries else panic("expected one entry")
+  expect (entry.comments.size, entry.block.size) == (60, 60)
+  expect (entry.late_comments.size, entry.more_comments) == (50, 10)
 }
 
 test "a parent of braces takes late comments after its `}`" {

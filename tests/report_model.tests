@@ -205,6 +205,7 @@ fn Run.entries(self) -> List<(Failure, List<TestResult>)> {
       comments: result.comments,
       block: (result.block else "").lines().map(line => Text(line)),
       late_comments: late.first_items(50).map(comment => comment.text),
+      more_comments: max(late.size - 50, 0),
     }
 
     entries.push((failure, tests))

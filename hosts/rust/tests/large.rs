@@ -113,6 +113,7 @@ fn one_failure_after_a_million_noisy_passes_has_only_its_own_output() {
         comments: vec!["got 2".into()],
         block: vec!["ms: 1".into()],
         late_comments: vec!["seed 42".into()],
+        more_comments: 0,
     };
     let found = report(&format!("{passes}{failure}1..1000001\n"));
     assert_eq!(found.entries, [expected]);
