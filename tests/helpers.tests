@@ -1,4 +1,4 @@
-import /src/events { TestResult }
+import /src/events { Event, TestResult }
 import /src/parser { Exit }
 import /tap { Ending, Reader }
 
@@ -16,4 +16,12 @@ pub fn report(output: Str, exit: Exit = :code(0)) -> Text { "{read_all(output, e
 
 pub fn results(output: [u8]) -> List<TestResult> {
   read_all(output).events.filter_map(event => if event is :result(found) { found } else { none })
+}
+
+// The same as `read_all`, for output that's pushed this many bytes at a time.
+pub fn read_in_chunks(output: [u8], size: Int) -> Ending {
+  var reader = Reader.new(), events = List<Event>()
+  for chunk in output.chunks(size) { events.append(reader.push(chunk)) }
+  ending = reader.finish(:code(0))
+  Ending { ..ending, events: events + ending.events }
 }
