@@ -8,7 +8,7 @@ import ./src/events { Event, TestResult, entries_in, go_on_from, results_in, tim
 import ./src/line_buffer { LineBuffer }
 import ./src/numbering
 import ./src/parser { Exit, Parser, Verdict, still_accounts }
-import ./src/replay { Step, ends_a_line, replay, replays_to, step, within_a_line }
+import ./src/replay { Step, ends_a_line, replay, replays_to, step, unmarked, within_a_line }
 import ./src/report { Report }
 import ./src/reporter { Reporter }
 import ./src/tally { is_in_order, is_sound, tally_of }
@@ -22,11 +22,12 @@ pub type Reader {
   pub readonly output: ProofOnly<List<u8>> = proof_only([]),
   pub readonly delivered: ProofOnly<List<Event>> = proof_only([]),
 }
-  // What counts toward the verdict is what was delivered, and it depends on the bytes alone.
+  // What counts toward the verdict is what was delivered, and it depends on the bytes alone, apart
+  // from a byte order mark at their start.
   claim @parser.accounts_for(@delivered)
   claim @reporter.history.results == results_in(@delivered)
   claim every text: Text { @reporter.times(text) <= times_loose(@delivered, text) }
-  claim replays_to(@output, @parser, @reporter, @unfinished_line, @delivered)
+  claim replays_to(unmarked(@output), @parser, @reporter, @unfinished_line, @delivered)
 
 // The last events, the report of what failed, and the verdict on the whole suite.
 pub data Ending { events: List<Event>, report: Report, verdict: Verdict }
@@ -192,11 +193,13 @@ export fn Reader.finish(take self, exit: Exit) -> Ending {
 
 // Two readers that were given the same output, however it was cut, have delivered the same events
 // and end the same way, with the same report. This leaves out output that would panic if it were
-// read a byte at a time.
+// read a byte at a time. A byte order mark that only one was given doesn't change the events.
 pub proof fn chunks_change_nothing(one: Reader, other: Reader, exit: Exit) {
-  require one.output == other.output, replay(one.output) is not none
+  require unmarked(one.output) == unmarked(other.output), replay(unmarked(one.output)) is not none
   claim one.delivered == other.delivered and one.pending() == other.pending()
-  claim if one.finish(exit) returns ending and other.finish(exit) returns its_ending {
+  claim if one.output == other.output
+      and one.finish(exit) returns ending
+      and other.finish(exit) returns its_ending {
     ending == its_ending
   }
 }

@@ -15,6 +15,11 @@ pub spec data Replay {
   events: List<Event>,
 }
 
+// The output without the one byte order mark that may begin it.
+pub spec fn unmarked(output: [u8]) -> [u8] {
+  if output.size >= 3 and output[..3] == [0xef, 0xbb, 0xbf] { output[3..] } else { output }
+}
+
 // This is only none if the reading would panic.
 pub spec fn replay(output: [u8]) -> Replay? {
   byte = output.last() else return Replay {

@@ -1,9 +1,7 @@
 // Prints generated trees of tests as TAP, and compares what's read with what the tree itself says.
 
-import /src/events { Event }
 import /src/summary { Counts, Outcome }
-import /tap { Ending, Reader }
-import ./helpers { read_all, results }
+import ./helpers { read_all, read_in_chunks, results }
 
 table Status | words: Str | directive: Str | outcome: Outcome {
   ok         | "ok"       | ""             | :passed
@@ -265,10 +263,12 @@ type Piece = Int where 0 <= it < 21
 
 test "any output is read the same, byte by byte or all at once" (chosen: List<Piece>) {
   output = chosen.map(piece => pieces[piece]).join("")
-  var reader = Reader.new(), events = List<Event>()
-  for byte in output.bytes { events.append(reader.push([byte])) }
-  ending = reader.finish(:code(0))
-  expect Ending { ..ending, events: events + ending.events } == read_all(output)
+  expect read_in_chunks(output, 1) == read_all(output)
+}
+
+test "any output is read the same after a byte order mark" (chosen: List<Piece>, size: u8) {
+  output = each("1..1", "ok", "") + chosen.map(piece => pieces[piece]).join("")
+  expect read_in_chunks("\u{feff}{output}", Int(size) + 1) == read_all(output)
 }
 
 test "any bytes get a verdict that can be shown" (output: [u8]) {
