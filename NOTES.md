@@ -42,7 +42,7 @@ None.
 - After `Bail out!` at any depth, every line is stray text.
 - A nonzero exit code or a signal fails the suite, even after a complete plan.
 - A last result or plan with no newline is counted, but fails the suite as cut off unless the exit code is 0. Inside a block or after a bail-out, a last line is neither. A last `}` closes its braces, and isn't cut off.
-- A byte order mark or a color code at the start of a line makes it stray text.
+- One byte order mark (EF BB BF) at the very start of the output is read as if it weren't there, so it isn't among the first line's 4,000 bytes either. Any other, or a color code, at the start of a line makes it stray text.
 - Blank lines and `TAP version` lines are dropped. Pragmas are stray text, and have no effect.
 
 ### Long lines

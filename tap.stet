@@ -13,11 +13,14 @@ import ./src/report { Report }
 import ./src/reporter { Reporter }
 import ./src/tally { is_in_order, is_sound, tally_of }
 
+const byte_order_mark: [u8] = [0xef, 0xbb, 0xbf]
+
 // Reads the output of one suite. Push the output as it arrives, and finish when the process ends.
 pub type Reader {
   parser: Parser,
   reporter: Reporter,
   unfinished_line: LineBuffer,
+  first_bytes: List<u8> = [],  // The output's first three, which may be a byte order mark.
   // All the chunks that `push` has been given, joined, and every event that it has returned.
   pub readonly output: ProofOnly<List<u8>> = proof_only([]),
   pub readonly delivered: ProofOnly<List<Event>> = proof_only([]),
@@ -28,6 +31,10 @@ pub type Reader {
   claim @reporter.history.results == results_in(@delivered)
   claim every text: Text { @reporter.times(text) <= times_loose(@delivered, text) }
   claim replays_to(unmarked(@output), @parser, @reporter, @unfinished_line, @delivered)
+  claim @first_bytes == @output[..min(@output.size, 3)]
+  // Nothing is read before the first line ends.
+  claim @output.has('\n')
+    or (@parser == Parser.new() and @reporter == Reporter.new() and @delivered.is_empty())
 
 // The last events, the report of what failed, and the verdict on the whole suite.
 pub data Ending { events: List<Event>, report: Report, verdict: Verdict }
@@ -39,15 +46,24 @@ export fn Reader.new() -> Reader {
 }
 
 // Reads more output, and returns the events that it completes. A chunk may end anywhere, even
-// inside a character. Bytes that aren't UTF-8 are read as U+FFFD.
+// inside a character. Bytes that aren't UTF-8 are read as U+FFFD, and a byte order mark at the very
+// start is ignored.
 export fn Reader.push(edit self, chunk: [u8]) -> List<Event> {
   claim @output == old @output + chunk and @delivered == old @delivered + result
 
   var events = List<Event>(), rest = chunk
-  spec var done = @output
+  spec var done = unmarked(@output)
+  lacking = byte_order_mark.size - @first_bytes.size
+  @first_bytes.extend(chunk.first_items(lacking))
+  if lacking > 0 and @first_bytes == byte_order_mark {
+    @unfinished_line.clear()  // It has any of the mark that came in earlier chunks.
+    rest = chunk[lacking..]
+    spec done = []
+  }
+
   while rest.find('\n') is some(end) {
     // `done` is the output up to the end of the last whole line.
-    invariant done + rest == @output + chunk
+    invariant done + rest == unmarked(@output + chunk)
 
     // Reader's claims hold after each line, counting the events that this call has yet to return.
     invariant @parser.accounts_for(@delivered + events)
