@@ -83,6 +83,14 @@ test "debugging text that only begins as a YAML header does hides no result" {
   expect verdict("1..2\nok 1\n  --- >>>\nok 2\n") == "PASS: planned 2, ran 2"
 }
 
+test "a separator with too much after its `|` or `>` is stray text" {
+  text = each("  --- >---", "  --- |12")
+  output = "1..2\nok 1\n{text}\nok 2\n"
+  expect read_all(output).events[1] == :stray(Excerpt { line: 3, text })
+  expect verdict(output) == "PASS: planned 2, ran 2"
+  expect read_all("1..2\nok 1\n  --- |2-\nok 2\n").verdict.suite.problems.has(:unclosed_block(3))
+}
+
 test "a block that has no result is delivered by itself" {
   output = "1..1\nok 1\n  ---\n  ...\n  ---\n    ok 2\n  ...\n"
   expect read_all(output).events[2..] == [:block(Excerpt { line: 5, text: "  ok 2\n" })]
