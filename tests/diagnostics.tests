@@ -91,6 +91,28 @@ test "a separator with too much after its `|` or `>` is stray text" {
   expect read_all("1..2\nok 1\n  --- |2-\nok 2\n").verdict.suite.problems.has(:unclosed_block(3))
 }
 
+// All that YAML lets follow a `|` or `>`, if 1 and 9 were its only digits.
+const scalar_options: List<Text> = [
+  "", "+", "-", "1", "9", "+1", "+9", "-1", "-9", "1+", "9+", "1-", "9-",
+]
+
+// Every text of up to `size` of these signs.
+fn texts_of(signs: Str, size: Int) -> List<Text> {
+  if size == 0 { return [""] }
+  [""] + texts_of(signs, size - 1).flat_map(text => signs.char_list().map(sign => "{text}{sign}"))
+}
+
+test "a `|` or `>` only hides the next result if YAML allows what follows it" {
+  // A long line is read from its gist, which is also taken at byte 8,192 after the indentation.
+  tag = each("", "!tag ", "!{"t".repeat(each(5000, 8182, 8183, 8184, 8185))} ")
+  style = each("|", ">")
+  comment = each("", " # why")
+  for options in texts_of("+-019>", 3) {
+    ran = results("ok 1\n  --- {tag}{style}{options}{comment}\nok 2\n").size
+    expect (options, ran) == (options, if scalar_options.has(options) { 1 } else { 2 })
+  }
+}
+
 test "a block that has no result is delivered by itself" {
   output = "1..1\nok 1\n  ---\n  ...\n  ---\n    ok 2\n  ...\n"
   expect read_all(output).events[2..] == [:block(Excerpt { line: 5, text: "  ok 2\n" })]

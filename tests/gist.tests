@@ -93,6 +93,8 @@ test "a gist may be taken at any byte of a line" {
     "TAP version 000184467440737095516150",
     "--- !tag &anchor |+1{gap}# {long}",
     "--- !tag |{"1".repeat(90)}0",
+    "--- |+-",
+    "--- >1-1 # a",
     "----",
   )
 
