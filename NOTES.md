@@ -32,7 +32,7 @@ None.
 - Only the first `#` that begins a word can begin a directive, which is TODO, SKIP, SKIPPED or SKIPPING in any case, followed by a blank, a colon or the end of the line. So `# TODO(ann)` and `# SKIP, no db` are part of the description.
 - A comment belongs to the result before it if it's at that result's level, and the result isn't complete yet. Its text is all of it that's kept, apart from the `#` and one space after it.
 - Stray text is delivered at once, and so can overtake a result that's waiting for diagnostics. Every event has its line number.
-- `---` opens a block if it's indented deeper than a result that's waiting, or by 2, 6, 10 and so on. It may be followed by a YAML header (a tag, an anchor, `|` or `>`, and a comment), which begins the block's text. With anything else after it, as in `--- FAIL: x` or `--- {}`, it's stray text. The block ends at a `...` with the same margin. Its text is passed on, and isn't parsed as YAML.
+- `---` opens a block if it's indented deeper than a result that's waiting, or by 2, 6, 10 and so on. It may be followed by a YAML header (a tag, an anchor, `|` or `>`, and a comment), which begins the block's text. A `|` or `>` may be joined to at most one `+` or `-` and at most one digit from 1 to 9, in either order. With anything else after the `---`, as in `--- FAIL: x`, `--- {}` or `--- >---`, it's stray text. The block ends at a `...` with the same margin. Its text is passed on, and isn't parsed as YAML.
 - A block with no `...` runs to the next `...` with its margin, which may be a later result's. Only if there's none does it run to the end of the output, and then the suite fails with the line that it began on.
 - Outside braces, `# Subtest: name` may be level with the parent or with the subtest. One that's deeper than every open suite is taken to be level with its subtest. A heading with no subtest under it is harmless, unless no result or plan follows it.
 - A result opens braces if its description ends in the word `{`, it isn't already a subtest's parent, and it's still waiting for diagnostics when a deeper result, plan or heading comes. Otherwise the `{` is just text. A `}` alone on a line, at that result's level and outside a block, closes them, and any other `}` is stray text. Braces nest, and mix with the other kind of subtest.

@@ -29,12 +29,13 @@ pub fn gist_of(text: Str) -> Text {
   "{margin}{ends_of(words[..hash])}{ends_of(words[hash..])}"
 }
 
-// A word that's wrong or a comment settles it. Until then, only an unfinished word matters.
+// A word that's wrong or a comment settles it. Until then, only an unfinished word matters, and no
+// more of that than a `|` and its two options.
 fn gist_of_header(header: Str) -> Text {
   if not is_yaml_header(header) { return "x" }
   if header.words().any(word => word.starts_with("#")) { return "#" }
   if header.words().last() is some(word) and header.ends_with(word) {
-    word.first_bytes(1)
+    word.first_bytes(3)
   } else {
     ""
   }

@@ -15,7 +15,6 @@ pub const block_indent = 2
 const blanks = ascii_set(" \t")
 const directive_ends = ascii_set(" \t:")
 const digits = ascii_set("0123456789")
-const scalar_options = ascii_set("+-123456789")
 
 // What follows the `#` on a result's line, with the reason that it gives.
 pub type Directive = skip(Text) | todo(Text)
@@ -216,11 +215,16 @@ fn is_yaml_header(text: Str) -> Bool {
   for word in text.words() {
     if word.starts_with("#") { break }
     is_tag_or_anchor = word[0] is '!' | '&'
-    is_scalar_style = word[0] is '|' | '>' and word.skip(1, scalar_options) == word.size
+    is_scalar_style = word[0] is '|' | '>' and are_scalar_options(word.bytes[1..])
     if not is_tag_or_anchor and not is_scalar_style { return false }
   }
 
   true
+}
+
+// At most one sign and one digit, in either order.
+fn are_scalar_options(options: [u8]) -> Bool {
+  options is [] | ['+' | '-' | '1'..='9'] | ['+' | '-', '1'..='9'] | ['1'..='9', '+' | '-']
 }
 
 fn subtest_name(comment: Str) -> Str? {
