@@ -141,6 +141,14 @@ test "a subtest with no parent fails the suite, whatever comes next" {
     .has(:unfinished_subtest(Unfinished { name: "", line: 2 }))
 }
 
+test "a subtest with no heading begins where its own subtest does, if that prints first" {
+  output = "1..1\n        1..1\n        not ok 1 - y\n    not ok 1 - x\n    1..1\n"
+  expect report(output).starts_with("failed: the subtest on line 2 > #1 x > #1 y (line 3)\n")
+  expect verdict(output)
+    == "FAIL: planned 1, ran 0; no result for #1; the subtest on line 2 never finished"
+  expect results("{output}ok 1\n").map(each => each.subtest?.line) == [none, 2, 2]
+}
+
 test "a level that was skipped doesn't hide a subtest from its ancestor" {
   expect verdict("1..1\n        not ok 1\n        1..1\nok 1\n") == """
     FAIL: planned 1, ran 1; #1 failed
