@@ -135,26 +135,33 @@ data Expected {
   comments: List<Text>,
   block: Text?,
   subtest: Counts?,
+  subtest_line: Int?,
 }
 
-fn Tree.print(self, depth: Int, edit output: Text, edit expected: List<Expected>) {
+fn next_line(output: Str) -> Int { output.count("\n") + 1 }
+
+// Unless a heading or braces have opened the tree, it takes a heading on its first line as its own.
+fn Tree.print(self, depth: Int, is_open: Bool, edit output: Text, edit expected: List<Expected>) {
   margin = "    ".repeat(depth)
+  first_line = next_line(output)
   if @planning is :first { output.add("{margin}1..{@cases.size}\n") }
   if @planning is :fixed(count) { output.add("{margin}1..{count}\n") }
   for at, case in @cases {
+    keeps_heading = case.has_heading and (is_open or next_line(output) > first_line)
     if case.has_heading { output.add("{margin}# Subtest: case\n") }
+    start = next_line(output) - if keeps_heading { 1 } else { 0 }
     if case.layout == :before_parent and case.subtest is some(tree) {
-      tree.print(depth + 1, edit output, edit expected)
+      tree.print(depth + 1, keeps_heading, edit output, edit expected)
     }
 
-    line = output.count("\n") + 1
+    line = next_line(output)
     number = case.number(at + 1)
     numeral = if case.numbering is :absent { "" } else { " {number}" }
     brace = if case.layout == :before_parent { "" } else { ` {` }
     output.add("{margin}{case.status.words}{numeral} - case{brace}{case.status.directive}\n")
     if case.stray is some(stray) { output.add("{strays[stray]}\n") }
     if case.layout != :before_parent and case.subtest is some(tree) {
-      tree.print(depth + 1, edit output, edit expected)
+      tree.print(depth + 1, true, edit output, edit expected)
     }
 
     if case.layout == :in_braces { output.add("{margin}}\n") }
@@ -173,6 +180,7 @@ fn Tree.print(self, depth: Int, edit output: Text, edit expected: List<Expected>
       comments: if case.has_comment { ["not ok"] } else { [] },
       block: case.block.map(block => block.text()),
       subtest: case.subtest.map(tree => tree.counts()),
+      subtest_line: case.subtest.map(_ => if case.layout == :before_parent { start } else { line }),
     })
   }
 
@@ -186,7 +194,7 @@ test "the reader agrees with the tree that was printed" (
 ) {
   var tree = copy generated, output = "", expected = List<Expected>()
   tree.tidy(mends_numbers, closes_braces)
-  tree.print(0, edit output, edit expected)
+  tree.print(0, true, edit output, edit expected)
 
   found = results(output).map(result => Expected {
     line: result.line,
@@ -197,6 +205,7 @@ test "the reader agrees with the tree that was printed" (
     comments: result.comments,
     block: result.block,
     subtest: result.subtest?.counts,
+    subtest_line: result.subtest?.line,
   })
 
   expect found == expected
@@ -207,7 +216,7 @@ test "the reader agrees with the tree that was printed" (
 test "output that stops before its last result or plan never passes" (generated: Tree, cut: u16) {
   var tree = copy generated, output = "", expected = List<Expected>()
   tree.tidy(true, true)
-  tree.print(0, edit output, edit expected)
+  tree.print(0, true, edit output, edit expected)
 
   lines = output.lines()
   last = lines.find_last_where(line => {
@@ -225,7 +234,7 @@ test "output that stops before its last result or plan never passes" (generated:
 test "output that stops inside braces fails their parent, even a TODO" (generated: Tree, cut: u16) {
   var tree = copy generated, subtest = "", expected = List<Expected>()
   tree.tidy(true, true)
-  tree.print(1, edit subtest, edit expected)
+  tree.print(1, true, edit subtest, edit expected)
 
   lines = subtest.lines()
   printed = lines[..Int(cut) % lines.size + 1].join("\n")

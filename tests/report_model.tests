@@ -243,6 +243,14 @@ test "each level of a path that has no parent is a subtest that the verdict name
   }
 }
 
+test "no subtest begins after anything that's in it" (pieces: Pieces) {
+  for entry in read_all(Run.of(pieces).output).report.entries {
+    starts =
+      entry.path.filter_map(step => if step is :unfinished(subtest) { subtest.line } else { none })
+    expect (starts + [entry.line]).is_sorted()
+  }
+}
+
 test "no line is shown in two places" (pieces: Pieces) {
   text = "{read_all(Run.of(pieces).output).report}"
   numbered = text.lines().filter(line => line.starts_with("  ") and line[line.size - 1].is_digit())
