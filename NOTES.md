@@ -35,6 +35,7 @@ None.
 - `---` opens a block if it's indented deeper than a result that's waiting, or by 2, 6, 10 and so on. It may be followed by a YAML header (a tag, an anchor, `|` or `>`, and a comment), which begins the block's text. A `|` or `>` may be joined to at most one `+` or `-` and at most one digit from 1 to 9, in either order. With anything else after the `---`, as in `--- FAIL: x`, `--- {}` or `--- >---`, it's stray text. The block ends at a `...` with the same margin. Its text is passed on, and isn't parsed as YAML.
 - A block with no `...` runs to the next `...` with its margin, which may be a later result's. Only if there's none does it run to the end of the output, and then the suite fails with the line that it began on.
 - Outside braces, `# Subtest: name` may be level with the parent or with the subtest. One that's deeper than every open suite is taken to be level with its subtest. A heading with no subtest under it is harmless, unless no result or plan follows it.
+- A subtest with no heading or braces begins on its first result or plan, or where its own subtest does if that prints first. The verdict, the report and the data all give that line.
 - A result opens braces if its description ends in the word `{`, it isn't already a subtest's parent, and it's still waiting for diagnostics when a deeper result, plan or heading comes. Otherwise the `{` is just text. A `}` alone on a line, at that result's level and outside a block, closes them, and any other `}` is stray text. Braces nest, and mix with the other kind of subtest.
 - The result that opened braces is their subtest's parent. Its description loses the `{` and names the subtest, which no heading does. A heading at that subtest's level names the next level down. It keeps its line number, which is the subtest's too, and any comments from before the subtest's first line. It takes more diagnostics after the `}`, as if its line stood there.
 - If a bail-out, the end of the output, a result, plan or heading at the parent's level or above, or the `}` of outer braces comes before the `}`, the subtest never finished. Its parent is delivered at once as failed, even if it's a TODO. The problem is listed in the parent's suite, and the subtest's summary only says what the subtest printed.

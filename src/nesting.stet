@@ -193,7 +193,9 @@ pub fn Nesting.record(edit self, test_line: TestLine, depth: Size, line: Int) ->
   claim if test_line.number is :too_large { @is_broken() }
 
   ended = @end_subtest_of(test_line, depth, line)
-  @move_to(depth, line)
+
+  // If this result's own suite isn't open yet, it began with that subtest.
+  @move_to(depth, ended?.summary.line else line)
   own = TestResult {
     line,
     depth,

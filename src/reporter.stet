@@ -234,8 +234,7 @@ fn Reporter.add_orphans_below(edit self, depth: Size, orphans: [Orphan]) {
   }
 }
 
-// Where the entries begin that are in the open subtests below this depth. A subtest's line wouldn't
-// tell, since a deeper subtest in it may have printed first.
+// Where the entries begin that are in the open subtests below this depth.
 fn Reporter.first_entry_below(self, depth: Int) -> Size {
   claim result == boundary(@scopes, depth)
 
