@@ -212,6 +212,8 @@ fn is_failure(body: Str) -> Bool {
 // Whether the text has nothing but tags, anchors, `|` or `>`, and a comment. Taking any text would
 // let a debugging line such as `--- FAIL: x` or `--- a/file` hide the rest of the output.
 fn is_yaml_header(text: Str) -> Bool {
+  claim if text == "" { result }
+
   for word in text.words() {
     if word.starts_with("#") { break }
     is_tag_or_anchor = word[0] is '!' | '&'
