@@ -48,6 +48,13 @@ test "a result is delivered as soon as its diagnostics are complete, and no soon
   expect reader.push("1..3\n") is [:result(TestResult { number: 3, .. }), :plan(_)]
 }
 
+test "a pending result has its comments, but not a block that's open" {
+  var reader = Reader.new()
+  expect reader.push("not ok 1\n# why\n  ---\n  got: 5\n") == []
+  expect reader.pending() is some(TestResult { comments: ["why"], block: none, .. })
+  expect reader.push("  ...\n") is [:result(TestResult { block: some("got: 5\n"), .. })]
+}
+
 test "a plan, a heading or a bail-out completes a result, which takes nothing from after it" {
   var reader = Reader.new()
   expect reader.push("not ok 1\n# why\n") == []
@@ -89,6 +96,14 @@ test "a separator with too much after its `|` or `>` is stray text" {
   expect read_all(output).events[1] == :stray(Excerpt { line: 3, text })
   expect verdict(output) == "PASS: planned 2, ran 2"
   expect read_all("1..2\nok 1\n  --- |2-\nok 2\n").verdict.suite.problems.has(:unclosed_block(3))
+}
+
+test "each word of a header is judged alone" {
+  output = "1..2\nok 1\n  --- > > >\n  ...\nok 2\n"
+  expect results(output)[0].block == "> > >\n"
+  expect verdict(output) == "PASS: planned 2, ran 2"
+  expect verdict("1..2\nok 1\n  --- > > >\nok 2\n")
+    == "FAIL: planned 2, ran 1; no result for #2; the diagnostic block on line 3 was never closed"
 }
 
 // All that YAML lets follow a `|` or `>`, if 1 and 9 were its only digits.

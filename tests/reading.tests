@@ -28,6 +28,21 @@ test "a word that only begins with TODO excuses no failure" {
   expect verdict("1..1\n{line}\n") == "FAIL: planned 1, ran 1; #1 failed"
 }
 
+test "a `not ok` with a colon and a bail-out that's off a level are stray text" {
+  colon = "1..1\nok 1\nnot ok: cleanup\n"
+  expect read_all(colon).events.has(:stray(Excerpt { line: 3, text: "not ok: cleanup" }))
+  expect verdict(colon) == "PASS: planned 1, ran 1"
+
+  bail_out = "1..1\n  Bail out! x\nok 1\n"
+  expect read_all(bail_out).events.has(:stray(Excerpt { line: 2, text: "  Bail out! x" }))
+  expect verdict(bail_out) == "PASS: planned 1, ran 1"
+}
+
+test "a plan that lists its expected failures is no plan" {
+  expect verdict("1..3 todo 2;\nok 1\nnot ok 2\nok 3\n")
+    == "FAIL: ran 3; #2 failed; no plan was printed"
+}
+
 test "missing or duplicate numbers fail, though every line says ok" {
   expect verdict("1..3\nok 3\nok 1\nok 2\n") == "PASS: planned 3, ran 3"
   expect verdict("1..3\nok 1\nok 3\n") == "FAIL: planned 3, ran 2; no result for #2"

@@ -60,6 +60,27 @@ test "an expected failure excuses nothing beside it" {
     == "failed: #1 a > #1 x (line 2)\nfailed: #1 a (line 1)\n"
 }
 
+test "a TODO that says ok excuses failures two levels down, and its comments aren't output" {
+  output = """
+    1..2
+            not ok 1 - y
+            1..1
+        ok 1 - x
+        1..1
+    # about t
+    ok 1 - t # TODO later
+    # known
+    not ok 2 - z
+
+    """
+
+  expect results(output).map(each => (each.description, each.outcome))
+    == [("y", :failed), ("x", :failed), ("t", :expected_failure), ("z", :failed)]
+  expect results(output)[2].comments == ["known"]
+  expect report(output) == "failed: #2 z (line 9)\n"
+  expect verdict(output) == "FAIL: planned 2, ran 2; #2 failed"
+}
+
 test "a failure in braces isn't under the result that cuts them off" {
   expect report("1..2\nok 1 - a \{\n    not ok 1 - x\n    1..1\nnot ok 2 - b\n")
     == "failed: #1 a > #1 x (line 3)\nfailed: #1 a (line 2)\nfailed: #2 b (line 5)\n"
@@ -368,6 +389,29 @@ test "a comment after a pass is the last output of a suite that dies" {
   expect results(output)[0].comments == ["cannot reach db"]
   expect verdict(output, :code(1)) == "FAIL: planned 2, ran 1; no result for #2; exited with code 1"
   expect report(output, :code(1)) == "last output:\n  # cannot reach db\n"
+}
+
+test "a comment after a pass is in the last output with what follows a bail-out" {
+  output = "1..2\nok 1\n# pool is empty\nBail out! no db\nbye\n"
+  expect verdict(output, :code(255))
+    == "FAIL: planned 2, ran 1; no result for #2; bailed out: no db; exited with code 255"
+  expect report(output, :code(255)) == "last output:\n  # pool is empty\n  ? bye\n"
+}
+
+test "a comment after a pass in unclosed braces goes to the next result, and not their parent" {
+  output = """
+    1..2
+    ok 1 - a \{
+        1..1
+        ok 1 - x
+        # tearing down
+    not ok 2 - b
+
+    """
+
+  expect verdict(output)
+    == `FAIL: planned 2, ran 2; #1, #2 failed; subtest "a" on line 2 never finished`
+  expect report(output) == "failed: #1 a (line 2)\nfailed: #2 b (line 6)\n  # tearing down\n"
 }
 
 test "a pass's comments are the next result's output, unlike a failure's or an expected one's" {

@@ -149,6 +149,13 @@ test "a subtest with no heading begins where its own subtest does, if that print
   expect results("{output}ok 1\n").map(each => each.subtest?.line) == [none, 2, 2]
 }
 
+test "a deeper heading with nothing under it begins the subtest around it, unless a result is next" {
+  start = "1..1\n        # Subtest: b\n"
+  expect report("{start}    not ok 1 - x\n") == "failed: the subtest on line 3 > #1 x (line 3)\n"
+  expect report("{start}    {each("1..1", "# Subtest: x")}\n    not ok 1 - x\n")
+    == "failed: the subtest on line 2 > #1 x (line 4)\n"
+}
+
 test "a level that was skipped doesn't hide a subtest from its ancestor" {
   expect verdict("1..1\n        not ok 1\n        1..1\nok 1\n") == """
     FAIL: planned 1, ran 1; #1 failed
