@@ -13,7 +13,7 @@ fn reporter_after(output: Str) -> Reporter {
   reporter
 }
 
-test "nothing is kept of a test that has passed, or of a failure that it excused" {
+test "of passes and excused failures, only the comments of the last pass are kept" {
   tests = each(
     "noise\n# loose\nok\n# why\n  ---\n  ms: 1\n  ...\n",
     "noise\nok \{\n    ok\n    1..1\nmore\n}\n",

@@ -3,17 +3,7 @@
 import /src/events { Excerpt, Heading, TestResult }
 import /src/summary { Unfinished }
 import /tap { Reader }
-import ./helpers { read_all, results, verdict }
-
-fn outline(output: Str) -> Text {
-  results(output)
-    .map(each => "{">".repeat(each.depth)}{each.description} {each.outcome.name}")
-    .join(", ")
-}
-
-fn strays(output: Str) -> List<Excerpt> {
-  read_all(output).events.filter_map(event => if event is :stray(stray) { stray } else { none })
-}
+import ./helpers { outline, read_all, results, strays, verdict }
 
 test "a failure in braces fails the test that opened them, and not the next" {
   output = """

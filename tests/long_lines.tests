@@ -1,8 +1,8 @@
 // Only the first 4,000 bytes of a line are shown, but what it means goes by all of it.
 
 import /src/events { Event, Excerpt, Heading, Plan }
-import /tap { Ending, Reader }
-import ./helpers { read_all, report, results, verdict }
+import /tap { Reader }
+import ./helpers { read_all, read_in_chunks, report, results, verdict }
 
 fn marked(text: Str, left_out: Int) -> Text { "{text} (bytes left out: {left_out})" }
 
@@ -174,10 +174,7 @@ test "a description that's whole loses its `\{`, though the reason is cut" {
 
 test "long lines are read the same in chunks of any size" {
   output = "{" ".repeat(9000)}{"é".repeat(9000)}\r\nok {"a ".repeat(9000)}# SKIP\r\n1..1".bytes
-  var reader = Reader.new(), events = List<Event>()
-  for chunk in output.chunks(each(1, 7, 4000, 8192)) { events.append(reader.push(chunk)) }
-  ending = reader.finish(:code(0))
-  expect Ending { ..ending, events: events + ending.events } == read_all(output)
+  expect read_in_chunks(output, each(1, 7, 4000, 8192)) == read_all(output)
 }
 
 test "a cut counts exactly, wherever the line ends as the buffer fills" {

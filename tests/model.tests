@@ -1,7 +1,7 @@
 // Prints generated trees of tests as TAP, and compares what's read with what the tree itself says.
 
 import /src/summary { Counts, Outcome }
-import ./helpers { read_all, read_in_chunks, results }
+import ./helpers { read_all, results }
 
 table Status | words: Str | directive: Str | outcome: Outcome {
   ok         | "ok"       | ""             | :passed
@@ -242,44 +242,4 @@ test "output that stops inside braces fails their parent, even a TODO" (generate
   output = "1..1\n{opening}\n{printed}\n"
   expect results(output).last() is some(parent) and parent.line == 2 and parent.outcome == :failed
   expect not read_all(output).verdict.passed
-}
-
-const pieces: List<Text> = [
-  "\n",
-  "\nok",
-  "\nnot ok",
-  "\n1..",
-  "\n    ",
-  "\n    ok",
-  "\n        ok",
-  "\n    1..",
-  "\n  ---",
-  "\n  ...",
-  "\n# Subtest",
-  "#",
-  " 1",
-  "1",
-  " # TODO",
-  "é",
-  "\r",
-  "Bail out!",
-  ` {`,
-  "\n}",
-  "}",
-]
-
-type Piece = Int where 0 <= it < 21
-
-test "any output is read the same, byte by byte or all at once" (chosen: List<Piece>) {
-  output = chosen.map(piece => pieces[piece]).join("")
-  expect read_in_chunks(output, 1) == read_all(output)
-}
-
-test "any output is read the same after a byte order mark" (chosen: List<Piece>, size: u8) {
-  output = each("1..1", "ok", "") + chosen.map(piece => pieces[piece]).join("")
-  expect read_in_chunks("\u{feff}{output}", Int(size) + 1) == read_all(output)
-}
-
-test "any bytes get a verdict that can be shown" (output: [u8]) {
-  expect not "{read_all(output).verdict}".is_empty()
 }

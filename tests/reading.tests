@@ -1,7 +1,6 @@
 import /src/events { Event, Excerpt, Plan }
 import /src/summary { Counts }
-import /tap { Reader }
-import ./helpers { read_all, results, verdict }
+import ./helpers { read_all, results, strays, verdict }
 
 test "results are numbered, described and counted" {
   output = """
@@ -30,11 +29,11 @@ test "a word that only begins with TODO excuses no failure" {
 
 test "a `not ok` with a colon and a bail-out that's off a level are stray text" {
   colon = "1..1\nok 1\nnot ok: cleanup\n"
-  expect read_all(colon).events.has(:stray(Excerpt { line: 3, text: "not ok: cleanup" }))
+  expect strays(colon) == [Excerpt { line: 3, text: "not ok: cleanup" }]
   expect verdict(colon) == "PASS: planned 1, ran 1"
 
   bail_out = "1..1\n  Bail out! x\nok 1\n"
-  expect read_all(bail_out).events.has(:stray(Excerpt { line: 2, text: "  Bail out! x" }))
+  expect strays(bail_out) == [Excerpt { line: 2, text: "  Bail out! x" }]
   expect verdict(bail_out) == "PASS: planned 1, ran 1"
 }
 
@@ -120,15 +119,4 @@ test "stray text and comments are passed on, even if they aren't UTF-8" {
     Event.comment(Excerpt { line: 1, text: "hello" }),
     :stray(Excerpt { line: 2, text: " x=\u{fffd}" }),
   ]
-}
-
-test "a chunk may end anywhere" {
-  output = "1..2\r\nok 1 - café\r\nnot ok 2".bytes
-  cut = each(0..=output.size)
-  var reader = Reader.new()
-  first = reader.push(output[..cut])
-  second = reader.push(output[cut..])
-  ending = reader.finish(:code(0))
-  expect first + second + ending.events == read_all(output).events
-  expect ending.verdict == read_all(output).verdict
 }

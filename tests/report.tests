@@ -86,7 +86,7 @@ test "a failure in braces isn't under the result that cuts them off" {
     == "failed: #1 a > #1 x (line 3)\nfailed: #1 a (line 2)\nfailed: #2 b (line 5)\n"
 }
 
-test "a block's lines are uncut, even if the suite dies in it" {
+test "a block's lines keep the whitespace at their ends, even if the suite dies in it" {
   expect report("not ok\n  --- |\n  a \r\r\n  b", :signal(9))
     == "failed: #1 (line 1)\n  | |\n  | a \r\n  | b\n"
   expect report("not ok\n  ---\n  ...\n") == "failed: #1 (line 1)\n"

@@ -5,7 +5,7 @@ import /src/events { Event, Excerpt, TestResult }
 import /src/output { Output, OutputLine }
 import /src/parser { Exit }
 import /src/report { Failure, PathStep, TestName }
-import ./helpers { read_all, results }
+import ./helpers { read_all, results, strays }
 
 // Each `@` becomes the line's number, so no two lines that end in a digit are the same. A block is
 // always closed, so no other line is inside one.
@@ -93,11 +93,9 @@ fn Run.of(pieces: [Piece]) -> Run {
     }
   }
 
-  events = read_all(output).events
-  strays =
-    Set.of(events.filter_map(event => if event is :stray(stray) { stray.line } else { none }))
-  lines.retain((number, _) => not strays.has(number))
-  Run { output, lines, events, results: results(output) }
+  stray_lines = Set.of(strays(output).map(stray => stray.line))
+  lines.retain((number, _) => not stray_lines.has(number))
+  Run { output, lines, events: read_all(output).events, results: results(output) }
 }
 
 // The result that a line stands for, if it's a result or a `}` that closed braces.
@@ -149,8 +147,7 @@ fn Run.loosened(self, result: TestResult) -> List<Excerpt> {
 
 // Every line of output, in order, with the line of the result that it goes to.
 fn Run.output_lines(self) -> List<(Int?, OutputLine)> {
-  strays = @events.filter_map(event => if event is :stray(stray) { stray } else { none })
-  var lines = strays.map(stray => (stray.line, OutputLine.stray(stray)))
+  var lines = strays(@output).map(stray => (stray.line, OutputLine.stray(stray)))
   for failure, comments in @comments() {
     for at, comment in comments {
       if failure is none or at >= 50 { lines.push((comment.line, OutputLine.comment(comment))) }

@@ -1,7 +1,6 @@
 // Output that was captured from real test libraries.
 
-import /src/events { TestResult }
-import ./helpers { read_all, results }
+import ./helpers { outline, read_all, results }
 
 // From Perl's Test::More, with standard error merged in. The script dies in its last subtest.
 const perl: [u8] = embed "samples/perl.tap"
@@ -12,13 +11,9 @@ const node: [u8] = embed "samples/node.tap"
 // From Perl's Test2, with standard error merged in. Its subtests are in braces.
 const test2: [u8] = embed "samples/test2.tap"
 
-fn outline(found: [TestResult]) -> Text {
-  found.map(each => "{">".repeat(each.depth)}{each.number} {each.outcome.name}").join(", ")
-}
-
 test "Perl's output is read" {
   found = results(perl)
-  expect outline(found)
+  expect outline(perl, :number)
     == "1 passed, 2 failed, >1 passed, >>1 failed, >2 failed, "
       + ">3 expected_failure, 3 failed, 4 skipped, 5 skipped, >1 failed, 6 expected_failure, "
       + "7 expected_failure, 8 passed, 9 failed, >1 passed, 10 failed"
@@ -34,7 +29,7 @@ test "Perl's output is read" {
 
 test "Test2's output is read" {
   found = results(test2)
-  expect outline(found)
+  expect outline(test2, :number)
     == ">1 failed, >2 passed, 1 failed, 2 passed, >>1 passed, >1 passed, >>>1 passed, "
       + ">>1 passed, >2 passed, 3 passed, >1 expected_failure, 4 unexpected_pass, 5 passed"
   expect found[2].comments == ["Failed test 'parse'", "at t2.pl line 4."]
@@ -44,7 +39,7 @@ test "Test2's output is read" {
 
 test "Node's output is read" {
   found = results(node)
-  expect outline(found)
+  expect outline(node, :number)
     == "1 passed, >>1 failed, >>2 skipped, >1 failed, >2 expected_failure, "
       + "2 failed, 3 passed, >1 expected_failure, 4 unexpected_pass"
   expect found[1].block is some(block) and block.contains("  ...\n  ok 5\n  \n  ---\n  Bail out!\n")

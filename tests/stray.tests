@@ -30,9 +30,11 @@ const strays: List<Text> = [
 
 type Stray = Int where 0 <= it < 8
 
+fn without_strays(events: [Event]) -> List<Event> { events.filter(event => event is not :stray(_)) }
+
 // All that the events and the verdict say, apart from stray text and line numbers.
-fn outline(ending: Ending) -> Text {
-  events = ending.events.filter_map(event => if event is :stray(_) { none } else { shown(event) })
+fn substance_of(ending: Ending) -> Text {
+  events = without_strays(ending.events).map(shown)
   "{events.join("\n")}\n{ending.verdict}".split_text("line ")
     .map(part => part.trim_start_chars(ascii_set("0123456789")))
     .join("line")
@@ -70,7 +72,7 @@ test "stray text changes nothing but line numbers" (lines: List<(Stray?, Line)>,
     noisy.add(text)
   }
 
-  expect outline(read_all(noisy, exit)) == outline(read_all(clean, exit))
+  expect substance_of(read_all(noisy, exit)) == substance_of(read_all(clean, exit))
 }
 
 const failures: List<Text> = [
@@ -91,8 +93,6 @@ fn Misindented.margin(self) -> Text {
   margin = @tabs.map(is_tab => if is_tab { "\t" } else { " " }).join("")
   if margin.has('\t') or margin.size % 4 != 0 { margin } else { margin + " " }
 }
-
-fn without_strays(events: [Event]) -> List<Event> { events.filter(event => event is not :stray(_)) }
 
 test "a failure off a level only fails the suite" (lines: List<(Misindented?, Line)>, exit: Exit) {
   var harmless = "", failing = "", first: Int? = none

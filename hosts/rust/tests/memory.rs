@@ -54,19 +54,19 @@ fn a_stray_line_of_200_mb_takes_little_memory() {
 }
 
 #[test]
-fn so_does_a_comment_or_a_line_of_a_block() {
+fn a_comment_or_block_line_of_200_mb_takes_little_memory() {
     assert!(run("1..1\nok 1\n# ", "")[1].ends_with("x (bytes left out: 199996002)"));
     assert!(run("1..1\nok 1\n  ---\n  ok ", "\n  ...")[1].ends_with("out: 199996003)"));
 }
 
 #[test]
-fn so_does_a_line_whose_meaning_is_at_its_end() {
+fn a_line_of_200_mb_whose_meaning_is_at_its_end_takes_little_memory() {
     assert!(run("1..0\n  not ok ", " # TODO")[0].ends_with("out: 199996014)"));
     assert!(run("1..1\nnot ok ", " # TODO")[0].starts_with("xfail 1 x"));
 }
 
 #[test]
-fn so_do_the_logs_and_comments_of_passing_tests_right_after_a_failure() {
+fn the_logs_of_passes_after_a_failure_with_a_block_take_little_memory() {
     let mut runner = start();
     let mut input = runner.stdin.take().unwrap();
     let writer = std::thread::spawn(move || {
