@@ -7,11 +7,12 @@ import ./src/ancestry
 import ./src/events { Event, TestResult, entries_in, go_on_from, results_in, times_loose }
 import ./src/line_buffer { LineBuffer }
 import ./src/numbering
-import ./src/parser { Exit, Parser, Verdict, still_accounts }
+import ./src/parser { Parser, still_accounts }
 import ./src/replay { Step, ends_a_line, replay, replays_to, step, unmarked, within_a_line }
 import ./src/report { Report }
 import ./src/reporter { Reporter }
 import ./src/tally { is_in_order, is_sound, tally_of }
+import ./src/verdict { Exit, Verdict }
 
 const byte_order_mark: [u8] = [0xef, 0xbb, 0xbf]
 

@@ -9,49 +9,12 @@ import ./braces { Braces }
 import ./events { Event, Excerpt, Heading, Plan, TestResult, entries_in, plans_in, results_in }
 import ./nesting { Nesting, Orphan }
 import ./replay { step_on }
+import ./role { Role }
 import ./source { Source }
 import ./suite { Suite }
-import ./summary { Summary, subtest_label }
 import ./syntax { Kind, Line, PlanLine, TestLine, block_indent, indent_per_level }
 import ./tally { Entry, is_sound, tally_of }
-
-// How the suite's process ended.
-pub type Exit =
-  | code(Int)
-  | signal(Int)
-  | unknown  // For a saved log, which is judged by its text alone.
-
-pub spec fn Exit.may_pass(self) -> Bool { self is :code(0) | :unknown }
-
-pub data Verdict {
-  passed: Bool,
-  suite: Summary,
-  // The subtests, at any depth, that have problems, in the order that they ended.
-  broken_subtests: List<Summary>,
-}
-
-pub Verdict is Shown {
-  fn text(self) -> Text {
-    status = if @passed { "PASS" } else { "FAIL" }
-    var text = "{status}: {@suite}"
-    for subtest in @broken_subtests {
-      text.add("\n  in {subtest_label(subtest.name, subtest.line)}: {subtest}")
-    }
-
-    text
-  }
-}
-
-// What a line turned out to be, as far as the report cares. Its events don't say, since a result is
-// delivered by a later line, a loose comment has no depth, a result's comments have no lines, and a
-// plan that's too large has no event.
-pub type Role =
-  | result
-  | closing_brace     // A `}` that closed braces.
-  | divider           // A plan, a heading or a bail-out.
-  | comment(Size)     // A loose comment at this depth.
-  | own_comment(Int)  // A comment that the pending result took, on this line.
-  | other
+import ./verdict { Exit, Verdict }
 
 pub type Parser {
   line: Size = 0,

@@ -3,8 +3,9 @@
 
 import ./events { Event }
 import ./line_buffer { LineBuffer }
-import ./parser { Parser, Role, earlier_events_change_nothing }
+import ./parser { Parser, earlier_events_change_nothing }
 import ./reporter { Reporter }
+import ./role { Role }
 import ./source { Source }
 
 // A reader's state, and every event that it has delivered.

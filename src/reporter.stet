@@ -8,8 +8,8 @@ import ./ancestry { is_entry_for, is_under, is_under_an_expected_failure }
 import ./events { Event, Excerpt, TestResult, results_in, times_loose }
 import ./nesting { Orphan }
 import ./output { Output }
-import ./parser { Role }
 import ./report { Failure, PathStep, Report, TestName }
+import ./role { Role }
 
 // Some tools print a test's whole log before its heading, where it seems late for the test before.
 const max_late_comments = 50

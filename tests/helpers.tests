@@ -1,5 +1,5 @@
 import /src/events { Event, Excerpt, TestResult }
-import /src/parser { Exit }
+import /src/verdict { Exit }
 import /tap { Ending, Reader }
 
 // Pushes each chunk, and returns every event of the output, its report and its verdict.

@@ -3,8 +3,8 @@
 
 import /src/events { Event, Excerpt, TestResult }
 import /src/output { Output, OutputLine }
-import /src/parser { Exit }
 import /src/report { Failure, PathStep, TestName }
+import /src/verdict { Exit }
 import ./helpers { read_all, results, strays }
 
 // Each `@` becomes the line's number, so no two lines that end in a digit are the same. A block is

@@ -2,7 +2,7 @@
 // change only the line number, and this tests that nothing else depends on that number.
 
 import /src/events { Event }
-import /src/parser { Exit }
+import /src/verdict { Exit }
 import /tap { Ending, Reader }
 import ./helpers { read_all }
 
