@@ -2,6 +2,8 @@
 
 must only panic explicitly
 
+part proofs/braces
+
 import ./events { Event, TestResult, entries_in, plans_in, results_in }
 import ./nesting { Nesting }
 import ./tally { Entry, is_in_order }
@@ -91,7 +93,6 @@ pub fn Braces.abandon(edit self, depth: Int, edit suites: Nesting) -> List<Event
   while @parents.last() is some(last) and last.depth >= depth {
     invariant @parents.is_prefix_of(old @parents) and plans_in(failed).is_empty()
     invariant results_in(failed).size + @parents.size == (old @parents).size
-    invariant every at in @parents.size..(old @parents).size { (old @parents)[at].depth >= depth }
     invariant every at, result in results_in(failed) {
       result.is_failure_of((old @parents)[(old @parents).size - 1 - at])
     }
@@ -106,17 +107,4 @@ pub fn Braces.abandon(edit self, depth: Int, edit suites: Nesting) -> List<Event
   }
 
   failed
-}
-
-pub proof fn order_lasts(braces: Braces, entries: [Entry], line: Int, later: Int) {
-  require braces.keep_order(entries, line), line <= later
-
-  about braces.keep_order(entries, line), braces.keep_order(entries, later)
-  claim braces.keep_order(entries, later)
-}
-
-pub proof fn order_extends(braces: Braces, entries: [Entry], entry: Entry) {
-  claim if braces.keep_order(entries, entry.line) and braces.enclose(entry.depth) {
-    braces.keep_order(entries + [entry], entry.line + 1)
-  }
 }

@@ -1,5 +1,7 @@
 // What the reader hands to its caller while a suite is running. Lines are counted from 1.
 
+part proofs/events
+
 import ./summary { Outcome, Summary }
 import ./syntax { TestLine }
 import ./tally { Entry }
@@ -78,19 +80,6 @@ pub spec fn times_loose(events: [Event], text: Text) -> Int {
 
 pub spec fn TestResult.times_loose(self, text: Text) -> Int {
   if @outcome is :failed | :expected_failure { 0 } else { @comments.count(each => each == text) }
-}
-
-// `before` and `events` are one push's, and `earlier` has the events of the pushes before it.
-pub proof fn go_on_from(events: [Event], before: [Event], earlier: [Event]) {
-  spec added = events[before.size..]
-
-  require before.is_prefix_of(events)
-
-  claim results_in(earlier + events) == results_in(earlier + before) + results_in(added)
-  claim every text: Text {
-    times_loose(earlier + events, text)
-      == times_loose(earlier + before, text) + times_loose(added, text)
-  }
 }
 
 // Whether a line with its `own` outcome may have come to this one. Only a subtest that didn't pass

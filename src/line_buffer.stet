@@ -2,6 +2,8 @@
 
 must only panic explicitly
 
+part proofs/line_buffer
+
 import ./source { Cut, Source, max_bytes }
 import ./syntax { gist_of }
 
@@ -33,13 +35,6 @@ spec fn held(body: [u8]) -> [u8] {
   before = held(body[..body.size - 1])
   if before.size == capacity and gist_of_bytes(before) returns gist { return gist.bytes + [last] }
   before + [last]
-}
-
-proof fn holds_what_fits(body: [u8], more: [u8]) {
-  require held(body).size + more.size <= capacity
-  claim held(body + more) == held(body) + more
-
-  if not more.is_empty() { holds_what_fits(body, more[..more.size - 1]) }
 }
 
 pub fn LineBuffer.new() -> LineBuffer {

@@ -2,6 +2,8 @@
 
 must only panic explicitly
 
+part proofs/nesting
+
 import ./events { TestResult }
 import ./suite { Ended, Suite, outcome_of }
 import ./summary { Outcome, Problem, Unfinished }
@@ -405,18 +407,4 @@ pub fn Nesting.depth(self) -> Size { @subtests.last()?.depth else 0 }
 
 fn Nesting.innermost(self) -> edit Suite {
   if @subtests.is_empty() { @top } else { @subtests[@subtests.size - 1] }
-}
-
-pub proof fn keeping_follows(now: Nesting, before: Nesting) {
-  require now.keeps(before)
-
-  about now.keeps(before)
-  claim now.follows(before, [])
-}
-
-pub proof fn adding_follows(now: Nesting, before: Nesting, entry: Entry) {
-  require now.adds(before, entry)
-
-  about now.adds(before, entry)
-  claim now.follows(before, [entry])
 }

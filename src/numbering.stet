@@ -82,7 +82,6 @@ fn gaps(ascending: [Int], planned: Int) -> List<Span> {
   var spans = List<Span>(), reached = 0
   for at, number in ascending {
     invariant reached == 0 or (1 <= reached <= planned and ascending[..at].has(reached))
-    invariant are_apart(spans) and (spans.last() is not some(span) or span.last <= reached)
     invariant every seen in ascending[..at] { seen <= reached or seen > planned }
     invariant every other: Int {
       covers(spans, other) == (1 <= other <= reached and not ascending.has(other))
@@ -105,7 +104,6 @@ fn repeats(ascending: [Int]) -> List<Int> {
   var repeated = List<Int>()
   for at, number in ascending {
     invariant every other: Int { repeated.has(other) == (ascending[..at].count_of(other) > 1) }
-    invariant is_ascending(repeated)
 
     if at > 0 and ascending[at - 1] == number and repeated.last() != number {
       repeated.push(number)

@@ -209,9 +209,12 @@ fn is_failure(body: Str) -> Bool {
     and parse_test(false, rest).directive is not some(:todo(_))
 }
 
-// Whether the text has nothing but tags, anchors, `|` or `>`, and a comment. Taking any text would
-// let a debugging line such as `--- FAIL: x` or `--- a/file` hide the rest of the output.
+// Whether each word, judged alone, is a tag, an anchor, a `|` or a `>`, up to any comment. Taking
+// any text would let a debugging line such as `--- FAIL: x` or `--- a/file` hide the rest of the
+// output.
 fn is_yaml_header(text: Str) -> Bool {
+  // The proof that `parse` reads a bare `---` as a block's start needs this. Without the claim it
+  // has to find that out from the loop, which it doesn't do reliably.
   claim if text == "" { result }
 
   for word in text.words() {
