@@ -4,11 +4,13 @@
 must only panic explicitly
 
 import ./src/ancestry
-import ./src/events { Event, TestResult, entries_in, go_on_from, results_in, times_loose }
+import ./src/events { Event, TestResult, items_in, go_on_from, results_in, times_loose }
 import ./src/line_buffer { LineBuffer }
 import ./src/numbering
 import ./src/parser { Parser, still_accounts }
-import ./src/replay { Step, ends_a_line, replay, replays_to, step, unmarked, within_a_line }
+import ./src/replay {
+  Parsed, ends_a_line, replay, replays_to, parse_buffer, unmarked, within_a_line,
+}
 import ./src/report { Report }
 import ./src/reporter { Reporter }
 import ./src/tally { is_in_order, is_sound, tally_of }
@@ -74,7 +76,7 @@ export fn Reader.push(edit self, chunk: [u8]) -> List<Event> {
       @reporter.times(text) <= times_loose(@delivered + events, text)
     }
 
-    spec before = Step { parser: @parser, events }
+    spec before = Parsed { parser: @parser, events }
     spec reporter = @reporter
     spec line = @unfinished_line
     @unfinished_line.add(rest[..end])
@@ -90,7 +92,7 @@ export fn Reader.push(edit self, chunk: [u8]) -> List<Event> {
     first = events.size
     role = @parser.read_line(@unfinished_line.source(), edit events)
     @reporter.follow(role, events[first..], @parser.orphans())
-    spec after = Step { parser: @parser, events, role }
+    spec after = Parsed { parser: @parser, events, role }
     proof still_accounts(@parser, events, before.parser, before.events, @delivered)
     proof go_on_from(events, before.events, @delivered)
     proof ends_a_line(
@@ -121,8 +123,8 @@ export fn Reader.pending(self) -> TestResult? { @parser.pending }
 
 // Ends the output, and gives the report and the verdict.
 export fn Reader.finish(take self, exit: Exit) -> Ending {
-  spec entries = entries_in(old @delivered + result.events)
-  spec top = tally_of(entries, 0)
+  spec items = items_in(old @delivered + result.events)
+  spec top = tally_of(items, 0)
   spec suite = result.verdict.suite
 
   // A last line with no newline is read as any other is. Then the pending result is delivered, and
@@ -134,7 +136,7 @@ export fn Reader.finish(take self, exit: Exit) -> Ending {
   }
 
   claim if not old @unfinished_line.is_empty()
-      and step(old @parser, old @unfinished_line, []) returns some(last) {
+      and parse_buffer(old @parser, old @unfinished_line, []) returns some(last) {
     is_cut_off = exit is not :code(0) and (old @parser).counts((old @unfinished_line).source().text)
     last.parser.delivers(results_in(result.events), results_in(last.events), 0)
       and result.verdict.passed
@@ -145,18 +147,18 @@ export fn Reader.finish(take self, exit: Exit) -> Ending {
   claim suite.passed() == result.verdict.passed
 
   // No result or plan is delivered twice, or out of order.
-  claim is_in_order(entries)
+  claim is_in_order(items)
 
   // The suite only passes if the plans and results that were delivered are sound at every depth.
-  claim if result.verdict.passed { is_sound(entries) }
+  claim if result.verdict.passed { is_sound(items) }
 
   // So it never passes with a number missing or repeated, or with a failure at any depth that isn't
   // followed by a shallower expected failure.
   claim if result.verdict.passed {
-    suite.planned is some(planned) and numbering.fulfill(tally.top_numbers(entries), planned)
+    suite.planned is some(planned) and numbering.fulfill(tally.top_numbers(items), planned)
   }
 
-  claim if result.verdict.passed { tally.has_only_excused_failures(entries) }
+  claim if result.verdict.passed { tally.has_only_excused_failures(items) }
 
   // Whether or not it passes, the verdict counts those results, and says which are missing.
   claim suite.ran == top.numbers.size and suite.failed == top.failed
@@ -192,7 +194,7 @@ export fn Reader.finish(take self, exit: Exit) -> Ending {
     @reporter.times(text) <= times_loose(@delivered + events, text)
   }
 
-  spec before = Step { parser: @parser, events }
+  spec before = Parsed { parser: @parser, events }
   first = events.size
   verdict = @parser.finish(exit, edit events)
   @reporter.follow(:other, events[first..], @parser.orphans())
@@ -203,7 +205,7 @@ export fn Reader.finish(take self, exit: Exit) -> Ending {
     @reporter.times(text) <= times_loose(@delivered + events, text)
   }
 
-  spec read = entries_in(@delivered + events)
+  spec read = items_in(@delivered + events)
   proof tally.soundness_hides_nothing(read)
   Ending { events, report: @reporter.finish(verdict.passed), verdict }
 }

@@ -4,9 +4,9 @@ must only panic explicitly
 
 part proofs/braces
 
-import ./events { Event, TestResult, entries_in, plans_in, results_in }
+import ./events { Event, TestResult, items_in, plans_in, results_in }
 import ./nesting { Nesting }
-import ./tally { Entry, is_in_order }
+import ./tally { Item, is_in_order }
 
 pub type Braces {
   // The results whose braces are open, outermost first. None of them has been counted.
@@ -30,16 +30,16 @@ pub spec fn Braces.fail_as(self, results: [TestResult], depth: Int) -> Bool {
     and every at, result in results { result.is_failure_of(@parents[@parents.size - 1 - at]) }
 }
 
-// Whether the entries are in order, and would be with the parents after them, and all of those are
+// Whether the items are in order, and would be with the parents after them, and all of those are
 // from before this line.
-pub spec fn Braces.keep_order(self, entries: [Entry], line: Int) -> Bool {
+pub spec fn Braces.keep_order(self, items: [Item], line: Int) -> Bool {
   opaque
-  is_in_order(entries)
-    and (every entry in entries { entry.line < line })
+  is_in_order(items)
+    and (every item in items { item.line < line })
     and every at, parent in @parents {
       parent.line < line
         and (every outer in 0..at { @parents[outer].line < parent.line })
-        and every entry in entries { entry.precedes(parent.entry()) }
+        and every item in items { item.precedes(parent.item()) }
     }
 }
 
@@ -55,8 +55,8 @@ pub fn Braces.are_open_at(self, depth: Size) -> Bool {
 pub fn Braces.open(edit self, take parent: TestResult, edit suites: Nesting) {
   proved require @enclose(parent.depth) and suites.depth() == parent.depth < Size.largest()
   claim @parents == old @parents + [parent] and suites.follows(old suites, [])
-  claim if (old self).keep_order(suites.entries, parent.line) {
-    @keep_order(suites.entries, parent.line + 1)
+  claim if (old self).keep_order(suites.items, parent.line) {
+    @keep_order(suites.items, parent.line + 1)
   }
 
   suites.open_braces(parent)
@@ -66,7 +66,7 @@ pub fn Braces.open(edit self, take parent: TestResult, edit suites: Nesting) {
 // Closes the innermost braces, and returns their parent.
 pub fn Braces.close(edit self, edit suites: Nesting) -> TestResult {
   claim every line: Int {
-    if (old self).keep_order((old suites).entries, line) { @keep_order(suites.entries, line) }
+    if (old self).keep_order((old suites).items, line) { @keep_order(suites.items, line) }
   }
 
   suites.close_braces(@parents.pop() else panic("no braces are open"))
@@ -84,9 +84,9 @@ pub fn Braces.abandon(edit self, depth: Int, edit suites: Nesting) -> List<Event
       and suites.has_just_abandoned_at(outermost.depth)
   }
 
-  claim suites.follows(old suites, entries_in(result))
+  claim suites.follows(old suites, items_in(result))
   claim every line: Int {
-    if (old self).keep_order((old suites).entries, line) { @keep_order(suites.entries, line) }
+    if (old self).keep_order((old suites).items, line) { @keep_order(suites.items, line) }
   }
 
   var failed = List<Event>()

@@ -4,7 +4,7 @@ part proofs/events
 
 import ./summary { Outcome, Summary }
 import ./syntax { TestLine }
-import ./tally { Entry }
+import ./tally { Item }
 
 pub data TestResult {
   line: Int,
@@ -126,15 +126,15 @@ pub spec fn TestResult.says(self, line: TestLine) -> Bool {
     }
 }
 
-pub spec fn TestResult.entry(self) -> Entry {
-  Entry { line: @line, depth: @depth, kind: :result(@number, @outcome) }
+pub spec fn TestResult.item(self) -> Item {
+  Item { line: @line, depth: @depth, kind: :result(@number, @outcome) }
 }
 
 // The results and plans that these events deliver.
-pub spec fn entries_in(events: [Event]) -> [Entry] {
+pub spec fn items_in(events: [Event]) -> [Item] {
   events.filter_map(event => match event {
-    :result(result) => some(result.entry())
-    :plan(plan) => some(Entry { line: plan.line, depth: plan.depth, kind: :plan(plan.count) })
+    :result(result) => some(result.item())
+    :plan(plan) => some(Item { line: plan.line, depth: plan.depth, kind: :plan(plan.count) })
     else => none
   })
 }

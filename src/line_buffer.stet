@@ -22,17 +22,17 @@ pub type LineBuffer {
 }
   claim @size == @whole.size and @indent == @whole.skip(0, blanks)
   // What it holds depends on the line alone, and doesn't grow with it.
-  claim @bytes == @whole[..@indent] + held(@whole[@indent..])
+  claim @bytes == @whole[..@indent] + buffered(@whole[@indent..])
   claim @start == if @size > @indent + capacity { @whole[..@indent + capacity] } else { [] }
   claim @bytes.size <= @indent + 8192 and @start.size <= @indent + 8192
 
 // What it holds after the indentation, if it's given these bytes one at a time.
-spec fn held(body: [u8]) -> [u8] {
+spec fn buffered(body: [u8]) -> [u8] {
   claim if body.size <= capacity { result == body } else { not result.is_empty() }
   claim result.last() == body.last()
 
   last = body.last() else return []
-  before = held(body[..body.size - 1])
+  before = buffered(body[..body.size - 1])
   if before.size == capacity and gist_of_bytes(before) returns gist { return gist.bytes + [last] }
   before + [last]
 }

@@ -8,7 +8,7 @@ import ./events { TestResult }
 import ./suite { Ended, Suite, outcome_of }
 import ./summary { Outcome, Problem, Unfinished }
 import ./syntax { PlanLine, TestLine }
-import ./tally { Entry, Tally, subtests_fit, tally_of }
+import ./tally { Item, Tally, subtests_fit, tally_of }
 
 // A subtest that never got a parent, and the depth of the suite that it was left in, which may be
 // several levels up.
@@ -21,7 +21,7 @@ pub type Nesting {
   pub readonly subtests: List<Suite> = [],
   pub readonly orphans: List<Orphan> = [],  // In the order that they ended.
   // Every result and plan that it has counted.
-  pub readonly entries: ProofOnly<List<Entry>> = proof_only([]),
+  pub readonly items: ProofOnly<List<Item>> = proof_only([]),
 }
   claim @top.depth == 0 and every subtest in @subtests { subtest.depth > 0 }
   claim every later in 0..@subtests.size {
@@ -48,7 +48,7 @@ spec fn tally_among(subtests: [Suite], depth: Int) -> Tally {
 // by breaking the whole suite.
 pub spec fn Nesting.keeps(self, before: Nesting) -> Bool {
   opaque
-  @entries == before.entries
+  @items == before.items
     and @top.tally() == before.top.tally()
     and (@top.has_oversized_plan() or not before.top.has_oversized_plan())
     and (@is_broken()
@@ -56,34 +56,34 @@ pub spec fn Nesting.keeps(self, before: Nesting) -> Bool {
         and every depth: Size { @tally_at(depth) == before.tally_at(depth) }))
 }
 
-// Whether just this entry has been counted since `before`.
-pub spec fn Nesting.adds(self, before: Nesting, entry: Entry) -> Bool {
+// Whether just this item has been counted since `before`.
+pub spec fn Nesting.adds(self, before: Nesting, item: Item) -> Bool {
   opaque
-  @entries == before.entries + [entry]
-    and @top.agrees_with(before.top.tally().after(entry, 0))
+  @items == before.items + [item]
+    and @top.agrees_with(before.top.tally().after(item, 0))
     and (@top.has_oversized_plan() or not before.top.has_oversized_plan())
     and (@is_broken()
       or (not before.is_broken() and every depth: Size {
         tally = before.tally_at(depth)
-        @tally_at(depth) == tally.after(entry, depth)
-          and if depth > entry.depth and entry.kind is :result(_, outcome) {
+        @tally_at(depth) == tally.after(item, depth)
+          and if depth > item.depth and item.kind is :result(_, outcome) {
             tally.fits_under(outcome)
           }
       }))
 }
 
-// Whether this is what its entries amount to. Once it's broken, that's only so of the top suite.
+// Whether this is what its items amount to. Once it's broken, that's only so of the top suite.
 pub spec fn Nesting.adds_up(self) -> Bool {
   opaque
-  @top.agrees_with(tally_of(@entries, 0))
+  @top.agrees_with(tally_of(@items, 0))
     and (@is_broken()
-      or (subtests_fit(@entries)
-        and every depth: Size { @tally_at(depth) == tally_of(@entries, depth) }))
+      or (subtests_fit(@items)
+        and every depth: Size { @tally_at(depth) == tally_of(@items, depth) }))
 }
 
-// Whether it has gone on from `before` by counting these entries, and forgotten nothing.
-pub spec fn Nesting.follows(self, before: Nesting, added: [Entry]) -> Bool {
-  @entries == before.entries + added
+// Whether it has gone on from `before` by counting these items, and forgotten nothing.
+pub spec fn Nesting.follows(self, before: Nesting, added: [Item]) -> Bool {
+  @items == before.items + added
     and (@adds_up() or not before.adds_up())
     and (@is_broken() or not before.is_broken())
 }
@@ -138,7 +138,7 @@ pub fn Nesting.announce(edit self, name: Str, heading_depth: Size, line: Int) ->
 
 pub fn Nesting.set_plan(edit self, plan: PlanLine, depth: Size, line: Int) {
   claim if plan.count is some(count) {
-    @adds(old self, Entry { line, depth, kind: :plan(count) })
+    @adds(old self, Item { line, depth, kind: :plan(count) })
   } else {
     @keeps(old self) and @is_broken()
   }
@@ -146,7 +146,7 @@ pub fn Nesting.set_plan(edit self, plan: PlanLine, depth: Size, line: Int) {
   @move_to(depth, line)
   @innermost().set_plan(plan, line)
   if plan.count is some(count) {
-    @entries = proof_only(@entries + [Entry { line, depth, kind: :plan(count) }])
+    @items = proof_only(@items + [Item { line, depth, kind: :plan(count) }])
   }
 }
 
@@ -180,7 +180,7 @@ pub fn Nesting.record(edit self, test_line: TestLine, depth: Size, line: Int) ->
   claim if result.may_open_braces(test_line) {
     @keeps(old self)
   } else {
-    @adds(old self, result.entry())
+    @adds(old self, result.item())
   }
 
   // It only has a subtest if one was open.
@@ -216,10 +216,10 @@ pub fn Nesting.record(edit self, test_line: TestLine, depth: Size, line: Int) ->
 // Counts a result of the innermost suite.
 pub fn Nesting.count(edit self, own: TestResult) {
   proved require @depth() == own.depth
-  claim @adds(old self, own.entry())
+  claim @adds(old self, own.item())
 
   @innermost().count(own.number, own.outcome)
-  @entries = proof_only(@entries + [own.entry()])
+  @items = proof_only(@items + [own.item()])
 }
 
 // Opens the subtest at once, so that a heading inside the braces can't name it.
@@ -243,7 +243,7 @@ pub fn Nesting.close_braces(edit self, take parent: TestResult) -> TestResult {
 
   // Nothing is left of the subtest for the next result to take.
   claim @depth() == parent.depth
-  claim @adds(old self, result.entry())
+  claim @adds(old self, result.item())
 
   subtest = @leave_subtest_of(parent.depth, parent.line) else panic("its braces are open")
   @move_to(parent.depth, parent.line)
@@ -254,7 +254,7 @@ pub fn Nesting.close_braces(edit self, take parent: TestResult) -> TestResult {
 pub fn Nesting.abandon_braces(edit self, take parent: TestResult) -> TestResult {
   claim result.is_failure_of(parent)
   claim @has_just_abandoned_at(parent.depth)
-  claim @adds(old self, result.entry())
+  claim @adds(old self, result.item())
 
   while @depth() > parent.depth + 1 {
     @orphan(@subtests.pop() else panic("only the top suite is at depth 0"))

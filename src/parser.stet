@@ -6,14 +6,14 @@ part proofs/parser
 
 import ./block { Block }
 import ./braces { Braces }
-import ./events { Event, Excerpt, Heading, Plan, TestResult, entries_in, plans_in, results_in }
+import ./events { Event, Excerpt, Heading, Plan, TestResult, items_in, plans_in, results_in }
 import ./nesting { Nesting, Orphan }
-import ./replay { step_on }
+import ./replay { parse_source }
 import ./role { Role }
 import ./source { Source }
 import ./suite { Suite }
 import ./syntax { Kind, Line, PlanLine, TestLine, block_indent, indent_per_level }
-import ./tally { Entry, is_sound, tally_of }
+import ./tally { Item, is_sound, tally_of }
 import ./verdict { Exit, Verdict }
 
 pub type Parser {
@@ -108,7 +108,7 @@ spec fn Parser.comments_on(self, line: Line) -> [Text] {
 }
 
 // The pending result as it would be delivered now, with the block that's open. There's at most one.
-pub spec fn Parser.held(self) -> [TestResult] {
+pub spec fn Parser.pending_with_block(self) -> [TestResult] {
   result = @pending else return []
   if @block is some(block) { [TestResult { ..result, block: block.text }] } else { [result] }
 }
@@ -116,7 +116,7 @@ pub spec fn Parser.held(self) -> [TestResult] {
 // Whether `after` is `before`, then the pending result, and then each parent at this depth or
 // deeper, as failed.
 pub spec fn Parser.delivers(self, after: [TestResult], before: [TestResult], depth: Int) -> Bool {
-  first = before + @held()
+  first = before + @pending_with_block()
   first.is_prefix_of(after) and @braces.fail_as(after[first.size..], depth)
 }
 
@@ -150,30 +150,30 @@ spec fn Parser.has_bad_numbers_below(self, depth: Int) -> Bool {
 }
 
 // Every result and plan that has been counted, given the events that have been delivered.
-pub spec fn Parser.entries(self, events: [Event]) -> [Entry] {
+pub spec fn Parser.items(self, events: [Event]) -> [Item] {
   is_counted = @uncounted() is none
-  entries_in(events) + if is_counted and @pending is some(result) { [result.entry()] } else { [] }
+  items_in(events) + if is_counted and @pending is some(result) { [result.item()] } else { [] }
 }
 
 // Whether all that it has read is in order, and from before this line.
 spec fn Parser.is_in_order_before(self, line: Int) -> Bool {
   limit = @uncounted()?.line else line
-  (@uncounted() is none or limit < line) and @braces.keep_order(@suites.entries, limit)
+  (@uncounted() is none or limit < line) and @braces.keep_order(@suites.items, limit)
 }
 
 // Whether what it has counted is what these events and the pending result amount to.
 pub spec fn Parser.accounts_for(self, events: [Event]) -> Bool {
-  @suites.entries == @entries(events) and @suites.adds_up() and @is_in_order_before(@line + 1)
+  @suites.items == @items(events) and @suites.adds_up() and @is_in_order_before(@line + 1)
 }
 
 // Whether it has counted just what it has added to the events or the pending result since `was`.
 spec fn Parser.counts_up(self, events: [Event], was: Parser, before: [Event]) -> Bool {
-  if @suites.entries.size < was.suites.entries.size { return false }
-  added = @suites.entries[was.suites.entries.size..]
-  @suites.follows(was.suites, added) and @entries(events) == was.entries(before) + added
+  if @suites.items.size < was.suites.items.size { return false }
+  added = @suites.items[was.suites.items.size..]
+  @suites.follows(was.suites, added) and @items(events) == was.items(before) + added
 }
 
-// Whether it has counted what it has added since `was`, and kept the entries in order.
+// Whether it has counted what it has added since `was`, and kept the items in order.
 pub spec fn Parser.follows(self, events: [Event], was: Parser, before: [Event]) -> Bool {
   @counts_up(events, was, before)
     and (@is_in_order_before(@line + 1) or not was.is_in_order_before(was.line + 1))
@@ -232,7 +232,8 @@ pub fn Parser.read_line(edit self, source: Source, edit events: List<Event>) -> 
 
   claim if was.abandons_from(line) is none {
     results_in(events)
-      == results_in(old events) + if was.is_completed_by(text) { was.held() } else { [] }
+      == results_in(old events)
+        + if was.is_completed_by(text) { was.pending_with_block() } else { [] }
   }
 
   // Then it's no longer pending, though the line's own result may be, or the parent of a `}`.
@@ -431,14 +432,14 @@ pub fn Parser.finish(edit self, exit: Exit, edit events: List<Event>) -> Verdict
   // So a break that was noted on any line fails it, and the verdict reports what was counted.
   claim if result.passed { not (old self).is_broken() }
   claim if (old @suites).adds_up() {
-    top = tally_of(@suites.entries, 0)
+    top = tally_of(@suites.items, 0)
     suite = result.suite
     suite.ran == top.numbers.size
       and suite.failed == top.failed
       and (suite.planned == top.plans.first()
         or suite.problems.first() is some(:number_too_large(_)))
       and suite.says_what_is_missing(top.numbers)
-      and (not result.passed or (is_sound(@suites.entries) and suite.planned == top.plans.first()))
+      and (not result.passed or (is_sound(@suites.items) and suite.planned == top.plans.first()))
   }
 
   // The result that was pending is delivered, with as much of its block as there is, and then each
@@ -589,7 +590,8 @@ fn Parser.end_block(edit self, edit events: List<Event>) {
 
   claim @block is none and (old events).is_prefix_of(events)
   claim if old @block is not none {
-    @pending is none and results_in(events) == results_in(old events) + (old self).held()
+    @pending is none
+      and results_in(events) == results_in(old events) + (old self).pending_with_block()
   } else {
     identical(self, old self) and events == old events
   }
@@ -678,7 +680,7 @@ fn Parser.deliver_from(edit self, depth: Int, edit events: List<Event>) {
   failed = @braces.abandon(depth, edit @suites)
   spec last = results_in(failed)
   events.append(failed)
-  prove first == results_in(old events) + was.held()
+  prove first == results_in(old events) + was.pending_with_block()
   prove results_in(events)[first.size..] == last
 }
 
@@ -690,7 +692,7 @@ fn Parser.read_result(edit self, test_line: TestLine, depth: Size) {
   claim if (old @suites).depth() <= depth { @pending is some(own) and own.subtest is none }
 
   own = @suites.record(test_line, depth, @line)
-  proof braces.order_extends(@braces, (old @suites).entries, own.entry())
+  proof braces.order_extends(@braces, (old @suites).items, own.item())
   @may_open_braces = own.may_open_braces(test_line)
   @pending = own
 }
@@ -708,7 +710,7 @@ fn Parser.read_plan(edit self, plan: PlanLine, depth: Size, edit events: List<Ev
   }
 
   proof if plan.count is some(count) {
-    braces.order_extends(@braces, @suites.entries, Entry { line: @line, depth, kind: :plan(count) })
+    braces.order_extends(@braces, @suites.items, Item { line: @line, depth, kind: :plan(count) })
   }
 
   @suites.set_plan(plan, depth, @line)

@@ -41,7 +41,7 @@ pub spec fn replay(output: [u8]) -> Replay? {
     return none
   }
 
-  if step(before.parser, before.unfinished_line, []) returns some(next)
+  if parse_buffer(before.parser, before.unfinished_line, []) returns some(next)
       and follow(before.reporter, next.role, next.events, next.parser) returns some(reporter) {
     return Replay {
       parser: next.parser,
@@ -67,18 +67,19 @@ pub spec fn replays_to(
     or state == Replay { parser, reporter, unfinished_line: line, events }
 }
 
-pub data Step { parser: Parser, events: List<Event>, role: Role = :other }
+// A parser that has read a line, the events so far, and that line's role.
+pub data Parsed { parser: Parser, events: List<Event>, role: Role = :other }
 
 // Calls the real `Parser.read_line`, which a claim can't do itself. To a proof, the result is none
 // if that call doesn't return.
-pub fn step(from: Parser, line: LineBuffer, earlier: [Event]) -> Step? {
-  step_on(from, line.source(), earlier)
+pub fn parse_buffer(from: Parser, line: LineBuffer, earlier: [Event]) -> Parsed? {
+  parse_source(from, line.source(), earlier)
 }
 
-pub fn step_on(from: Parser, source: Source, earlier: [Event]) -> Step? {
+pub fn parse_source(from: Parser, source: Source, earlier: [Event]) -> Parsed? {
   var next = copy from, events = copy earlier
   role = next.read_line(source, edit events)
-  Step { parser: next, events, role }
+  Parsed { parser: next, events, role }
 }
 
 // These call the real `LineBuffer.add` and `Reporter.follow` in the same way.

@@ -26,7 +26,7 @@ pub type Reporter {
   orphans_seen: Size = 0,
   // The output of each result that has been read but not delivered. The parents whose braces are
   // open come first, and then the pending result, so the next to be delivered is always last.
-  held: List<Output> = [],
+  undelivered: List<Output> = [],
   unclaimed: Output = Output {},  // What has come since the last result or closing brace.
   // The lines of the comments that the pending result has taken since its own line or its `}`.
   comment_lines: List<Int> = [],
@@ -41,7 +41,7 @@ pub type Reporter {
   claim every entry in @entries {
     entry.output.lines.size <= 50 and entry.late_comments.size <= 50
   }
-  claim @unclaimed.lines.size <= 50 and every output in @held { output.lines.size <= 50 }
+  claim @unclaimed.lines.size <= 50 and every output in @undelivered { output.lines.size <= 50 }
   // No failure is lost, and no scope covers one that's beside its test.
   claim @history.accounts_for(@entries) and @history.is_bounded_by(@scopes)
   claim @history.justifies(@scopes)
@@ -52,7 +52,7 @@ pub type Reporter {
 // How many times it has kept this text as output or as a late comment.
 pub spec fn Reporter.times(self, text: Text) -> Int {
   @entries.sum(entry => entry.times(text))
-    + @held.sum(output => output.times(text))
+    + @undelivered.sum(output => output.times(text))
     + @unclaimed.times(text)
 }
 
@@ -99,9 +99,9 @@ pub fn Reporter.follow(edit self, role: Role, events: [Event], orphans: [Orphan]
   }
 
   match role {
-    :result => @held.push(replace(edit @unclaimed, Output {}))
+    :result => @undelivered.push(replace(edit @unclaimed, Output {}))
     :closing_brace => {
-      edit parent = @held.last() else panic("the parent of a `}` is pending")
+      edit parent = @undelivered.last() else panic("the parent of a `}` is pending")
       parent.append(replace(edit @unclaimed, Output {}))
     }
     :own_comment(line) => @comment_lines.push(line)
@@ -158,7 +158,7 @@ fn with_paths(take entries: List<Failure>, scopes: [Scope]) -> List<Failure> {
 fn Reporter.add_result(edit self, result: TestResult) {
   claim every text: Text { @times(text) <= (old self).times(text) }
 
-  output = @held.pop() else panic("a result is read before it's delivered")
+  output = @undelivered.pop() else panic("a result is read before it's delivered")
   start = @first_entry_below(result.depth)
   @late_depth = none
   if result.outcome == :expected_failure {

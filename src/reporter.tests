@@ -21,7 +21,9 @@ test "of passes and excused failures, only the comments of the last pass are kep
   )
 
   reporter = reporter_after("{tests.repeat(3)}1..3\n")
-  expect reporter.entries.is_empty() and reporter.scopes.is_empty() and reporter.held.is_empty()
+  expect reporter.entries.is_empty()
+    and reporter.scopes.is_empty()
+    and reporter.undelivered.is_empty()
   expect reporter.comment_lines.is_empty()
 
   // The last test's comment may yet explain what comes next.

@@ -7,13 +7,14 @@ import ./summary { Counts, Outcome, Problem, Summary }
 import ./syntax { Directive, Number, PlanLine }
 import ./tally { Tally }
 
-data Plan { count: Int?, comment: Text, line: Int, results_before: Size }
+// The only plan that a suite keeps, since any other is a problem.
+data FirstPlan { count: Int?, comment: Text, line: Int, results_before: Size }
 
 pub type Suite {
   pub readonly name: Text,
   pub readonly depth: Size,
   pub readonly line: Int,
-  plan: Plan? = none,
+  plan: FirstPlan? = none,
   pub readonly numbers: List<Int> = [],
   pub readonly failed: List<Int> = [],
   pub readonly problems: List<Problem> = [],
@@ -96,7 +97,12 @@ pub fn Suite.set_plan(edit self, plan: PlanLine, line: Int) {
     return
   }
 
-  @plan = Plan { count: plan.count, comment: plan.comment, line, results_before: @numbers.size }
+  @plan = FirstPlan {
+    count: plan.count,
+    comment: plan.comment,
+    line,
+    results_before: @numbers.size,
+  }
 }
 
 // Returns the next result's number. One with no usable number goes by its position.

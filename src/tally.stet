@@ -7,8 +7,8 @@ import ./numbering
 import ./summary { Outcome }
 
 // A result or a plan, with just what counts toward the verdict.
-pub data Entry { line: Int, depth: Size, kind: EntryKind }
-pub type EntryKind = result(Int, Outcome) | plan(Int)
+pub data Item { line: Int, depth: Size, kind: ItemKind }
+pub type ItemKind = result(Int, Outcome) | plan(Int)
 
 // One suite's own plans and results, in the order that they came.
 pub spec data Tally { plans: List<Int> = [], numbers: List<Int> = [], failed: List<Int> = [] }
@@ -20,11 +20,11 @@ pub spec fn Tally.is_whole(self) -> Bool {
   @plans.size == 1 and numbering.fulfill(@numbers, @plans[0])
 }
 
-// What an entry makes of the suite that's open at this depth. A shallower result ends it.
-pub spec fn Tally.after(self, entry: Entry, depth: Int) -> Tally {
-  if entry.depth < depth and entry.kind is :result(_, _) { return Tally {} }
-  if entry.depth != depth { return self }
-  match entry.kind {
+// What an item makes of the suite that's open at this depth. A shallower result ends it.
+pub spec fn Tally.after(self, item: Item, depth: Int) -> Tally {
+  if item.depth < depth and item.kind is :result(_, _) { return Tally {} }
+  if item.depth != depth { return self }
+  match item.kind {
     :plan(count) => Tally { ..self, plans: @plans + [count] }
     :result(number, outcome) => Tally {
       ..self,
@@ -39,29 +39,29 @@ pub spec fn Tally.fits_under(self, parent: Outcome) -> Bool {
   (@is_empty() or @is_whole()) and (@failed.is_empty() or parent is :failed | :expected_failure)
 }
 
-// Entries go by their lines, except that a parent follows what's in its braces.
-pub spec fn Entry.precedes(self, other: Entry) -> Bool {
+// Items go by their lines, except that a parent follows what's in its braces.
+pub spec fn Item.precedes(self, other: Item) -> Bool {
   @line < other.line
     or (@line > other.line and @depth > other.depth and other.kind is :result(_, _))
 }
 
-// No two entries that are in order have the same line, so none is there twice.
-pub spec fn is_in_order(entries: [Entry]) -> Bool {
-  every later in 0..entries.size {
-    every earlier in 0..later { entries[earlier].precedes(entries[later]) }
+// No two items that are in order have the same line, so none is there twice.
+pub spec fn is_in_order(items: [Item]) -> Bool {
+  every later in 0..items.size {
+    every earlier in 0..later { items[earlier].precedes(items[later]) }
   }
 }
 
-// The suite that's open at this depth, after these entries.
-pub spec fn tally_of(entries: [Entry], depth: Int) -> Tally {
-  last = entries.last() else return Tally {}
-  tally_of(entries[..entries.size - 1], depth).after(last, depth)
+// The suite that's open at this depth, after these items.
+pub spec fn tally_of(items: [Item], depth: Int) -> Tally {
+  last = items.last() else return Tally {}
+  tally_of(items[..items.size - 1], depth).after(last, depth)
 }
 
 // Whether each subtest that has ended was whole, and passed on any failure to its parent.
-pub spec fn subtests_fit(entries: [Entry]) -> Bool {
-  last = entries.last() else return true
-  earlier = entries[..entries.size - 1]
+pub spec fn subtests_fit(items: [Item]) -> Bool {
+  last = items.last() else return true
+  earlier = items[..items.size - 1]
   subtests_fit(earlier) and every depth: Size {
     if depth > last.depth and last.kind is :result(_, outcome) {
       tally_of(earlier, depth).fits_under(outcome)
@@ -69,35 +69,34 @@ pub spec fn subtests_fit(entries: [Entry]) -> Bool {
   }
 }
 
-// Whether these are the entries of a suite that may pass. It and every subtest in it are whole,
+// Whether these are the items of a suite that may pass. It and every subtest in it are whole,
 // every subtest has its parent's result, and every failure is under an expected one.
-pub spec fn is_sound(entries: [Entry]) -> Bool {
-  top = tally_of(entries, 0)
+pub spec fn is_sound(items: [Item]) -> Bool {
+  top = tally_of(items, 0)
   top.is_whole()
     and top.failed.is_empty()
-    and subtests_fit(entries)
-    and every depth: Size { depth == 0 or tally_of(entries, depth).is_empty() }
+    and subtests_fit(items)
+    and every depth: Size { depth == 0 or tally_of(items, depth).is_empty() }
 }
 
 // Whether a later, shallower result was expected to fail.
-pub spec fn is_excused(entries: [Entry], at: Int) -> Bool {
-  0 <= at < entries.size and any later in at + 1..entries.size {
-    entries[later].depth < entries[at].depth
-      and entries[later].kind is :result(_, :expected_failure)
+pub spec fn is_excused(items: [Item], at: Int) -> Bool {
+  0 <= at < items.size and any later in at + 1..items.size {
+    items[later].depth < items[at].depth and items[later].kind is :result(_, :expected_failure)
   }
 }
 
 // The numbers of the results that aren't in a subtest.
-pub spec fn top_numbers(entries: [Entry]) -> [Int] {
-  entries.filter_map(entry => if entry.depth == 0 and entry.kind is :result(number, _) {
+pub spec fn top_numbers(items: [Item]) -> [Int] {
+  items.filter_map(item => if item.depth == 0 and item.kind is :result(number, _) {
     number
   } else {
     none
   })
 }
 
-pub spec fn has_only_excused_failures(entries: [Entry]) -> Bool {
-  every at, entry in entries {
-    entry.kind is not :result(_, :failed) or is_excused(entries, at)
+pub spec fn has_only_excused_failures(items: [Item]) -> Bool {
+  every at, item in items {
+    item.kind is not :result(_, :failed) or is_excused(items, at)
   }
 }

@@ -2,15 +2,15 @@
 
 part of braces
 
-pub proof fn order_lasts(braces: Braces, entries: [Entry], line: Int, later: Int) {
-  require braces.keep_order(entries, line), line <= later
+pub proof fn order_lasts(braces: Braces, items: [Item], line: Int, later: Int) {
+  require braces.keep_order(items, line), line <= later
 
-  about braces.keep_order(entries, line), braces.keep_order(entries, later)
-  claim braces.keep_order(entries, later)
+  about braces.keep_order(items, line), braces.keep_order(items, later)
+  claim braces.keep_order(items, later)
 }
 
-pub proof fn order_extends(braces: Braces, entries: [Entry], entry: Entry) {
-  claim if braces.keep_order(entries, entry.line) and braces.enclose(entry.depth) {
-    braces.keep_order(entries + [entry], entry.line + 1)
+pub proof fn order_extends(braces: Braces, items: [Item], item: Item) {
+  claim if braces.keep_order(items, item.line) and braces.enclose(item.depth) {
+    braces.keep_order(items + [item], item.line + 1)
   }
 }

@@ -3,8 +3,8 @@
 part of line_buffer
 
 proof fn holds_what_fits(body: [u8], more: [u8]) {
-  require held(body).size + more.size <= capacity
-  claim held(body + more) == held(body) + more
+  require buffered(body).size + more.size <= capacity
+  claim buffered(body + more) == buffered(body) + more
 
   if not more.is_empty() { holds_what_fits(body, more[..more.size - 1]) }
 }

@@ -9,9 +9,9 @@ pub proof fn keeping_follows(now: Nesting, before: Nesting) {
   claim now.follows(before, [])
 }
 
-pub proof fn adding_follows(now: Nesting, before: Nesting, entry: Entry) {
-  require now.adds(before, entry)
+pub proof fn adding_follows(now: Nesting, before: Nesting, item: Item) {
+  require now.adds(before, item)
 
-  about now.adds(before, entry)
-  claim now.follows(before, [entry])
+  about now.adds(before, item)
+  claim now.follows(before, [item])
 }

@@ -14,17 +14,17 @@ pub proof fn still_accounts(
   require now.follows(events, was, before)
   claim now.accounts_for(earlier + events)
 
-  prove now.entries(earlier + events) == entries_in(earlier) + now.entries(events)
+  prove now.items(earlier + events) == items_in(earlier) + now.items(events)
 }
 
 pub proof fn earlier_events_change_nothing(from: Parser, source: Source, earlier: List<Event>) {
-  claim if step_on(from, source, earlier) returns some(after)
-      and step_on(from, source, []) returns some(alone) {
+  claim if parse_source(from, source, earlier) returns some(after)
+      and parse_source(from, source, []) returns some(alone) {
     after.parser == alone.parser and after.events == earlier + alone.events
   }
 
-  claim if step_on(from, source, earlier) returns some(after)
-      and step_on(from, source, []) returns some(alone) {
+  claim if parse_source(from, source, earlier) returns some(after)
+      and parse_source(from, source, []) returns some(alone) {
     after.role == alone.role
   }
 
@@ -37,8 +37,8 @@ pub proof fn earlier_events_change_nothing(from: Parser, source: Source, earlier
   unfold Parser.deliver_pending
 
   // All the kinds of line together are too much for one search.
-  if step_on(from, source, earlier) returns some(after)
-      and step_on(from, source, []) returns some(alone) {
+  if parse_source(from, source, earlier) returns some(after)
+      and parse_source(from, source, []) returns some(alone) {
     is_same = after.parser == alone.parser and after.events == earlier + alone.events
     kind = syntax.read(source).kind
     if not from.is_reading_tap() {

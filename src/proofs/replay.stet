@@ -33,14 +33,14 @@ proof fn only_the_line_grows(output: [u8], more: [u8]) {
 pub proof fn ends_a_line(
   output: [u8],
   line: LineBuffer,
-  before: Step,
-  after: Step,
+  before: Parsed,
+  after: Parsed,
   reporter: Reporter,
   followed: Reporter,
   delivered: [Event],
 ) {
   require replays_to(output, before.parser, reporter, line, delivered + before.events)
-  require step(before.parser, line, before.events) == after
+  require parse_buffer(before.parser, line, before.events) == after
   require before.events.size <= after.events.size
   require follow(reporter, after.role, after.events[before.events.size..], after.parser) == followed
   claim replays_to(

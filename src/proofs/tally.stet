@@ -2,29 +2,29 @@
 
 part of tally
 
-pub proof fn soundness_hides_nothing(entries: [Entry]) {
-  claim if is_sound(entries) { has_only_excused_failures(entries) }
-  claim top_numbers(entries) == tally_of(entries, 0).numbers
+pub proof fn soundness_hides_nothing(items: [Item]) {
+  claim if is_sound(items) { has_only_excused_failures(items) }
+  claim top_numbers(items) == tally_of(items, 0).numbers
 
-  if is_sound(entries) {
-    prove every at, entry in entries {
-      if entry.kind is :result(_, :failed) { is_excused(entries, at) }
+  if is_sound(items) {
+    prove every at, item in items {
+      if item.kind is :result(_, :failed) { is_excused(items, at) }
     } by {
-      failure_lasts(entries, at)
+      failure_lasts(items, at)
     }
   }
 }
 
-spec fn has_failure_within(entries: [Entry], deepest: Int) -> Bool {
+spec fn has_failure_within(items: [Item], deepest: Int) -> Bool {
   any depth: Size {
-    depth <= deepest and not tally_of(entries, depth).failed.is_empty()
+    depth <= deepest and not tally_of(items, depth).failed.is_empty()
   }
 }
 
 // Until it's excused, a failure is in an open suite, at its own depth or above.
-proof fn failure_lasts(entries: [Entry], at: Int) {
-  require subtests_fit(entries), 0 <= at < entries.size, entries[at].kind is :result(_, :failed)
-  claim is_excused(entries, at) or has_failure_within(entries, entries[at].depth)
+proof fn failure_lasts(items: [Item], at: Int) {
+  require subtests_fit(items), 0 <= at < items.size, items[at].kind is :result(_, :failed)
+  claim is_excused(items, at) or has_failure_within(items, items[at].depth)
 
-  if at < entries.size - 1 { failure_lasts(entries[..entries.size - 1], at) }
+  if at < items.size - 1 { failure_lasts(items[..items.size - 1], at) }
 }
