@@ -91,7 +91,7 @@ export fn Reader.push(edit self, chunk: [u8]) -> List<Event> {
     )
     first = events.size
     role = @parser.read_line(@unfinished_line.source(), edit events)
-    @reporter.follow(role, events[first..], @parser.orphans())
+    @reporter.follow(role, events[first..], @parser.parentless())
     spec after = Parsed { parser: @parser, events, role }
     proof still_accounts(@parser, events, before.parser, before.events, @delivered)
     proof go_on_from(events, before.events, @delivered)
@@ -185,7 +185,7 @@ export fn Reader.finish(take self, exit: Exit) -> Ending {
   var events = List<Event>()
   if not @unfinished_line.is_empty() {
     role = @parser.read_unended_line(@unfinished_line.source(), exit, edit events)
-    @reporter.follow(role, events, @parser.orphans())
+    @reporter.follow(role, events, @parser.parentless())
     proof still_accounts(@parser, events, old @parser, [], @delivered)
   }
 
@@ -197,7 +197,7 @@ export fn Reader.finish(take self, exit: Exit) -> Ending {
   spec before = Parsed { parser: @parser, events }
   first = events.size
   verdict = @parser.finish(exit, edit events)
-  @reporter.follow(:other, events[first..], @parser.orphans())
+  @reporter.follow(:other, events[first..], @parser.parentless())
   proof still_accounts(@parser, events, before.parser, before.events, @delivered)
   proof go_on_from(events, before.events, @delivered)
   prove @reporter.history.results == results_in(@delivered + events)

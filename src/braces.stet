@@ -72,8 +72,8 @@ pub fn Braces.close(edit self, edit suites: Nesting) -> TestResult {
   suites.close_braces(@parents.pop() else panic("no braces are open"))
 }
 
-// Gives up on the braces at this depth or deeper, and returns their parents, innermost first.
-pub fn Braces.abandon(edit self, depth: Int, edit suites: Nesting) -> List<Event> {
+// Fails the parents of the open braces at this depth or deeper, and returns them, innermost first.
+pub fn Braces.fail_unclosed(edit self, depth: Int, edit suites: Nesting) -> List<Event> {
   claim (old self).fail_as(results_in(result), depth) and plans_in(result).is_empty()
   claim @parents.is_prefix_of(old @parents) and @enclose(depth)
   claim if (old self).enclose(depth) {
@@ -81,7 +81,7 @@ pub fn Braces.abandon(edit self, depth: Int, edit suites: Nesting) -> List<Event
   } else {
     (old @parents).get(@parents.size) is some(outermost)
       and outermost.depth >= depth
-      and suites.has_just_abandoned_at(outermost.depth)
+      and suites.has_failure_and_problem_at(outermost.depth)
   }
 
   claim suites.follows(old suites, items_in(result))
@@ -98,12 +98,12 @@ pub fn Braces.abandon(edit self, depth: Int, edit suites: Nesting) -> List<Event
     }
 
     invariant if (old @parents).get(@parents.size) is some(outermost) {
-      suites.has_just_abandoned_at(outermost.depth)
+      suites.has_failure_and_problem_at(outermost.depth)
     } else {
       failed.is_empty() and identical(suites, old suites)
     }
 
-    failed.push(:result(suites.abandon_braces(@parents.remove(@parents.size - 1))))
+    failed.push(:result(suites.fail_unclosed(@parents.remove(@parents.size - 1))))
   }
 
   failed

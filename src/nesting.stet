@@ -10,16 +10,16 @@ import ./summary { Outcome, Problem, Unfinished }
 import ./syntax { PlanLine, TestLine }
 import ./tally { Item, Tally, subtests_fit, tally_of }
 
-// A subtest that never got a parent, and the depth of the suite that it was left in, which may be
-// several levels up.
-pub data Orphan { subtest: Unfinished, outer_depth: Size }
+// A subtest that's unfinished because it has no parent, and the depth of the suite that it was left
+// in, which may be several levels up.
+pub data Parentless { subtest: Unfinished, outer_depth: Size }
 
 pub type Nesting {
   pub readonly top: Suite = Suite.new("", 0, 1),
   // Outermost first. A level that has printed nothing yet is left out, so that one deeply indented
   // line can't open thousands of suites.
   pub readonly subtests: List<Suite> = [],
-  pub readonly orphans: List<Orphan> = [],  // In the order that they ended.
+  pub readonly parentless: List<Parentless> = [],  // In the order that they ended.
   // Every result and plan that it has counted.
   pub readonly items: ProofOnly<List<Item>> = proof_only([]),
 }
@@ -111,7 +111,7 @@ spec fn Nesting.has_problems_under(self, parent: TestResult) -> Bool {
 }
 
 // Whether the innermost suite is at this depth, and has a failure and a problem.
-pub spec fn Nesting.has_just_abandoned_at(self, depth: Int) -> Bool {
+pub spec fn Nesting.has_failure_and_problem_at(self, depth: Int) -> Bool {
   @depth() == depth and not @innermost().failed.is_empty() and not @innermost().problems.is_empty()
 }
 
@@ -151,7 +151,7 @@ pub fn Nesting.set_plan(edit self, plan: PlanLine, depth: Size, line: Int) {
 }
 
 // Counts a result, which is the parent of the subtest before it, if there is one. A result that may
-// open braces is left for `count`, `close_braces` or `abandon_braces`.
+// open braces is left for `count`, `close_braces` or `fail_unclosed`.
 pub fn Nesting.record(edit self, test_line: TestLine, depth: Size, line: Int) -> TestResult {
   spec is_todo = test_line.directive is some(:todo(_))
 
@@ -251,19 +251,19 @@ pub fn Nesting.close_braces(edit self, take parent: TestResult) -> TestResult {
 }
 
 // Fails a parent whose `}` never came, and ends all that's open inside its braces.
-pub fn Nesting.abandon_braces(edit self, take parent: TestResult) -> TestResult {
+pub fn Nesting.fail_unclosed(edit self, take parent: TestResult) -> TestResult {
   claim result.is_failure_of(parent)
-  claim @has_just_abandoned_at(parent.depth)
+  claim @has_failure_and_problem_at(parent.depth)
   claim @adds(old self, result.item())
 
   while @depth() > parent.depth + 1 {
-    @orphan(@subtests.pop() else panic("only the top suite is at depth 0"))
+    @end_parentless(@subtests.pop() else panic("only the top suite is at depth 0"))
   }
 
   subtest = @leave_subtest_of(parent.depth, parent.line) else panic("its braces are open")
   @move_to(parent.depth, parent.line)
   summary = subtest.summarize()
-  @abandon(subtest)
+  @end_unfinished(subtest)
   failed = TestResult { ..parent, outcome: :failed, subtest: summary }
   @count(failed)
   failed
@@ -277,7 +277,7 @@ pub fn Nesting.add_problem(edit self, take problem: Problem) {
 }
 
 // Ends the subtests that the output stopped in, even those that only printed a heading.
-pub fn Nesting.abandon_all(edit self) {
+pub fn Nesting.end_open_subtests(edit self) {
   claim if (old @subtests).is_empty() {
     identical(self, old self)
   } else {
@@ -286,7 +286,7 @@ pub fn Nesting.abandon_all(edit self) {
 
   claim @keeps(old self)
 
-  while @subtests.pop() is some(subtest) { @orphan(subtest) }
+  while @subtests.pop() is some(subtest) { @end_parentless(subtest) }
 }
 
 fn Nesting.count_parent(edit self, take parent: TestResult, take subtest: Ended) -> TestResult {
@@ -381,7 +381,7 @@ fn Nesting.move_to(edit self, depth: Size, line: Int) {
 
     subtest = @subtests.pop() else panic("only the top suite is at depth 0")
     @open_down_to(depth, subtest.line)
-    if not subtest.is_empty() { @orphan(subtest) }
+    if not subtest.is_empty() { @end_parentless(subtest) }
   }
 
   @open_down_to(depth, line)
@@ -391,13 +391,14 @@ fn Nesting.open_down_to(edit self, depth: Size, line: Int) {
   if @depth() < depth { @subtests.push(Suite.new("", depth, line)) }
 }
 
-fn Nesting.orphan(edit self, take subtest: Suite) {
+fn Nesting.end_parentless(edit self, take subtest: Suite) {
   unfinished = Unfinished { name: subtest.name, line: subtest.line }
-  @orphans.push(Orphan { subtest: unfinished, outer_depth: @depth() })
-  @abandon(subtest)
+  @parentless.push(Parentless { subtest: unfinished, outer_depth: @depth() })
+  @end_unfinished(subtest)
 }
 
-fn Nesting.abandon(edit self, take subtest: Suite) {
+// Ends a subtest that has no parent or unclosed braces, which is a problem of the suite around it.
+fn Nesting.end_unfinished(edit self, take subtest: Suite) {
   edit outer = @innermost()
   outer.add_problem(:unfinished_subtest(Unfinished { name: subtest.name, line: subtest.line }))
   outer.add_broken(subtest.end().broken)

@@ -7,7 +7,7 @@ part proofs/parser
 import ./block { Block }
 import ./braces { Braces }
 import ./events { Event, Excerpt, Heading, Plan, TestResult, items_in, plans_in, results_in }
-import ./nesting { Nesting, Orphan }
+import ./nesting { Nesting, Parentless }
 import ./replay { parse_source }
 import ./role { Role }
 import ./source { Source }
@@ -39,7 +39,7 @@ pub fn Parser.new() -> Parser {
 }
 
 // The subtests that have ended with no parent, which no event tells of.
-pub fn Parser.orphans(self) -> [Orphan] { @suites.orphans }
+pub fn Parser.parentless(self) -> [Parentless] { @suites.parentless }
 
 // Whether the next line will be read as TAP.
 pub spec fn Parser.is_reading_tap(self) -> Bool { @block is none and @bail_out_reason is none }
@@ -77,7 +77,7 @@ spec fn Parser.closes_braces(self, line: Line) -> Bool {
 }
 
 // The depth from which the line leaves any open braces with no `}`.
-spec fn Parser.abandons_from(self, line: Line) -> Int? {
+spec fn Parser.leaves_unclosed_from(self, line: Line) -> Int? {
   if not @is_reading_tap() or @opens_braces(line) { return none }
   if line.kind is :test_line(_) | :plan(_) | :heading(_) { return line.indent / 4 }
   if line.kind is :bail_out(_) { return 0 }
@@ -97,7 +97,7 @@ pub spec fn Parser.is_stray(self, text: Str) -> Bool {
 spec fn Parser.is_completed_by(self, text: Str) -> Bool {
   if @block is some(block) { return block.is_closed_by(text) }
   line = syntax.parse(text)
-  @abandons_from(line) is not none
+  @leaves_unclosed_from(line) is not none
     or (@is_reading_tap() and @starts_a_block(line) and not @starts_its_block(line))
 }
 
@@ -226,11 +226,11 @@ pub fn Parser.read_line(edit self, source: Source, edit events: List<Event>) -> 
   // A result is delivered by the line that completes it, and by no other. A parent that has missed
   // its `}` comes next, as failed.
   claim (old events).is_prefix_of(events)
-  claim if was.is_reading_tap() and was.abandons_from(line) is some(from) {
+  claim if was.is_reading_tap() and was.leaves_unclosed_from(line) is some(from) {
     was.delivers(results_in(events), results_in(old events), from)
   }
 
-  claim if was.abandons_from(line) is none {
+  claim if was.leaves_unclosed_from(line) is none {
     results_in(events)
       == results_in(old events)
         + if was.is_completed_by(text) { was.pending_with_block() } else { [] }
@@ -267,10 +267,11 @@ pub fn Parser.read_line(edit self, source: Source, edit events: List<Event>) -> 
       was.may_open_braces and @pending is not none and not closes
     }
 
-  // A result that opens braces is held without its `{`, until a line closes or abandons them.
+  // A result that opens braces is held without its `{`, until a line closes them or leaves them
+  // unclosed.
   claim if opens {
     was.pending is some(parent) and @braces.parents == was.braces.parents + [parent.without_brace()]
-  } else if was.abandons_from(line) is some(from) {
+  } else if was.leaves_unclosed_from(line) is some(from) {
     @braces.parents.is_prefix_of(was.braces.parents) and every at, parent in was.braces.parents {
       (at < @braces.parents.size) == (parent.depth < if closes { depth } else { from })
     }
@@ -279,7 +280,9 @@ pub fn Parser.read_line(edit self, source: Source, edit events: List<Event>) -> 
   }
 
   // Braces that miss their `}` break the suite.
-  claim if was.abandons_from(line) is some(from) and not was.braces.enclose(from) { @is_broken() }
+  claim if was.leaves_unclosed_from(line) is some(from) and not was.braces.enclose(from) {
+    @is_broken()
+  }
 
   // A plan is delivered as it was read. What's delivered or pending is counted, and nothing else.
   claim if counted is :plan(PlanLine { count: some(count), comment }) {
@@ -461,7 +464,7 @@ pub fn Parser.finish(edit self, exit: Exit, edit events: List<Event>) -> Verdict
     or unclosed_block is not none
   prove @follows(events, old self, old events)
   spec counted = @suites
-  @suites.abandon_all()
+  @suites.end_open_subtests()
   if @misindented_failure is some(line) { @suites.add_problem(:misindented_failure(line)) }
   if unclosed_block is some(line) { @suites.add_problem(:unclosed_block(line)) }
   if @bail_out_reason is some(reason) { @suites.add_problem(:bailed_out(reason)) }
@@ -677,7 +680,7 @@ fn Parser.deliver_from(edit self, depth: Int, edit events: List<Event>) {
 
   @deliver_pending(edit events)
   spec first = results_in(events)
-  failed = @braces.abandon(depth, edit @suites)
+  failed = @braces.fail_unclosed(depth, edit @suites)
   spec last = results_in(failed)
   events.append(failed)
   prove first == results_in(old events) + was.pending_with_block()

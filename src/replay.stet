@@ -91,6 +91,6 @@ pub fn added(to: LineBuffer, more: [u8]) -> LineBuffer? {
 
 pub fn follow(from: Reporter, role: Role, events: [Event], parser: Parser) -> Reporter? {
   var next = copy from
-  next.follow(role, events, parser.orphans())
+  next.follow(role, events, parser.parentless())
   next
 }

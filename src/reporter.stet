@@ -6,7 +6,7 @@ part proofs/reporter
 
 import ./ancestry { is_entry_for, is_under, is_under_an_expected_failure }
 import ./events { Event, Excerpt, TestResult, results_in, times_loose }
-import ./nesting { Orphan }
+import ./nesting { Parentless }
 import ./output { Output }
 import ./report { Failure, PathStep, Report, TestName }
 import ./role { Role }
@@ -23,7 +23,7 @@ pub type Reporter {
   // subtest's parent comes after it, and may excuse it.
   entries: List<Failure> = [],
   scopes: List<Scope> = [],  // Each comes after those inside it.
-  orphans_seen: Size = 0,
+  parentless_seen: Size = 0,
   // The output of each result that has been read but not delivered. The parents whose braces are
   // open come first, and then the pending result, so the next to be delivered is always last.
   undelivered: List<Output> = [],
@@ -46,8 +46,8 @@ pub type Reporter {
   claim @history.accounts_for(@entries) and @history.is_bounded_by(@scopes)
   claim @history.justifies(@scopes)
   // While every subtest has had a parent, the results' depths say exactly what each one is under.
-  claim @orphans_seen > 0 or @history.is_exact(@scopes)
-  claim @orphans_seen > 0 or (are_nested(@scopes) and @history.is_covered_by(@scopes))
+  claim @parentless_seen > 0 or @history.is_exact(@scopes)
+  claim @parentless_seen > 0 or (are_nested(@scopes) and @history.is_covered_by(@scopes))
 
 // How many times it has kept this text as output or as a late comment.
 pub spec fn Reporter.times(self, text: Text) -> Int {
@@ -63,12 +63,12 @@ pub fn Reporter.new() -> Reporter {
   Reporter {}
 }
 
-// Takes in the events of one line, or of the end of the output. `orphans` has all that the parser
-// has found so far. A line ends results and subtests from the inside out, so their depths give the
-// order between the two lists.
-pub fn Reporter.follow(edit self, role: Role, events: [Event], orphans: [Orphan]) {
+// Takes in the events of one line, or of the end of the output. `parentless` has all that the
+// parser has found so far. A line ends results and subtests from the inside out, so their depths
+// give the order between the two lists.
+pub fn Reporter.follow(edit self, role: Role, events: [Event], parentless: [Parentless]) {
   claim @history.results == old @history.results + results_in(events)
-  claim @orphans_seen <= max(old @orphans_seen, orphans.size)
+  claim @parentless_seen <= max(old @parentless_seen, parentless.size)
   claim every text: Text {
     @times(text) <= (old self).times(text) + times_loose(events, text)
   }
@@ -80,7 +80,7 @@ pub fn Reporter.follow(edit self, role: Role, events: [Event], orphans: [Orphan]
 
     match event {
       :result(result) => {
-        @add_orphans_below(result.depth, orphans)
+        @add_parentless_below(result.depth, parentless)
         @add_result(result)
         @loosen_comments(result)
       }
@@ -90,7 +90,7 @@ pub fn Reporter.follow(edit self, role: Role, events: [Event], orphans: [Orphan]
     }
   }
 
-  @add_orphans_below(0, orphans)
+  @add_parentless_below(0, parentless)
   if role is :result | :closing_brace | :divider {
     @late_depth = none
 
@@ -118,8 +118,8 @@ pub fn Reporter.finish(take self, passed: Bool) -> Report {
   claim ancestry.names_no_test_beside(result.entries, results)
 
   // A failure in a subtest with no parent can seem to be under the result beside that subtest.
-  claim old @orphans_seen > 0 or ancestry.has_no_excused_failure(result.entries, results)
-  claim old @orphans_seen > 0 or ancestry.names_every_test(result.entries, results)
+  claim old @parentless_seen > 0 or ancestry.has_no_excused_failure(result.entries, results)
+  claim old @parentless_seen > 0 or ancestry.names_every_test(result.entries, results)
 
   claim every text: Text { result.times(text) <= (old self).times(text) }
   claim result.last_output.lines.size <= 50 and every entry in result.entries {
@@ -223,13 +223,13 @@ fn Reporter.add_comment(edit self, comment: Excerpt, role: Role) {
   @unclaimed.add(:comment(comment))
 }
 
-fn Reporter.add_orphans_below(edit self, depth: Size, orphans: [Orphan]) {
-  while orphans.get(@orphans_seen) is some(orphan) and orphan.outer_depth >= depth {
-    @orphans_seen += 1
-    start = @first_entry_below(orphan.outer_depth)
+fn Reporter.add_parentless_below(edit self, depth: Size, parentless: [Parentless]) {
+  while parentless.get(@parentless_seen) is some(ended) and ended.outer_depth >= depth {
+    @parentless_seen += 1
+    start = @first_entry_below(ended.outer_depth)
     if start < @entries.size {
-      step = PathStep.unfinished(orphan.subtest)
-      @scopes.push(Scope { step, depth: orphan.outer_depth, start, end: @entries.size })
+      step = PathStep.unfinished(ended.subtest)
+      @scopes.push(Scope { step, depth: ended.outer_depth, start, end: @entries.size })
     }
   }
 }

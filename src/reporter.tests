@@ -7,7 +7,7 @@ fn reporter_after(output: Str) -> Reporter {
   for line in output.lines() {
     var events = List<Event>()
     role = parser.read_line(Source { text: line }, edit events)
-    reporter.follow(role, events, parser.orphans())
+    reporter.follow(role, events, parser.parentless())
   }
 
   reporter

@@ -32,7 +32,7 @@ pub fn Counts.add(edit self, outcome: Outcome) {
   }
 }
 
-// A subtest that was never followed by its parent's result, and the line that it began on.
+// A subtest that has no parent, or whose braces were never closed, and the line that it began on.
 pub data Unfinished { name: Text, line: Int }
 
 // A reason why a suite can't pass, whatever its results say. Lines are counted from 1.
