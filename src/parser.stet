@@ -2,7 +2,7 @@
 
 must only panic explicitly
 
-part parser_terms, proofs/parser
+part parser_terms, line_rules, proofs/parser
 
 import ./block { Block }
 import ./braces { Braces }
@@ -43,182 +43,42 @@ pub fn Parser.parentless(self) -> [Parentless] { @suites.parentless }
 
 // Reads one line, which doesn't include its line ending.
 pub fn Parser.read_line(edit self, source: Source, edit events: List<Event>) -> Role {
-  spec was = old self
-  spec text = source.text
-  spec line = syntax.parse(text)
-  spec shown = syntax.read(source)
-  spec depth = line.indent / 4
-  spec counted = if was.is_reading_tap() { shown.kind } else { Kind.stray }
-  spec opens = was.is_reading_tap() and was.opens_braces(line)
-  spec closes = was.is_reading_tap() and was.closes_braces(line)
-  spec ends_subtest = closes or (counted is :test_line(_) and not was.braces.are_open_at(depth))
+  // Each rule that's named here is stated in line_rules.stet, in the same order.
+  spec read = LineRead { was: old self, source, earlier: old events }
 
-  // A block opens at a `---` that's deeper than the pending result, or that's indented by 2, 6, 10
-  // and so on, and nowhere else.
-  claim if was.block is none {
-    (@block is not none) == (was.is_reading_tap() and was.starts_a_block(line))
-  }
+  // These are about blocks.
+  claim read.opens_a_block_only_at_its_start(self)
+  claim read.counts_nothing_in_a_block(self)
+  claim read.keeps_a_block_until_its_end(self, events)
 
-  claim if was.block is none and @block is some(block) {
-    block.line == @line
-      and block.margin == text.cut('-').0
-      and shown.kind is :block_start(header)
-      and block.text == if header == "" { "" } else { header + "\n" }
-  }
-
-  // Text inside a block is never counted, starts no result, closes no braces and never bails out.
-  claim if was.block is some(block) {
-    (identical(@suites, was.suites) or (block.is_closed_by(text) and was.uncounted() is not none))
-      and identical(@braces, was.braces)
-      and @bail_out_reason == was.bail_out_reason
-      and (identical(@pending, was.pending) or @pending is none)
-  }
-
-  // A block lasts until its closing line, and nothing is delivered before that.
-  claim if old @block is some(block) and not block.is_closed_by(text) {
-    @block is some(longer)
-      and longer.margin == block.margin
-      and longer.line == block.line
-      and longer.text == block.text + source.shown().trim_prefix(block.margin) + "\n"
-      and identical(events, old events)
-  }
-
-  claim if was.block is some(block) and block.is_closed_by(text) { @block is none }
-
-  // A result is delivered by the line that completes it, and by no other. A parent that has missed
-  // its `}` comes next, as failed.
+  // These are about what's delivered, and when.
   claim (old events).is_prefix_of(events)
-  claim if was.is_reading_tap() and was.leaves_unclosed_from(line) is some(from) {
-    was.delivers(results_in(events), results_in(old events), from)
-  }
+  claim read.delivers_what_it_completes(events)
+  claim read.delivers_it_before_unclosed_parents(events)
+  claim read.leaves_the_right_result_pending(self)
+  claim read.delivers_its_plan(self, events)
 
-  claim if was.leaves_unclosed_from(line) is none {
-    results_in(events)
-      == results_in(old events)
-        + if was.is_completed_by(text) { was.pending_with_block() } else { [] }
-  }
+  // These are about braces.
+  claim read.lets_only_its_own_result_open_braces(self)
+  claim read.keeps_the_parents_of_open_braces(self)
+  claim read.is_broken_by_unclosed_braces(self)
+  claim read.leaves_nothing_in_braces_for_the_next_test(self)
 
-  // Then it's no longer pending, though the line's own result may be, or the parent of a `}`.
-  claim if counted is :test_line(test_line) {
-    @pending is some(own)
-      and own.says(test_line)
-      and own.line == @line
-      and own.depth == depth
-      and own.comments.is_empty()
-      and own.block is none
-  } else if closes {
-    @pending is some(own)
-      and own.depth == depth
-      and was.braces.parents.get(@braces.parents.size) is some(parent)
-      and own.is_closing_of(parent)
-  } else if opens or was.is_completed_by(text) or was.pending is none {
-    @pending is none
-  } else {
-    @pending is some(now)
-      and was.pending is some(before)
-      and now.is_same_result(before)
-      and now.block == before.block
-      and now.comments == before.comments + was.comments_on(shown)
-  }
+  // These are about counting. What's delivered or pending is counted, and nothing else.
+  claim @line == old @line + 1 and @follows(events, old self, old events)
+  claim read.changes_suites_only_for_tap(self)
+  claim read.is_broken_by_too_large_a_number(self)
 
-  // Only its own line lets a result open braces.
-  claim @may_open_braces
-    == if counted is :test_line(test_line) {
-      @pending is some(own) and own.may_open_braces(test_line)
-    } else {
-      was.may_open_braces and @pending is not none and not closes
-    }
+  // These are about failures.
+  claim read.fails_the_parent_of_a_bad_subtest(self)
+  claim read.misses_no_failure(self)
+  claim read.notes_a_bail_out(self)
+  claim if (old self).is_broken() { @is_broken() }
 
-  // A result that opens braces is held without its `{`, until a line closes them or leaves them
-  // unclosed.
-  claim if opens {
-    was.pending is some(parent) and @braces.parents == was.braces.parents + [parent.without_brace()]
-  } else if was.leaves_unclosed_from(line) is some(from) {
-    @braces.parents.is_prefix_of(was.braces.parents) and every at, parent in was.braces.parents {
-      (at < @braces.parents.size) == (parent.depth < if closes { depth } else { from })
-    }
-  } else {
-    identical(@braces, was.braces)
-  }
-
-  // Braces that miss their `}` break the suite.
-  claim if was.leaves_unclosed_from(line) is some(from) and not was.braces.enclose(from) {
-    @is_broken()
-  }
-
-  // A plan is delivered as it was read. What's delivered or pending is counted, and nothing else.
-  claim if counted is :plan(PlanLine { count: some(count), comment }) {
-    plans_in(events) == plans_in(old events) + [Plan { line: @line, depth, count, comment }]
-  }
-
-  claim if counted is not :plan(PlanLine { count: some(_), .. }) {
-    plans_in(events) == plans_in(old events)
-  }
-
-  claim @line == was.line + 1 and @follows(events, was, old events)
-  claim identical(@suites, was.suites)
-    or counted is :test_line(_) | :plan(_) | :heading(_)
-    or not identical(@braces, was.braces)
-    or (was.is_completed_by(text) and was.uncounted() is not none)
-
-  // A number that's too large to count breaks the suite.
-  claim if counted is :plan(PlanLine { count: none, .. })
-      | :test_line(TestLine { number: :too_large, .. }) {
-    @suites.is_broken()
-  }
-
-  // An unexpected failure in a subtest fails its parent, unless that's a TODO.
-  claim if ends_subtest and was.has_failure_below(depth) {
-    @pending?.outcome is some(:failed | :expected_failure)
-  }
-
-  // Results that don't match their subtest's plan fail any parent, and each parent above that.
-  claim if ends_subtest and was.has_bad_numbers_below(depth) { @pending?.outcome == :failed }
-
-  // What was in braces is never left for the test beside them, whether or not they were closed.
-  claim if closes { @suites.depth() == depth }
-  claim if counted is :test_line(_)
-      and (was.braces.are_open_at(depth)
-        or (was.braces.enclose(depth) and was.suites.depth() <= depth)) {
-    @pending is some(own) and own.subtest is none
-  }
-
-  // No failure goes unseen, however it's indented. With no `#`, it can't be a TODO.
-  claim if was.is_reading_tap() and syntax.says_not_ok(text) and not text.has('#') {
-    @is_broken() or (@pending is some(own) and own.line == @line and own.outcome == :failed)
-  }
-
-  claim if was.is_broken() { @is_broken() }
-
-  claim if counted is :bail_out(reason) {
-    @bail_out_reason == reason
-  } else {
-    @bail_out_reason == was.bail_out_reason
-  }
-
-  // Stray text is passed on, and changes nothing but the line number.
-  claim if was.is_stray(text) {
-    self == Parser { ..was, line: @line }
-      and events == old events + [:stray(Excerpt { line: @line, text: source.shown() })]
-  }
-
-  // So is a failure that isn't on a level, except that the first one's line is kept.
-  claim if counted is :misindented_failure {
-    self == Parser { ..was, line: @line, misindented_failure: was.misindented_failure else @line }
-      and events == old events + [:stray(Excerpt { line: @line, text: source.shown() })]
-  } else {
-    @misindented_failure == was.misindented_failure
-  }
-
-  // The report is told of each result, closing brace, plan, heading, bail-out and comment.
-  claim result == match counted {
-    :test_line(_) => Role.result
-    :closing_brace if closes => Role.closing_brace
-    :plan(_) | :heading(_) | :bail_out(_) => Role.divider
-    :comment(_) if was.pending?.depth == depth => Role.own_comment(@line)
-    :comment(_) => Role.comment(depth)
-    else => Role.other
-  }
+  // These are about lines that aren't TAP, and what the reporter is told.
+  claim read.passes_on_stray_text(self, events)
+  claim read.notes_a_misindented_failure(self, events)
+  claim result == read.role(self)
 
   // These helpers only claim what's hard to prove from here, so the rest is read from their code.
   proof unfold Parser.read_outside_block
@@ -226,8 +86,9 @@ pub fn Parser.read_line(edit self, source: Source, edit events: List<Event>) -> 
   proof unfold Parser.read_result
   proof unfold Parser.read_plan
   proof unfold Parser.end_block
+
   @line += 1
-  prove @is_in_order_before(@line + 1) or not was.is_in_order_before(@line)
+  prove @is_in_order_before(@line + 1) or not (old self).is_in_order_before(@line)
   if edit @block is some(block) {
     if block.is_closed_by(source.text) {
       @end_block(edit events)

@@ -70,15 +70,9 @@ pub spec fn Parser.is_stray(self, text: Str) -> Bool {
 // Whether the pending result can have no more diagnostics after this line.
 spec fn Parser.is_completed_by(self, text: Str) -> Bool {
   if @block is some(block) { return block.is_closed_by(text) }
+  if not @is_reading_tap() { return false }
   line = syntax.parse(text)
-  @leaves_unclosed_from(line) is not none
-    or (@is_reading_tap() and @starts_a_block(line) and not @starts_its_block(line))
-}
-
-// The line's comment, if it's level with the pending result.
-spec fn Parser.comments_on(self, line: Line) -> [Text] {
-  is_level = @is_reading_tap() and @pending?.depth == line.indent / 4
-  if is_level and line.kind is :comment(comment) { [comment] } else { [] }
+  @leaves_unclosed_from(line) is not none or (@starts_a_block(line) and not @starts_its_block(line))
 }
 
 // The pending result as it would be delivered now, with the block that's open. There's at most one.
