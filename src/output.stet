@@ -41,12 +41,8 @@ pub fn Output.add(edit self, take line: OutputLine) {
     @times(text) <= (old self).times(text) + if (old line).says(text) { 1 } else { 0 }
   }
 
-  if @lines.size >= max_lines {
-    _ = @lines.remove(0)
-    @left_out += 1
-  }
-
   @lines.push(line)
+  @trim()
 }
 
 // Adds a line that later ones may have overtaken, in its place among them.
@@ -71,6 +67,11 @@ pub fn Output.insert(edit self, take line: OutputLine) {
 
   at = @lines.partition_point(each => each.number() < line.number())
   @lines.insert(at, line)
+  @trim()
+}
+
+// Leaves out the first line, if the one that was just added is one too many.
+fn Output.trim(edit self) {
   if @lines.size > max_lines {
     _ = @lines.remove(0)
     @left_out += 1

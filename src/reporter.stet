@@ -8,6 +8,7 @@ import ./ancestry { is_entry_for, is_under, is_under_an_expected_failure }
 import ./events { Event, Excerpt, TestResult, results_in, times_loose }
 import ./nesting { Parentless }
 import ./output { Output }
+import ./pass_comments { PassComments }
 import ./report { Failure, PathStep, Report, TestName }
 import ./role { Role }
 
@@ -28,8 +29,7 @@ pub type Reporter {
   // open come first, and then the pending result, so the next to be delivered is always last.
   undelivered: List<Output> = [],
   unclaimed: Output = Output {},  // What has come since the last result or closing brace.
-  // The lines of the comments that the pending result has taken since its own line or its `}`.
-  comment_lines: List<Int> = [],
+  pass_comments: PassComments = PassComments.new(),
   late_depth: Size? = none,  // The last entry's depth, while it can still get late comments.
   pub readonly history: ProofOnly<History> = proof_only(History {}),
 }
@@ -82,7 +82,7 @@ pub fn Reporter.follow(edit self, role: Role, events: [Event], parentless: [Pare
       :result(result) => {
         @add_parentless_below(result.depth, parentless)
         @add_result(result)
-        @loosen_comments(result)
+        @pass_comments.add_to(edit @unclaimed, result)
       }
       :stray(stray) => @unclaimed.add(:stray(stray))
       :comment(comment) => @add_comment(comment, role)
@@ -91,21 +91,15 @@ pub fn Reporter.follow(edit self, role: Role, events: [Event], parentless: [Pare
   }
 
   @add_parentless_below(0, parentless)
-  if role is :result | :closing_brace | :divider {
-    @late_depth = none
-
-    // Any that are left are those of a parent whose braces have just opened.
-    @comment_lines.clear()
-  }
-
+  @pass_comments.follow(role)
+  if role is :result | :closing_brace | :divider { @late_depth = none }
   match role {
     :result => @undelivered.push(replace(edit @unclaimed, Output {}))
     :closing_brace => {
       edit parent = @undelivered.last() else panic("the parent of a `}` is pending")
       parent.append(replace(edit @unclaimed, Output {}))
     }
-    :own_comment(line) => @comment_lines.push(line)
-    :divider | :comment(_) | :other => {}
+    :divider | :comment(_) | :own_comment(_) | :other => {}
   }
 }
 
@@ -186,23 +180,6 @@ fn Reporter.add_result(edit self, result: TestResult) {
     boundary(@scopes, depth)
       == if depth >= result.depth { @entries.size } else { boundary(old @scopes, depth) }
   }
-}
-
-// A comment after a pass may be about what comes next, so it's output too. That has to wait until
-// the result is delivered, since it could still open braces.
-fn Reporter.loosen_comments(edit self, own: TestResult) {
-  claim every text: Text {
-    @times(text) <= (old self).times(text) + own.times_loose(text)
-  }
-
-  if own.outcome is :passed | :skipped | :unexpected_pass {
-    first = Size.of(own.comments.size - @comment_lines.size) else panic("each line has a comment")
-    for at, text in own.comments[first..] {
-      @unclaimed.insert(:comment(Excerpt { line: @comment_lines[at], text }))
-    }
-  }
-
-  @comment_lines.clear()
 }
 
 fn Reporter.add_comment(edit self, comment: Excerpt, role: Role) {

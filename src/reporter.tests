@@ -24,7 +24,7 @@ test "of passes and excused failures, only the comments of the last pass are kep
   expect reporter.entries.is_empty()
     and reporter.scopes.is_empty()
     and reporter.undelivered.is_empty()
-  expect reporter.comment_lines.is_empty()
+  expect reporter.pass_comments == PassComments.new()
 
   // The last test's comment may yet explain what comes next.
   why = OutputLine.comment(Excerpt { line: 18, text: "why" })
