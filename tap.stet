@@ -4,15 +4,12 @@
 must only panic explicitly
 
 import ./src/ancestry
-import ./src/events { Event, TestResult, items_in, go_on_from, results_in, times_loose }
+import ./src/events { Event, TestResult, items_in, results_in, times_loose }
 import ./src/line_buffer { LineBuffer }
 import ./src/numbering
-import ./src/parser { Parser, still_accounts }
-import ./src/replay {
-  Parsed, ends_a_line, replay, replays_to, parse_buffer, unmarked, within_a_line,
-}
+import ./src/pipeline { Pipeline }
+import ./src/replay { ends_a_line, parse_buffer, replay, replays_to, unmarked, within_a_line }
 import ./src/report { Report }
-import ./src/reporter { Reporter }
 import ./src/tally { is_in_order, is_sound, tally_of }
 import ./src/verdict { Exit, Verdict }
 
@@ -20,39 +17,35 @@ const byte_order_mark: [u8] = [0xef, 0xbb, 0xbf]
 
 // Reads the output of one suite. Push the output as it arrives, and finish when the process ends.
 pub type Reader {
-  parser: Parser,
-  reporter: Reporter,
+  pipeline: Pipeline,
   unfinished_line: LineBuffer,
   first_bytes: List<u8> = [],  // The output's first three, which may be a byte order mark.
-  // All the chunks that `push` has been given, joined, and every event that it has returned.
+  // All the chunks that `push` has been given, joined.
   pub readonly output: ProofOnly<List<u8>> = proof_only([]),
-  pub readonly delivered: ProofOnly<List<Event>> = proof_only([]),
 }
-  // What counts toward the verdict is what was delivered, and it depends on the bytes alone, apart
-  // from a byte order mark at their start.
-  claim @parser.accounts_for(@delivered)
-  claim @reporter.history.results == results_in(@delivered)
-  claim every text: Text { @reporter.times(text) <= times_loose(@delivered, text) }
-  claim replays_to(unmarked(@output), @parser, @reporter, @unfinished_line, @delivered)
+  // What has been read depends on the bytes alone, apart from a byte order mark at their start.
+  claim replays_to(unmarked(@output), @pipeline, @unfinished_line)
   claim @first_bytes == @output[..min(@output.size, 3)]
   // Nothing is read before the first line ends.
-  claim @output.has('\n')
-    or (@parser == Parser.new() and @reporter == Reporter.new() and @delivered.is_empty())
+  claim @output.has('\n') or @pipeline == Pipeline.new()
+
+// Every event that `push` has returned.
+pub spec fn Reader.delivered(self) -> [Event] { @pipeline.delivered }
 
 // The last events, the report of what failed, and the verdict on the whole suite.
 pub data Ending { events: List<Event>, report: Report, verdict: Verdict }
 
 export fn Reader.new() -> Reader {
-  claim result.output.is_empty() and result.delivered.is_empty()
+  claim result.output.is_empty() and result.delivered().is_empty()
 
-  Reader { parser: Parser.new(), reporter: Reporter.new(), unfinished_line: LineBuffer.new() }
+  Reader { pipeline: Pipeline.new(), unfinished_line: LineBuffer.new() }
 }
 
 // Reads more output, and returns the events that it completes. A chunk may end anywhere, even
 // inside a character. Bytes that aren't UTF-8 are read as U+FFFD, and a byte order mark at the very
 // start is ignored.
 export fn Reader.push(edit self, chunk: [u8]) -> List<Event> {
-  claim @output == old @output + chunk and @delivered == old @delivered + result
+  claim @output == old @output + chunk and @delivered() == (old self).delivered() + result
 
   var events = List<Event>(), rest = chunk
   spec var done = unmarked(@output)
@@ -67,43 +60,15 @@ export fn Reader.push(edit self, chunk: [u8]) -> List<Event> {
   while rest.find('\n') is some(end) {
     // `done` is the output up to the end of the last whole line.
     invariant done + rest == unmarked(@output + chunk)
+    invariant replays_to(done, @pipeline, @unfinished_line)
+    invariant @pipeline.delivered == (old @pipeline).delivered + events
 
-    // Reader's claims hold after each line, counting the events that this call has yet to return.
-    invariant @parser.accounts_for(@delivered + events)
-      and replays_to(done, @parser, @reporter, @unfinished_line, @delivered + events)
-    invariant @reporter.history.results == results_in(@delivered + events)
-    invariant every text: Text {
-      @reporter.times(text) <= times_loose(@delivered + events, text)
-    }
-
-    spec before = Parsed { parser: @parser, events }
-    spec reporter = @reporter
     spec line = @unfinished_line
     @unfinished_line.add(rest[..end])
-    proof within_a_line(
-      done,
-      rest[..end],
-      @parser,
-      reporter,
-      line,
-      @unfinished_line,
-      @delivered + events,
-    )
-    first = events.size
-    role = @parser.read_line(@unfinished_line.source(), edit events)
-    @reporter.follow(role, events[first..], @parser.parentless())
-    spec after = Parsed { parser: @parser, events, role }
-    proof still_accounts(@parser, events, before.parser, before.events, @delivered)
-    proof go_on_from(events, before.events, @delivered)
-    proof ends_a_line(
-      done + rest[..end],
-      @unfinished_line,
-      before,
-      after,
-      reporter,
-      @reporter,
-      @delivered,
-    )
+    proof within_a_line(done, rest[..end], @pipeline, line, @unfinished_line)
+    spec was = @pipeline
+    @pipeline.read(@unfinished_line.source(), edit events)
+    proof ends_a_line(done + rest[..end], @unfinished_line, was, @pipeline)
     spec done += rest[..end] + ['\n']
     @unfinished_line.clear()
     rest = rest[end + 1..]
@@ -111,19 +76,20 @@ export fn Reader.push(edit self, chunk: [u8]) -> List<Event> {
 
   spec line = @unfinished_line
   @unfinished_line.add(rest)
-  proof within_a_line(done, rest, @parser, @reporter, line, @unfinished_line, @delivered + events)
+  proof within_a_line(done, rest, @pipeline, line, @unfinished_line)
   @output = proof_only(@output + chunk)
-  @delivered = proof_only(@delivered + events)
   events
 }
 
 // The result that's being held in case more diagnostics follow, for showing while a suite is quiet.
 // It will still be delivered as an event.
-export fn Reader.pending(self) -> TestResult? { @parser.pending }
+export fn Reader.pending(self) -> TestResult? { @pipeline.parser.pending }
 
 // Ends the output, and gives the report and the verdict.
 export fn Reader.finish(take self, exit: Exit) -> Ending {
-  spec items = items_in(old @delivered + result.events)
+  spec parser = (old @pipeline).parser
+  spec all_events = (old self).delivered() + result.events
+  spec items = items_in(all_events)
   spec top = tally_of(items, 0)
   spec suite = result.verdict.suite
 
@@ -131,13 +97,13 @@ export fn Reader.finish(take self, exit: Exit) -> Ending {
   // each parent whose braces are open, as failed. The suite passes exactly when it's complete,
   // nothing may be cut off and its process ended well.
   claim if old @unfinished_line.is_empty() {
-    (old @parser).delivers(results_in(result.events), [], 0)
-      and result.verdict.passed == ((old @parser).is_complete_and_passing() and exit.may_pass())
+    parser.delivers(results_in(result.events), [], 0)
+      and result.verdict.passed == (parser.is_complete_and_passing() and exit.may_pass())
   }
 
   claim if not old @unfinished_line.is_empty()
-      and parse_buffer(old @parser, old @unfinished_line, []) returns some(last) {
-    is_cut_off = exit is not :code(0) and (old @parser).counts((old @unfinished_line).source().text)
+      and parse_buffer(parser, old @unfinished_line, []) returns some(last) {
+    is_cut_off = exit is not :code(0) and parser.counts((old @unfinished_line).source().text)
     last.parser.delivers(results_in(result.events), results_in(last.events), 0)
       and result.verdict.passed
         == (last.parser.is_complete_and_passing() and exit.may_pass() and not is_cut_off)
@@ -167,7 +133,7 @@ export fn Reader.finish(take self, exit: Exit) -> Ending {
 
   // The report is empty for a pass. Its entries are for results that were delivered as failed, once
   // each and in order, and it has all of those that aren't under an expected failure.
-  spec results = results_in(old @delivered + result.events)
+  spec results = results_in(all_events)
 
   claim if result.verdict.passed { result.report == Report {} }
   claim ancestry.has_only_failures(result.report.entries, results)
@@ -178,36 +144,19 @@ export fn Reader.finish(take self, exit: Exit) -> Ending {
 
   // No stray line or comment is in two places, whether as output or as a late comment, and the
   // comments of a failure or an expected failure are neither.
-  claim every text: Text {
-    result.report.times(text) <= times_loose(old @delivered + result.events, text)
-  }
+  claim every text: Text { result.report.times(text) <= times_loose(all_events, text) }
+
+  proof unfold Pipeline.read
 
   var events = List<Event>()
   if not @unfinished_line.is_empty() {
-    role = @parser.read_unended_line(@unfinished_line.source(), exit, edit events)
-    @reporter.follow(role, events, @parser.parentless())
-    proof still_accounts(@parser, events, old @parser, [], @delivered)
+    @pipeline.read(@unfinished_line.source(), edit events, exit)
   }
 
-  prove @reporter.history.results == results_in(@delivered + events)
-  prove every text: Text {
-    @reporter.times(text) <= times_loose(@delivered + events, text)
-  }
-
-  spec before = Parsed { parser: @parser, events }
-  first = events.size
-  verdict = @parser.finish(exit, edit events)
-  @reporter.follow(:other, events[first..], @parser.parentless())
-  proof still_accounts(@parser, events, before.parser, before.events, @delivered)
-  proof go_on_from(events, before.events, @delivered)
-  prove @reporter.history.results == results_in(@delivered + events)
-  prove every text: Text {
-    @reporter.times(text) <= times_loose(@delivered + events, text)
-  }
-
-  spec read = items_in(@delivered + events)
-  proof tally.soundness_hides_nothing(read)
-  Ending { events, report: @reporter.finish(verdict.passed), verdict }
+  verdict = @pipeline.end(exit, edit events)
+  prove @pipeline.delivered == (old self).delivered() + events
+  proof tally.soundness_hides_nothing(items_in(@pipeline.delivered))
+  Ending { events, report: @pipeline.report(verdict.passed), verdict }
 }
 
 // Two readers that were given the same output, however it was cut, have delivered the same events
@@ -215,7 +164,7 @@ export fn Reader.finish(take self, exit: Exit) -> Ending {
 // read a byte at a time. A byte order mark that only one was given doesn't change the events.
 pub proof fn chunks_change_nothing(one: Reader, other: Reader, exit: Exit) {
   require unmarked(one.output) == unmarked(other.output), replay(unmarked(one.output)) is not none
-  claim one.delivered == other.delivered and one.pending() == other.pending()
+  claim one.delivered() == other.delivered() and one.pending() == other.pending()
   claim if one.output == other.output
       and one.finish(exit) returns ending
       and other.finish(exit) returns its_ending {

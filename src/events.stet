@@ -1,7 +1,5 @@
 // What the reader hands to its caller while a suite is running. Lines are counted from 1.
 
-part proofs/events
-
 import ./summary { Outcome, Summary }
 import ./syntax { TestLine }
 import ./tally { Item }

@@ -5,7 +5,8 @@ part proofs/replay
 
 import ./events { Event }
 import ./line_buffer { LineBuffer }
-import ./parser { Parser, earlier_events_change_nothing }
+import ./parser { Parser }
+import ./pipeline { Pipeline }
 import ./reporter { Reporter }
 import ./role { Role }
 import ./source { Source }
@@ -55,16 +56,27 @@ pub spec fn replay(output: [u8]) -> Replay? {
 }
 
 // Whether this is the state that the output replays to, if it replays at all.
-pub spec fn replays_to(
-  output: [u8],
-  parser: Parser,
-  reporter: Reporter,
-  line: LineBuffer,
-  events: [Event],
-) -> Bool {
+pub spec fn replays_to(output: [u8], pipeline: Pipeline, line: LineBuffer) -> Bool {
   opaque
   replay(output) is not some(state)
-    or state == Replay { parser, reporter, unfinished_line: line, events }
+    or state == Replay {
+      parser: pipeline.parser,
+      reporter: pipeline.reporter,
+      unfinished_line: line,
+      events: pipeline.delivered,
+    }
+}
+
+// Whether the pipeline has changed as a replay does at the end of this line.
+pub spec fn reads_to(was: Pipeline, source: Source, now: Pipeline) -> Bool {
+  if parse_source(was.parser, source, []) returns some(next)
+      and follow(was.reporter, next.role, next.events, next.parser) returns some(reporter) {
+    return now.parser == next.parser
+      and now.reporter == reporter
+      and now.delivered == was.delivered + next.events
+  }
+
+  true
 }
 
 // A parser that has read a line, the events so far, and that line's role.

@@ -1,20 +1,27 @@
-// The lemmas that the claims on Reader need about a Parser.
+// The lemmas that the claims on Pipeline need about a Parser.
 
 part of parser
 
-// `before` and `events` are one push's, and `earlier` has the events of the pushes before it.
+// The parser went from `was` to `now` as one push's events went from `before` to `events`.
+// `delivered` has every event up to then.
 pub proof fn still_accounts(
   now: Parser,
   events: [Event],
   was: Parser,
   before: [Event],
-  earlier: [Event],
+  delivered: [Event],
 ) {
-  require was.accounts_for(earlier + before)
-  require now.follows(events, was, before)
-  claim now.accounts_for(earlier + events)
+  spec added = events[before.size..]
 
-  prove now.items(earlier + events) == items_in(earlier) + now.items(events)
+  require before.is_prefix_of(events), was.accounts_for(delivered), now.follows(events, was, before)
+
+  claim now.accounts_for(delivered + added)
+
+  prove events == before + added
+  prove items_in(before) + now.items(added)
+    == items_in(before) + was.items([]) + now.suites.items[was.suites.items.size..]
+  prove now.items(added) == was.items([]) + now.suites.items[was.suites.items.size..]
+  prove now.items(delivered + added) == items_in(delivered) + now.items(added)
 }
 
 pub proof fn earlier_events_change_nothing(from: Parser, source: Source, earlier: List<Event>) {
