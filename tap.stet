@@ -8,7 +8,9 @@ import ./src/events { Event, TestResult, items_in, results_in, times_loose }
 import ./src/line_buffer { LineBuffer }
 import ./src/numbering
 import ./src/pipeline { Pipeline }
-import ./src/replay { ends_a_line, parse_buffer, replay, replays_to, unmarked, within_a_line }
+import ./src/replay {
+  ends_a_line, ends_no_mark, parse_buffer, replay, replays_to, unmarked, within_a_line,
+}
 import ./src/report { Report }
 import ./src/tally { is_in_order, is_sound, tally_of }
 import ./src/verdict { Exit, Verdict }
@@ -19,13 +21,14 @@ const byte_order_mark: [u8] = [0xef, 0xbb, 0xbf]
 pub type Reader {
   pipeline: Pipeline,
   unfinished_line: LineBuffer,
-  first_bytes: List<u8> = [],  // The output's first three, which may be a byte order mark.
+  is_at_start: Bool = true,  // Whether no line has ended, and no byte order mark has been skipped.
   // All the chunks that `push` has been given, joined.
   pub readonly output: ProofOnly<List<u8>> = proof_only([]),
 }
   // What has been read depends on the bytes alone, apart from a byte order mark at their start.
   claim replays_to(unmarked(@output), @pipeline, @unfinished_line)
-  claim @first_bytes == @output[..min(@output.size, 3)]
+  claim @is_at_start == (not @output.has('\n') and unmarked(@output) == @output)
+  claim if @is_at_start { @unfinished_line.whole == @output }
   // Nothing is read before the first line ends.
   claim @output.has('\n') or @pipeline == Pipeline.new()
 
@@ -47,37 +50,17 @@ export fn Reader.new() -> Reader {
 export fn Reader.push(edit self, chunk: [u8]) -> List<Event> {
   claim @output == old @output + chunk and @delivered() == (old self).delivered() + result
 
-  var events = List<Event>(), rest = chunk
-  spec var done = unmarked(@output)
-  lacking = byte_order_mark.size - @first_bytes.size
-  @first_bytes.extend(chunk.first_items(lacking))
-  if lacking > 0 and @first_bytes == byte_order_mark {
-    @unfinished_line.clear()  // It has any of the mark that came in earlier chunks.
-    rest = chunk[lacking..]
-    spec done = []
-  }
-
+  var events = List<Event>(), rest = chunk[@skip_byte_order_mark(chunk)..]
   while rest.find('\n') is some(end) {
-    // `done` is the output up to the end of the last whole line.
-    invariant done + rest == unmarked(@output + chunk)
-    invariant replays_to(done, @pipeline, @unfinished_line)
-    invariant @pipeline.delivered == (old @pipeline).delivered + events
+    invariant @output + rest == old @output + chunk and ends_no_mark(@output, rest)
+    invariant @delivered() == (old self).delivered() + events
 
-    spec line = @unfinished_line
-    @unfinished_line.add(rest[..end])
-    proof within_a_line(done, rest[..end], @pipeline, line, @unfinished_line)
-    spec was = @pipeline
-    @pipeline.read(@unfinished_line.source(), edit events)
-    proof ends_a_line(done + rest[..end], @unfinished_line, was, @pipeline)
-    spec done += rest[..end] + ['\n']
-    @unfinished_line.clear()
+    @extend_line(rest[..end])
+    @end_line(edit events)
     rest = rest[end + 1..]
   }
 
-  spec line = @unfinished_line
-  @unfinished_line.add(rest)
-  proof within_a_line(done, rest, @pipeline, line, @unfinished_line)
-  @output = proof_only(@output + chunk)
+  @extend_line(rest)
   events
 }
 
@@ -157,6 +140,42 @@ export fn Reader.finish(take self, exit: Exit) -> Ending {
   prove @pipeline.delivered == (old self).delivered() + events
   proof tally.soundness_hides_nothing(items_in(@pipeline.delivered))
   Ending { events, report: @pipeline.report(verdict.passed), verdict }
+}
+
+// Returns how many of the chunk's bytes it skipped. If a mark is split among chunks, its start was
+// taken for text, so the first line begins again.
+fn Reader.skip_byte_order_mark(edit self, chunk: [u8]) -> Size {
+  claim result <= chunk.size and @output == old @output + chunk[..result]
+  claim ends_no_mark(@output, chunk[result..]) and @delivered() == (old self).delivered()
+
+  if not @is_at_start { return 0 }
+  rest_of_mark = @unfinished_line.rest_of(byte_order_mark) else return 0
+  if not chunk.starts_with(rest_of_mark) { return 0 }
+  size = rest_of_mark.size
+  @is_at_start = false
+  @unfinished_line.clear()
+  @output = proof_only(@output + chunk[..size])
+  size
+}
+
+fn Reader.extend_line(edit self, bytes: [u8]) {
+  proved require not bytes.has('\n') and ends_no_mark(@output, bytes)
+  claim @output == old @output + bytes and @delivered() == (old self).delivered()
+
+  @unfinished_line.add(bytes)
+  proof within_a_line(unmarked(@output), bytes, @pipeline, old @unfinished_line, @unfinished_line)
+  @output = proof_only(@output + bytes)
+}
+
+fn Reader.end_line(edit self, edit events: List<Event>) {
+  claim @output == old @output + ['\n'] and (old events).is_prefix_of(events)
+  claim @delivered() == (old self).delivered() + events[(old events).size..]
+
+  @pipeline.read(@unfinished_line.source(), edit events)
+  proof ends_a_line(unmarked(@output), @unfinished_line, old @pipeline, @pipeline)
+  @unfinished_line.clear()
+  @is_at_start = false
+  @output = proof_only(@output + ['\n'])
 }
 
 // Two readers that were given the same output, however it was cut, have delivered the same events

@@ -45,6 +45,14 @@ pub fn LineBuffer.new() -> LineBuffer {
 
 pub fn LineBuffer.is_empty(self) -> Bool { @size == 0 }
 
+// What's left of a short text after the line so far, if the line is its start.
+pub fn LineBuffer.rest_of(self, text: [u8]) -> [u8]? {
+  proved require text.size <= capacity
+  claim result == text.strip_prefix(@whole)
+
+  if @size <= text.size { text.strip_prefix(@bytes) } else { none }
+}
+
 pub fn LineBuffer.add(edit self, more: [u8]) {
   claim @whole == old @whole + more
 

@@ -24,6 +24,11 @@ pub spec fn unmarked(output: [u8]) -> [u8] {
   if output.size >= 3 and output[..3] == [0xef, 0xbb, 0xbf] { output[3..] } else { output }
 }
 
+// Whether these bytes can follow the output without completing a mark at its start.
+pub spec fn ends_no_mark(output: [u8], more: [u8]) -> Bool {
+  output.size >= 3 or unmarked(output + more) == output + more
+}
+
 // This is only none if the reading would panic.
 pub spec fn replay(output: [u8]) -> Replay? {
   byte = output.last() else return Replay {
