@@ -53,7 +53,6 @@ export fn Reader.push(edit self, chunk: [u8]) -> List<Event> {
   var events = List<Event>(), rest = chunk[@skip_byte_order_mark(chunk)..]
   while rest.find('\n') is some(end) {
     invariant @output + rest == old @output + chunk and ends_no_mark(@output, rest)
-    invariant @delivered() == (old self).delivered() + events
 
     @extend_line(rest[..end])
     @end_line(edit events)

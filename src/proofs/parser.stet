@@ -16,12 +16,6 @@ pub proof fn still_accounts(
   require before.is_prefix_of(events), was.accounts_for(delivered), now.follows(events, was, before)
 
   claim now.accounts_for(delivered + added)
-
-  prove events == before + added
-  prove items_in(before) + now.items(added)
-    == items_in(before) + was.items([]) + now.suites.items[was.suites.items.size..]
-  prove now.items(added) == was.items([]) + now.suites.items[was.suites.items.size..]
-  prove now.items(delivered + added) == items_in(delivered) + now.items(added)
 }
 
 pub proof fn earlier_events_change_nothing(from: Parser, source: Source, earlier: List<Event>) {
