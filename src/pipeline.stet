@@ -23,7 +23,13 @@ pub type Pipeline {
 pub fn Pipeline.new() -> Pipeline { Pipeline {} }
 
 // Reads one line. If it's a last line with no newline, `exit` says how the process ended.
-pub fn Pipeline.read(edit self, source: Source, edit events: List<Event>, exit: Exit? = none) {
+// It's inline so that `push`, which calls it for every line, doesn't pay for that choice.
+pub inline fn Pipeline.read(
+  edit self,
+  source: Source,
+  edit events: List<Event>,
+  exit: Exit? = none,
+) {
   claim (old events).is_prefix_of(events)
   claim @delivered == old @delivered + events[(old events).size..]
   claim if exit is none { reads_to(old self, source, self) }
