@@ -63,7 +63,7 @@ export fn Reader.push(edit self, chunk: [u8]) -> List<Event> {
   events
 }
 
-// The result that's being held in case more diagnostics follow, for showing while a suite is quiet.
+// The result that's waiting in case more diagnostics follow, for showing while a suite is quiet.
 // It will still be delivered as an event.
 export fn Reader.pending(self) -> TestResult? { @pipeline.parser.pending }
 

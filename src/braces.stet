@@ -1,4 +1,4 @@
-// Holds each result whose subtest follows it in braces, until that subtest ends.
+// Keeps each result whose subtest follows it in braces, until that subtest ends.
 
 must only panic explicitly
 
